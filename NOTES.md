@@ -1,0 +1,17 @@
+# Notes
+
+## Open questions
+- SPEC.md doesn't say what a state is made of. Here it's a row of `u32` values, and all the states
+  of one store have the same width. A caller pads a state that varies in size.
+- SPEC.md doesn't say whether a path includes the moves that were made. Here it's only the states,
+  which saves a word for each. A caller can keep moves in a list beside the store, by handle index.
+
+## Rules that must always hold
+1. Two states get the same handle exactly when all their values agree, however each was added.
+2. Every handle expands to its original state, whatever is added later.
+3. A state is called new the first time that it's added, and never again. Having seen all of its
+   parts doesn't make it visited.
+4. A state's path is the one that first reached it, from an initial state. Reaching it again
+   doesn't change that.
+5. Each distinct pair is stored once, and a successor only revisits the branches that changed, so
+   nearly identical states cost a few words each.
