@@ -1,0 +1,131 @@
+// A flat hash table that stores each distinct pair of 32-bit numbers once, and numbers the pairs in
+// the order that they arrive.
+
+import hint
+
+// A slot holds a 32-bit id, so there are at most 2^32 slots, and a quarter of them stay empty.
+pub const max_pairs = 3 << 30
+
+const min_slots = 64
+
+// A table of up to this many slots (256 KB) is kept sparse. It's then cheap to make the first probe
+// nearly always the last, which the processor can predict.
+const max_sparse_slots = 1 << 16
+
+// How many pairs ahead a rebuild asks for the slot that it will need.
+const prefetch_distance = 16
+
+pub type Capacity = Int where 1 <= it <= max_pairs
+
+// A table has no room for another pair.
+pub data Full {}
+
+Full is Shown {
+  fn text(self) -> Text { "the state store is full" }
+}
+
+// Both sides are in one word, so that they're hashed and compared together.
+pub type Pair { bits: u64 }
+
+pub inline fn Pair.new(left: u32, right: u32) -> Pair {
+  claim result.left() == left and result.right() == right
+
+  Pair { bits: u64(left) | (u64(right) << 32) }
+}
+
+pub inline fn Pair.left(self) -> u32 { u32.wrap(@bits) }
+pub inline fn Pair.right(self) -> u32 { u32(@bits >> 32) }
+
+// Ids are small consecutive numbers, which a single multiplication would leave in regular patterns.
+inline fn Pair.hash(self) -> u32 {
+  golden_ratio: u64 = 0x9e37_79b9_7f4a_7c15
+  mixed = @bits *% golden_ratio
+  u32(((mixed ^ (mixed >> 32)) *% golden_ratio) >> 32)
+}
+
+// A pair's id is its index in `pairs`, so ids survive when the slots are rebuilt.
+//
+// `slots` finds the ids, by linear probing. Its size is a power of two, and the low bits of a hash
+// choose a slot. An empty slot is 0. Any other has id + 1 in those low bits, and the rest of the
+// hash above them, so that a probe can pass over most other pairs without reading them.
+pub type PairTable {
+  pub readonly pairs: List<Pair>,
+  pub readonly capacity: Capacity,
+  slots: List<u32>,
+}
+
+// Where a search ended: at the pair, or at the empty slot where it would go.
+type Probe = found(u32) | vacant(u32)
+
+pub fn PairTable.new(capacity: Capacity) -> PairTable {
+  PairTable { pairs: [], capacity, slots: List.filled(min_slots, u32(0)) }
+}
+
+// Returns the pair's id, if it has one.
+pub fn PairTable.find(self, pair: Pair) -> u32? {
+  if @probe(pair) is :found(id) { id } else { none }
+}
+
+// Returns the pair's id, and gives it the next one if it's new.
+pub inline fn PairTable.intern(edit self, pair: Pair) -> u32 fails Full {
+  match @probe(pair) {
+    :found(id) => id
+    :vacant(at) => @insert(pair, at)
+  }
+}
+
+// Starts loading the slot that a search for this pair will read first.
+pub inline fn PairTable.prefetch(self, pair: Pair) { @slots.prefetch(pair.hash() & @mask()) }
+
+// The bytes that the pairs and the slots take.
+pub fn PairTable.bytes_used(self) -> Int { 8 * @pairs.size + 4 * @slots.size }
+
+inline fn PairTable.mask(self) -> u32 { u32(@slots.size - 1) }
+
+inline fn PairTable.probe(self, pair: Pair) -> Probe {
+  hash = pair.hash()
+  mask = @mask()
+  tag = hash & ~mask
+  var at = hash & mask
+  loop {
+    // If the slot is empty or has another tag, this is too large to be an id.
+    id = (@slots[at] ^ tag) -% 1
+    if id < @pairs.size and @pairs[id] == pair { return :found(id) }
+    if @slots[at] == 0 { return :vacant(at) }
+    at = (at +% 1) & mask
+  }
+}
+
+fn PairTable.insert(edit self, pair: Pair, at: u32) -> u32 fails Full {
+  hint.no_inline()
+  if @pairs.size >= @capacity { fail Full {} }
+
+  id = u32(@pairs.size)
+  @pairs.push(pair)
+  @slots[at] = filled_slot(id, pair.hash(), @mask())
+  if @pairs.size > max_load(@slots.size) { @grow() }
+  id
+}
+
+inline fn filled_slot(id: u32, hash: u32, mask: u32) -> u32 { (hash & ~mask) | (id + 1) }
+
+// The most pairs that this many slots may hold.
+fn max_load(slot_count: Size) -> Int {
+  if slot_count <= max_sparse_slots { slot_count / 8 } else { slot_count / 4 * 3 }
+}
+
+fn PairTable.grow(edit self) {
+  slot_count = 2 * @slots.size
+
+  // The old slots aren't needed, and freeing them first lowers the peak memory.
+  @slots = []
+  @slots = List.filled(slot_count, u32(0))
+  mask = @mask()
+  for id, pair in @pairs {
+    if @pairs.get(id + prefetch_distance) is some(later) { @prefetch(later) }
+    hash = pair.hash()
+    var at = hash & mask
+    while @slots[at] != 0 { at = (at +% 1) & mask }
+    @slots[at] = filled_slot(u32(id), hash, mask)
+  }
+}
