@@ -1,0 +1,66 @@
+test "a state is new only the first time, and keeps its handle" {
+  var store = Store.new(4)
+  first = store.add([1, 2, 3, 4])
+  second = store.add([1, 2, 3, 5])
+  expect first.is_new and second.is_new and first.handle != second.handle
+  expect store.add([1, 2, 3, 4]) == Added { handle: first.handle, is_new: false }
+  expect store.size() == 2 and store.handle_at(1) == second.handle
+  expect store.expand(first.handle) == [1, 2, 3, 4]
+}
+
+test "a state whose halves have both been seen is still new" {
+  var store = Store.new(4)
+  _ = store.add([1, 2, 3, 4])
+  _ = store.add([5, 6, 7, 8])
+  state: List<u32> = each([1, 2, 7, 8], [3, 4, 1, 2], [1, 2, 1, 2])
+  expect store.find(state) is none
+  expect store.add(state).is_new
+}
+
+// Values this small are also the ids of parts, so many roots are the same pair as some part.
+test "every state of a small world gets a handle of its own" {
+  width = each(1..=7)
+  count = 3.pow(width)
+  states = List.filled_by(count, n => List.filled_by(width, at => u32(n / 3.pow(at) % 3)))
+  var store = Store.new(width)
+  for state in states {
+    expect store.find(state) is none
+    expect store.add(state).is_new
+  }
+
+  for index, state in states {
+    handle = store.handle_at(index)
+    expect store.add(state) == Added { handle, is_new: false }
+    expect store.find(state) == handle and store.expand(handle) == state
+  }
+}
+
+test "a state of any width expands to itself" {
+  width = each(1..=70)
+  state = List.filled_by(width, at => u32.max_value() - u32(at))
+  var store = Store.new(width)
+  handle = store.add(state).handle
+  expect store.expand(handle) == state
+}
+
+test "states share the parts that they have in common" {
+  var store = Store.new(8)
+  _ = store.add([1, 2, 3, 4, 5, 6, 7, 8])
+  before = store.pair_count()
+
+  // This needs a new quarter, a new half and a root.
+  _ = store.add([1, 2, 3, 4, 5, 6, 7, 9])
+  expect store.pair_count() == before + 3
+
+  // The same halves in the other order only need a root.
+  _ = store.add([5, 6, 7, 8, 1, 2, 3, 4])
+  expect store.pair_count() == before + 4
+}
+
+test "a full store refuses a new state, and still knows its old ones" {
+  var store = Store.with_capacity(2, 1)
+  handle = store.add([1, 2]).handle
+  expect store.add([2, 1]) fails Full {}
+  expect store.size() == 1 and store.find([2, 1]) is none
+  expect store.add([1, 2]) == Added { handle, is_new: false }
+}
