@@ -21,9 +21,17 @@ pub type Handle { pub readonly index: u32 }
 // `is_new` is true only the first time that a state is added.
 pub data Added { handle: Handle, is_new: Bool }
 
-// Only whole states are in `roots`, where a state's id is its handle. If parts shared that table,
-// a state could be mistaken for a visited one because the same pair had been a part of another.
-pub type Store { pub readonly width: Width, roots: PairTable, parts: Parts }
+pub type Store {
+  pub readonly width: Width,
+
+  // Only whole states are here, and a state's id is its handle. If parts shared this table, a state
+  // could be mistaken for a visited one because the same pair had been a part of another.
+  roots: PairTable,
+  parts: Parts,
+
+  // For each state, the one that it was first reached from. An initial state is its own parent.
+  parents: List<Handle> = [],
+}
 
 pub fn Store.new(width: Width) -> Store { Store.with_capacity(width, pairs.max_pairs) }
 
@@ -43,18 +51,28 @@ pub fn Store.handle_at(self, index: Int) -> Handle {
   Handle { index: u32(index) }
 }
 
-// Adds an initial state.
+// Adds an initial state, which is one that a path can start at.
 pub fn Store.add(edit self, state: [u32]) -> Added fails Full {
   require state.size == @width
 
   root = @parts.intern(state)
-  @add_root(root)
+  @add_root(root, none)
 }
 
-inline fn Store.add_root(edit self, root: Pair) -> Added fails Full {
+// Adds a state that was reached from `parent`.
+pub fn Store.add_successor(edit self, parent: Handle, state: [u32]) -> Added fails Full {
+  require parent.index < @size(), state.size == @width
+
+  root = @parts.intern(state)
+  @add_root(root, parent)
+}
+
+inline fn Store.add_root(edit self, root: Pair, parent: Handle?) -> Added fails Full {
   next_index = @size()
-  index = @roots.intern(root)
-  Added { handle: Handle { index }, is_new: index == next_index }
+  handle = Handle { index: @roots.intern(root) }
+  is_new = handle.index == next_index
+  if is_new { @parents.push(parent else handle) }
+  Added { handle, is_new }
 }
 
 // Returns a state's handle if it has been added.
@@ -73,8 +91,32 @@ pub fn Store.expand(self, handle: Handle) -> List<u32> {
   state
 }
 
+// Returns the state that this one was first reached from, or none for an initial state.
+pub fn Store.parent(self, handle: Handle) -> Handle? {
+  require handle.index < @size()
+
+  parent = @parents[handle.index]
+  if parent == handle { none } else { parent }
+}
+
+// Returns the path that first reached a state. It starts at an initial state, and ends at `handle`.
+pub fn Store.path(self, handle: Handle) -> List<Handle> {
+  require handle.index < @size()
+
+  var path: List<Handle> = [handle], earliest = handle
+  while @parent(earliest) is some(parent) {
+    path.push(parent)
+    earliest = parent
+  }
+
+  path.reverse()
+  path
+}
+
 // The number of pairs that are stored, including one for each state.
 pub fn Store.pair_count(self) -> Int { @size() + @parts.pair_count() }
 
 // The bytes that the tables take. It leaves out room that lists have reserved but not yet touched.
-pub fn Store.bytes_used(self) -> Int { @roots.bytes_used() + @parts.bytes_used() }
+pub fn Store.bytes_used(self) -> Int {
+  @roots.bytes_used() + @parts.bytes_used() + 4 * @parents.size
+}

@@ -64,3 +64,28 @@ test "a full store refuses a new state, and still knows its old ones" {
   expect store.size() == 1 and store.find([2, 1]) is none
   expect store.add([1, 2]) == Added { handle, is_new: false }
 }
+
+test "a path is the one that first reached a state, even once there's a shorter one" {
+  var store = Store.new(3)
+  start = store.add([0, 0, 0]).handle
+  middle = store.add_successor(start, [0, 1, 0]).handle
+  end = store.add_successor(middle, [0, 1, 1]).handle
+  expect not store.add_successor(start, [0, 1, 1]).is_new
+  expect not store.add([0, 1, 1]).is_new
+  expect store.path(end) == [start, middle, end]
+}
+
+test "a move back to an initial state doesn't give it a parent" {
+  var store = Store.new(1)
+  _ = store.add([7])
+  start = store.add([0]).handle
+  next = store.add_successor(start, [1]).handle
+  expect store.add_successor(each(start, next), [0]) == Added { handle: start, is_new: false }
+  expect store.parent(start) is none and store.path(next) == [start, next]
+}
+
+test "a long path is rebuilt in full" {
+  var store = Store.new(2), last = store.add([0, 0]).handle
+  for n in 1..100_000 { last = store.add_successor(last, [0, u32(n)]).handle }
+  expect store.path(last) == List.filled_by(100_000, index => store.handle_at(index))
+}
