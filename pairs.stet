@@ -36,6 +36,11 @@ pub inline fn Pair.new(left: u32, right: u32) -> Pair {
 pub inline fn Pair.left(self) -> u32 { u32.wrap(@bits) }
 pub inline fn Pair.right(self) -> u32 { u32(@bits >> 32) }
 
+// It's a rotation so that it needs no branch.
+pub inline fn Pair.swapped_if(self, should_swap: Bool) -> Pair {
+  Pair { bits: @bits.rotate_left(32 * Int(should_swap)) }
+}
+
 // Ids are small consecutive numbers, which a single multiplication would leave in regular patterns.
 inline fn Pair.hash(self) -> u32 {
   golden_ratio: u64 = 0x9e37_79b9_7f4a_7c15

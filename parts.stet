@@ -19,10 +19,17 @@ pub fn Parts.new(width: Width, capacity: Capacity) -> Parts {
 }
 
 // The number of times that a state has to be halved to leave nothing longer than a pair.
-fn level_count(width: Width) -> Size { max((width - 1).bit_width() - 1, 0) }
+pub fn level_count(width: Width) -> Size { max((width - 1).bit_width() - 1, 0) }
 
 // The size of a part's left half, which gets the odd value.
 pub fn left_size(size: Size) -> Size { size - size / 2 }
+
+// Returns the number of the part that has these halves, and stores it if it's new.
+pub inline fn Parts.intern_halves(edit self, level: Int, halves: Pair) -> u32 fails Full {
+  @levels[level].intern(halves)
+}
+
+pub inline fn Parts.halves(self, level: Int, part: u32) -> Pair { @levels[level].pairs[part] }
 
 // Stores any of the halves of `values` that are new, and returns the pair of their numbers.
 pub fn Parts.intern(edit self, values: [u32], level: Size = 0) -> Pair fails Full {
@@ -37,7 +44,7 @@ fn Parts.intern_part(edit self, values: [u32], level: Size) -> u32 fails Full {
     [value] => value
     else => {
       halves = @intern(values, level + 1)
-      @levels[level].intern(halves)
+      @intern_halves(level, halves)
     }
   }
 }
@@ -67,7 +74,7 @@ fn Parts.expand_part(self, part: u32, edit values: [u32], level: Size) {
   match values.size {
     0 => {}
     1 => values[0] = part
-    else => @expand(@levels[level].pairs[part], edit values, level + 1)
+    else => @expand(@halves(level, part), edit values, level + 1)
   }
 }
 

@@ -3,6 +3,8 @@
 
 pub module
 
+import ./differences { append_differences, append_sorted }
+import ./open_state { OpenState }
 import ./pairs { Capacity, Pair, PairTable }
 import ./parts { Parts }
 
@@ -18,6 +20,9 @@ pub type Full = pairs.Full
 // with the store that it came from.
 pub type Handle { pub readonly index: u32 }
 
+// Sets the value at one position of a state: `Change { position, value }`.
+pub type Change = differences.Change
+
 // `is_new` is true only the first time that a state is added.
 pub data Added { handle: Handle, is_new: Bool }
 
@@ -31,13 +36,24 @@ pub type Store {
 
   // For each state, the one that it was first reached from. An initial state is its own parent.
   parents: List<Handle> = [],
+
+  // The state that was last expanded or given a successor.
+  open: OpenState,
+
+  // The changes of the successor that's being added. It's only kept to save allocating it.
+  sorted_changes: List<Change> = [],
 }
 
 pub fn Store.new(width: Width) -> Store { Store.with_capacity(width, pairs.max_pairs) }
 
 // Tests use this to reach the limit of a table.
 fn Store.with_capacity(width: Width, capacity: Capacity) -> Store {
-  Store { width, roots: PairTable.new(capacity), parts: Parts.new(width, capacity) }
+  Store {
+    width,
+    roots: PairTable.new(capacity),
+    parts: Parts.new(width, capacity),
+    open: OpenState.new(width),
+  }
 }
 
 // The number of distinct states.
@@ -59,11 +75,33 @@ pub fn Store.add(edit self, state: [u32]) -> Added fails Full {
   @add_root(root, none)
 }
 
-// Adds a state that was reached from `parent`.
+// Adds a state that was reached from `parent`. It compares the two, and then only revisits the
+// branches that changed.
 pub fn Store.add_successor(edit self, parent: Handle, state: [u32]) -> Added fails Full {
   require parent.index < @size(), state.size == @width
 
-  root = @parts.intern(state)
+  @open_state(parent)
+  @sorted_changes.clear()
+  append_differences(edit @sorted_changes, @open.values, state)
+  @add_sorted_changes(parent)
+}
+
+// Adds the successor of `parent` that these changes make, without reading the rest of the state.
+// They can be in any order, and if a position has several, the last one wins.
+pub fn Store.add_changes(edit self, parent: Handle, changes: [Change]) -> Added fails Full {
+  require parent.index < @size(), changes.all(change => change.position < @width)
+
+  @open_state(parent)
+  @sorted_changes.clear()
+  append_sorted(edit @sorted_changes, changes)
+  @add_sorted_changes(parent)
+}
+
+fn Store.open_state(edit self, handle: Handle) { @open.move_to(@parts, @roots.pairs[handle.index]) }
+
+// `parent` has to be the open state.
+fn Store.add_sorted_changes(edit self, parent: Handle) -> Added fails Full {
+  root = @open.successor_root(edit @parts, @sorted_changes)
   @add_root(root, parent)
 }
 
@@ -89,6 +127,15 @@ pub fn Store.expand(self, handle: Handle) -> List<u32> {
   var state = List.filled(@width, u32(0))
   @parts.expand(@roots.pairs[handle.index], edit state)
   state
+}
+
+// Like `expand`, but for a search's inner loop. It doesn't allocate, and only looks up the parts
+// that differ from those of the last state that it expanded or that was given a successor.
+pub fn Store.expand_into(edit self, handle: Handle, edit state: [u32]) {
+  require handle.index < @size(), state.size == @width
+
+  @open_state(handle)
+  state.copy_from(@open.values)
 }
 
 // Returns the state that this one was first reached from, or none for an initial state.

@@ -89,3 +89,62 @@ test "a long path is rebuilt in full" {
   for n in 1..100_000 { last = store.add_successor(last, [0, u32(n)]).handle }
   expect store.path(last) == List.filled_by(100_000, index => store.handle_at(index))
 }
+
+fn set(position: Size, value: u32) -> Change { Change { position, value } }
+
+test "changes can come in any order, and the last one of a position wins" {
+  var store = Store.new(5)
+  start = store.add([1, 2, 3, 4, 5]).handle
+  next = store.add_changes(start, [set(4, 9), set(0, 7), set(4, 8), set(1, 6)])
+  expect next.is_new and store.expand(next.handle) == [7, 6, 3, 4, 8]
+  expect store.expand(start) == [1, 2, 3, 4, 5]
+}
+
+test "changes that leave a state as it was lead back to it, and store nothing" {
+  var store = Store.new(5)
+  start = store.add([1, 2, 3, 4, 5]).handle
+  before = store.pair_count()
+  changes: List<Change> = each([], [set(1, 2)], [set(1, 9), set(1, 2)])
+  expect store.add_changes(start, changes) == Added { handle: start, is_new: false }
+  expect store.pair_count() == before
+}
+
+test "one change to a state of 1,024 values stores one pair for each of its 10 levels" {
+  var store = Store.new(1024)
+  start = store.add(List.filled_by(1024, position => u32(position))).handle
+  before = store.pair_count()
+  _ = store.add_changes(start, [set(each(0, 511, 512, 1023), 5000)])
+  expect store.pair_count() == before + 10
+}
+
+test "every set of changed positions stores just what adding the whole state would" {
+  width = each(1..=11)
+  first = List.filled_by(width, position => u32(position))
+  var store = Store.new(width), whole = Store.new(width)
+  start = store.add(first).handle
+  for chosen in 0..1 << width {
+    state = first.map(value => if (chosen >> value) & 1 == 1 { value + 100 } else { value })
+    expect store.add_successor(start, state) == Added { ..whole.add(state), is_new: chosen > 0 }
+    expect store.find(state) == store.handle_at(chosen)
+    expect store.pair_count() == whole.pair_count()
+  }
+}
+
+// Each of these is what a place holds before any state has been opened.
+test "the first state to be opened can be all zeros or all ones" {
+  state = List.filled(each(1..=9), each(0, u32.max_value()))
+  var store = Store.new(state.size), expanded = List.filled(state.size, u32(5))
+  handle = store.add(state).handle
+  store.expand_into(handle, edit expanded)
+  expect expanded == state
+}
+
+test "a successor that's refused partway leaves no trace on the next one" {
+  var store = Store.with_capacity(4, 3)
+  start = store.add([1, 2, 3, 4]).handle
+  expect store.add_changes(start, [set(0, 5), set(3, 6)]) fails Full {}
+  expect store.size() == 1 and store.find([5, 2, 3, 6]) is none
+
+  next = store.add_changes(start, [set(2, 1), set(3, 2)])
+  expect next.is_new and store.expand(next.handle) == [1, 2, 1, 2]
+}

@@ -1,0 +1,117 @@
+// Keeps one state expanded, with the number of each of its parts, so that a successor or a nearby
+// state only has to revisit the branches that differ.
+//
+// Each place in a state's tree is a node. Node 1 is the whole state, and the halves of node n are
+// nodes 2n and 2n + 1. A leaf is a node with a single value.
+
+import ./differences { Change }
+import ./pairs { Full, Pair }
+import ./parts { Parts, Width, left_size }
+
+// No pair has this id, since a table's capacity is smaller.
+const no_part: u32 = 0xffff_ffff
+
+// The positions that a node covers.
+data Span { start: u32 = 0, end: u32 = 0 }
+
+fn Span.size(self) -> Int { Int(@end) - @start }
+
+// A stored pair never changes, so nothing here can go stale.
+pub type OpenState {
+  pub readonly values: List<u32>,
+  numbers: List<u32>,  // The number of the part at each node.
+  spans: List<Span>,   // The span of each node.
+  leaves: List<u32>,   // The leaf of each position.
+  queue: List<u32>,    // Scratch space for `move_to`, with room for every node.
+}
+
+// The result isn't a state yet, so call `move_to` first.
+pub fn OpenState.new(width: Width) -> OpenState {
+  node_count = 4 << parts.level_count(width)
+  var spans = List.filled(node_count, Span {}), leaves = List.filled(width, u32(0))
+  spans[1] = Span { start: 0, end: u32(width) }
+  for node in 1..node_count {
+    span = spans[node]
+    if node == 1 or span.size() > 1 {
+      middle = span.start + u32(left_size(span.size()))
+      spans[2 * node] = Span { start: span.start, end: middle }
+      spans[2 * node + 1] = Span { start: middle, end: span.end }
+    } else if span.size() == 1 {
+      leaves[span.start] = u32(node)
+    }
+  }
+
+  OpenState {
+    values: List.filled(width, u32(0)),
+    numbers: spans.map(span => if span.size() > 1 { no_part } else { 0 }),
+    spans,
+    leaves,
+    queue: List.filled(node_count, u32(0)),
+  }
+}
+
+// The level of `Parts` that a node's part is in.
+inline fn level_of(node: Int) -> Int { node.bit_width() - 2 }
+
+// Opens the state that has this root. It only descends into parts that differ from those held now.
+pub inline fn OpenState.move_to(edit self, stored: Parts, root: Pair) {
+  var head = 0, tail = @set_halves(1, root, 0)
+  while head < tail {
+    node = Int(@queue[head])
+    head += 1
+    span = @spans[node]
+    if span.size() == 1 {
+      @values[span.start] = @numbers[node]
+    } else {
+      tail = @set_halves(node, stored.halves(level_of(node), @numbers[node]), tail)
+    }
+  }
+}
+
+// Sets a node's halves, queues those that changed, and returns the queue's new tail. Which of them
+// changed is hard to predict, so each is written to the queue and then counted or not.
+inline fn OpenState.set_halves(edit self, node: Int, halves: Pair, tail: Int) -> Int {
+  var new_tail = tail
+  for side, number in [halves.left(), halves.right()] {
+    half = 2 * node + side
+    @queue[new_tail] = u32(half)
+    new_tail += Int(@numbers[half] != number)
+    @numbers[half] = number
+  }
+
+  new_tail
+}
+
+// Returns the root of this state with the changes made, and stores the parts that are new. The
+// changes have to be in order of position, and the last one of a position wins.
+//
+// Each change climbs from its leaf, interning a pair at each level. It stops where its branch meets
+// the next change's, and waits there for that one to collect it. So a node that several changes
+// share is interned once, and no pair is stored for a half-changed state.
+pub inline fn OpenState.successor_root(self, edit stored: Parts, sorted: [Change]) -> Pair
+    fails Full {
+  var waiting = [u32(0); 32], waiting_levels = 0
+  for at, change in sorted {
+    next_position = if at + 1 < sorted.size { sorted[at + 1].position } else { @values.size }
+    if next_position == change.position { continue }
+
+    var node = Int(@leaves[change.position]), number = change.value, level = level_of(node)
+    while next_position >= @spans[node >> 1].end {
+      is_waiting = (waiting_levels >> level) & 1 == 1
+      waiting_levels &= ~(1 << level)
+      sibling = if is_waiting { waiting[level] } else { @numbers[node ^ 1] }
+      halves = Pair(number, sibling).swapped_if(node & 1 == 1)
+      if level == 0 { return halves }
+
+      node >>= 1
+      level -= 1
+      number = stored.intern_halves(level, halves)
+    }
+
+    waiting[level] = number
+    waiting_levels |= 1 << level
+  }
+
+  // The last change always climbs to the root, so there were none.
+  Pair(@numbers[2], @numbers[3])
+}
