@@ -79,6 +79,12 @@ pub inline fn PairTable.intern(edit self, pair: Pair) -> u32 fails Full {
   }
 }
 
+// Whether all of these pairs could be interned.
+pub fn PairTable.has_room_for(self, wanted: [Pair]) -> Bool {
+  room = @capacity - @pairs.size
+  wanted.size <= room or Set.of(wanted.filter(pair => @find(pair) is none)).size <= room
+}
+
 // Starts loading the slot that a search for this pair will read first.
 pub inline fn PairTable.prefetch(self, pair: Pair) { @slots.prefetch(pair.hash() & @mask()) }
 

@@ -3,6 +3,7 @@
 
 pub module
 
+import ./batch as batches
 import ./differences { append_differences, append_sorted }
 import ./open_state { OpenState }
 import ./pairs { Capacity, Pair, PairTable }
@@ -23,6 +24,9 @@ pub type Handle { pub readonly index: u32 }
 // Sets the value at one position of a state: `Change { position, value }`.
 pub type Change = differences.Change
 
+// The successors of one state, for `Store.add_batch`.
+pub type Batch = batches.Batch
+
 // `is_new` is true only the first time that a state is added.
 pub data Added { handle: Handle, is_new: Bool }
 
@@ -40,8 +44,9 @@ pub type Store {
   // The state that was last expanded or given a successor.
   open: OpenState,
 
-  // The changes of the successor that's being added. It's only kept to save allocating it.
+  // Scratch space, which is only kept to save allocating it in each call.
   sorted_changes: List<Change> = [],
+  batch_roots: List<Pair> = [],
 }
 
 pub fn Store.new(width: Width) -> Store { Store.with_capacity(width, pairs.max_pairs) }
@@ -95,6 +100,24 @@ pub fn Store.add_changes(edit self, parent: Handle, changes: [Change]) -> Added 
   @sorted_changes.clear()
   append_sorted(edit @sorted_changes, changes)
   @add_sorted_changes(parent)
+}
+
+// Adds the batch's successors of `parent`, and returns what adding them one by one would have. In a
+// large store this is faster, since their lookups wait for memory at the same time.
+pub fn Store.add_batch(edit self, parent: Handle, batch: Batch) -> List<Added> fails Full {
+  require parent.index < @size(), batch.fits(@width)
+
+  @open_state(parent)
+  @batch_roots.clear()
+  for index in 0..batch.size() {
+    root = @open.successor_root(edit @parts, batch.changes_of(index))
+    @roots.prefetch(root)
+    @batch_roots.push(root)
+  }
+
+  // Failing partway would mark states as visited that the caller was never told were new.
+  if not @roots.has_room_for(@batch_roots) { fail Full {} }
+  List.filled_by(batch.size(), index => @add_root(@batch_roots[index], parent))
 }
 
 fn Store.open_state(edit self, handle: Handle) { @open.move_to(@parts, @roots.pairs[handle.index]) }

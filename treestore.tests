@@ -148,3 +148,33 @@ test "a successor that's refused partway leaves no trace on the next one" {
   next = store.add_changes(start, [set(2, 1), set(3, 2)])
   expect next.is_new and store.expand(next.handle) == [1, 2, 1, 2]
 }
+
+fn batch_of(successors: [List<Change>]) -> Batch {
+  var batch = Batch.new()
+  for changes in successors { batch.push_changes(changes) }
+  batch
+}
+
+test "a state that's in a batch twice is new only the first time" {
+  var store = Store.new(3)
+  start = store.add([0, 0, 0]).handle
+  var batch = batch_of([[set(2, 1), set(0, 1)], [], [set(1, 1)]])
+  batch.push_state([0, 0, 0], [1, 0, 1])
+  added = store.add_batch(start, batch)
+  expect added.map(one => (Int(one.handle.index), one.is_new))
+    == [(1, true), (0, false), (2, true), (1, false)]
+  expect store.expand(added[2].handle) == [0, 1, 0] and store.parent(added[2].handle) == start
+
+  batch.clear()
+  expect store.add_batch(start, batch).is_empty()
+}
+
+test "a batch that doesn't fit adds nothing, and repeats don't count against the room" {
+  var store = Store.with_capacity(2, 2)
+  start = store.add([0, 0]).handle
+  expect store.add_batch(start, batch_of([[set(0, 1)], [set(0, 2)]])) fails Full {}
+  expect store.size() == 1
+
+  added = store.add_batch(start, batch_of([[set(0, 1)], [], [set(0, 1)]]))
+  expect added.map(one => one.is_new) == [true, false, false]
+}
