@@ -1,0 +1,102 @@
+// Compares a store with a plain list of whole states, using only the package's public names.
+import random
+import treestore { Added, Batch, Change, Store }
+
+data Visit { state: List<u32>, path: List<Int> }
+type Model { visits: List<Visit> = [] }
+
+// Returns the state's index, and whether it's new.
+fn Model.add(edit self, state: [u32], path_to_parent: [Int]) -> (Int, Bool) {
+  if @visits.find_where(visit => visit.state == state) is some(index) { return (index, false) }
+  @visits.push(Visit { state, path: path_to_parent + [@visits.size] })
+  (@visits.size - 1, true)
+}
+
+fn changed(state: [u32], changes: [Change]) -> List<u32> {
+  var result = copy state
+  for change in changes { result[change.position] = change.value }
+  result
+}
+
+// With so few values, states often repeat, and the small ones are also the ids of parts.
+const values: List<u32> = [0, 1, 2, 0xffff_ffff]
+
+fn random_changes(edit rng: random.Rng, width: Int) -> List<Change> {
+  count = if rng.chance(0.1) { rng.below(2 * width) } else { rng.below(4) }
+  List.filled_by(count, _ => Change { position: rng.below(width), value: values[rng.below(4)] })
+}
+
+type Way = initial | changes | whole_states | batch_of_changes | batch_of_states
+
+fn add_all(
+  edit store: Store,
+  way: Way,
+  parent: Int,
+  from: [u32],
+  moves: [List<Change>],
+) -> List<Added> {
+  handle = store.handle_at(parent)
+  var batch = Batch.new()
+  match way {
+    :initial => return moves.map(move => store.add(changed(from, move)))
+    :changes => return moves.map(move => store.add_changes(handle, move))
+    :whole_states => return moves.map(move => store.add_successor(handle, changed(from, move)))
+    :batch_of_changes => for move in moves { batch.push_changes(move) }
+    :batch_of_states => for move in moves { batch.push_state(from, changed(from, move)) }
+  }
+
+  store.add_batch(handle, batch)
+}
+
+type SmallWidth = Int where 1 <= it <= 70
+
+test "a store agrees with a plain list, however its states are added" (
+  width: SmallWidth,
+  seed: u64,
+) {
+  var rng = random.new(seed), store = Store.new(width), model = Model {}
+  var state = List.filled(width, u32(0))
+  _ = store.add(state)
+  _ = model.add(state, [])
+  for _ in 0..40 {
+    way = Way.all[rng.below(Way.all.size)]
+    parent = rng.below(model.visits.size)
+    from = copy model.visits[parent]
+    moves = List.filled_by(rng.below(5), _ => random_changes(edit rng, width))
+    path: [Int] = if way is :initial { [] } else { from.path }
+    expected = moves.map(move => model.add(changed(from.state, move), path))
+    added = add_all(edit store, way, parent, from.state, moves)
+    expect added.map(one => (Int(one.handle.index), one.is_new)) == expected
+
+    other = rng.below(model.visits.size)
+    store.expand_into(store.handle_at(other), edit state)
+    expect state == model.visits[other].state
+
+    nearby = changed(state, random_changes(edit rng, width))
+    expect store.find(nearby).map(handle => Int(handle.index))
+      == model.visits.find_where(visit => visit.state == nearby)
+  }
+
+  expect store.size() == model.visits.size
+  var parts = Set<Part>()
+  for index, visit in model.visits {
+    handle = store.handle_at(index)
+    expect store.expand(handle) == visit.state and store.find(visit.state) == handle
+    expect store.path(handle).map(step => Int(step.index)) == visit.path
+    collect_parts(visit.state, 0, edit parts)
+  }
+
+  // It can be fewer, since parts of different sizes can be the same pair of numbers.
+  expect store.pair_count() <= parts.size
+}
+
+data Part { depth: Int, values: List<u32> }
+
+// Collects a state, its halves, their halves and so on, apart from single values.
+fn collect_parts(part: [u32], depth: Int, edit found: Set<Part>) {
+  if depth > 0 and part.size < 2 { return }
+  found.add(Part { depth, values: part })
+  middle = part.size.ceil_div(2)
+  collect_parts(part[..middle], depth + 1, edit found)
+  collect_parts(part[middle..], depth + 1, edit found)
+}
