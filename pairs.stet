@@ -68,11 +68,17 @@ pub fn PairTable.new(capacity: Capacity) -> PairTable {
 
 // Returns the pair's id, if it has one.
 pub fn PairTable.find(self, pair: Pair) -> u32? {
+  claim if result is some(id) { id < @pairs.size and @pairs[id] == pair }
+
   if @probe(pair) is :found(id) { id } else { none }
 }
 
 // Returns the pair's id, and gives it the next one if it's new.
 pub inline fn PairTable.intern(edit self, pair: Pair) -> u32 fails Full {
+  claim if succeeds { result < @pairs.size and @pairs[result] == pair }
+  claim @pairs
+    == if succeeds and result == old @pairs.size { old @pairs + [pair] } else { old @pairs }
+
   match @probe(pair) {
     :found(id) => id
     :vacant(at) => @insert(pair, at)

@@ -43,6 +43,7 @@ fn Parts.intern_part(edit self, values: [u32], level: Size) -> u32 fails Full {
     [] => 0  // This is the right half of a state with one value.
     [value] => value
     else => {
+      // allow(may-not-terminate): each level halves the state, so there are at most 30.
       halves = @intern(values, level + 1)
       @intern_halves(level, halves)
     }
@@ -59,6 +60,7 @@ fn Parts.find_part(self, values: [u32], level: Size) -> u32? {
   match values {
     [] => 0
     [value] => value
+    // allow(may-not-terminate): each level halves the state, so there are at most 30.
     else => @levels[level].find(try @find(values, level + 1))
   }
 }
@@ -66,6 +68,8 @@ fn Parts.find_part(self, values: [u32], level: Size) -> u32? {
 // Writes out the values that `intern` turned into this pair.
 pub fn Parts.expand(self, halves: Pair, edit values: [u32], level: Size = 0) {
   middle = left_size(values.size)
+
+  // allow(may-not-terminate): each level halves the state, so there are at most 30.
   @expand_part(halves.left(), edit values[..middle], level)
   @expand_part(halves.right(), edit values[middle..], level)
 }

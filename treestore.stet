@@ -48,6 +48,14 @@ pub type Store {
   sorted_changes: List<Change> = [],
   batch_roots: List<Pair> = [],
 }
+  // No state has a later one as its parent, so a path can't go around in a circle.
+  claim @parents.size == @roots.pairs.size
+  claim every index, parent in @parents { parent.index <= index }
+
+  // Nothing changes a state's root, or where it was first reached from.
+  claim every pub method {
+    @roots.pairs.starts_with(old @roots.pairs) and @parents.starts_with(old @parents)
+  }
 
 pub fn Store.new(width: Width) -> Store { Store.with_capacity(width, pairs.max_pairs) }
 
@@ -75,6 +83,7 @@ pub fn Store.handle_at(self, index: Int) -> Handle {
 // Adds an initial state, which is one that a path can start at.
 pub fn Store.add(edit self, state: [u32]) -> Added fails Full {
   require state.size == @width
+  claim if succeeds { @has_recorded(old self, result, none) } else { @size() == (old self).size() }
 
   root = @parts.intern(state)
   @add_root(root, none)
@@ -84,6 +93,11 @@ pub fn Store.add(edit self, state: [u32]) -> Added fails Full {
 // branches that changed.
 pub fn Store.add_successor(edit self, parent: Handle, state: [u32]) -> Added fails Full {
   require parent.index < @size(), state.size == @width
+  claim if succeeds {
+    @has_recorded(old self, result, parent)
+  } else {
+    @size() == (old self).size()
+  }
 
   @open_state(parent)
   @sorted_changes.clear()
@@ -95,6 +109,11 @@ pub fn Store.add_successor(edit self, parent: Handle, state: [u32]) -> Added fai
 // They can be in any order, and if a position has several, the last one wins.
 pub fn Store.add_changes(edit self, parent: Handle, changes: [Change]) -> Added fails Full {
   require parent.index < @size(), changes.all(change => change.position < @width)
+  claim if succeeds {
+    @has_recorded(old self, result, parent)
+  } else {
+    @size() == (old self).size()
+  }
 
   @open_state(parent)
   @sorted_changes.clear()
@@ -106,6 +125,8 @@ pub fn Store.add_changes(edit self, parent: Handle, changes: [Change]) -> Added 
 // large store this is faster, since their lookups wait for memory at the same time.
 pub fn Store.add_batch(edit self, parent: Handle, batch: Batch) -> List<Added> fails Full {
   require parent.index < @size(), batch.fits(@width)
+  claim if succeeds { result.size == batch.size() }
+  claim every index in (old self).size()..@size() { @parents[index] == parent }
 
   @open_state(parent)
   @batch_roots.clear()
@@ -124,11 +145,15 @@ fn Store.open_state(edit self, handle: Handle) { @open.move_to(@parts, @roots.pa
 
 // `parent` has to be the open state.
 fn Store.add_sorted_changes(edit self, parent: Handle) -> Added fails Full {
+  proved require parent.index < @size()
+
   root = @open.successor_root(edit @parts, @sorted_changes)
   @add_root(root, parent)
 }
 
 inline fn Store.add_root(edit self, root: Pair, parent: Handle?) -> Added fails Full {
+  proved require if parent is some(known) { known.index < @size() }
+
   next_index = @size()
   handle = Handle { index: @roots.intern(root) }
   is_new = handle.index == next_index
@@ -172,9 +197,17 @@ pub fn Store.parent(self, handle: Handle) -> Handle? {
 // Returns the path that first reached a state. It starts at an initial state, and ends at `handle`.
 pub fn Store.path(self, handle: Handle) -> List<Handle> {
   require handle.index < @size()
+  claim terminates
+  claim result.size > 0 and @parent(result[0]) is none and result[result.size - 1] == handle
+  claim every step in 1..result.size { @parent(result[step]) == result[step - 1] }
 
   var path: List<Handle> = [handle], earliest = handle
   while @parent(earliest) is some(parent) {
+    decreases earliest.index
+    invariant path.size > 0 and path[0] == handle and path[path.size - 1] == earliest
+    invariant every step in path { step.index < @size() }
+    invariant every step in 1..path.size { @parent(path[step - 1]) == path[step] }
+
     path.push(parent)
     earliest = parent
   }
@@ -189,4 +222,16 @@ pub fn Store.pair_count(self) -> Int { @size() + @parts.pair_count() }
 // The bytes that the tables take. It leaves out room that lists have reserved but not yet touched.
 pub fn Store.bytes_used(self) -> Int {
   @roots.bytes_used() + @parts.bytes_used() + 4 * @parents.size
+}
+
+// Whether a call that returned `added` numbered its state properly. A new state gets a handle that
+// wasn't in use, and `parent` as its parent. Any other gets an old handle, and adds no state.
+spec fn Store.has_recorded(self, before: Store, added: Added, parent: Handle?) -> Bool {
+  if added.is_new {
+    added.handle.index == before.size()
+      and @size() == before.size() + 1
+      and @parent(added.handle) == parent
+  } else {
+    added.handle.index < before.size() and @size() == before.size()
+  }
 }
