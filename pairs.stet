@@ -1,8 +1,6 @@
 // A flat hash table that stores each distinct pair of 32-bit numbers once, and numbers the pairs in
 // the order that they arrive.
 
-import hint
-
 // A slot holds a 32-bit id, so there are at most 2^32 slots, and a quarter of them stay empty.
 pub const max_pairs = 3 << 30
 
@@ -114,7 +112,6 @@ inline fn PairTable.probe(self, pair: Pair) -> Probe {
 }
 
 fn PairTable.insert(edit self, pair: Pair, at: u32) -> u32 fails Full {
-  hint.no_inline()
   if @pairs.size >= @capacity { fail Full {} }
 
   id = u32(@pairs.size)
