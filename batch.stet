@@ -40,6 +40,3 @@ pub fn Batch.changes_of(self, index: Int) -> [Change] {
   start = if index == 0 { 0 } else { @ends[index - 1] }
   @changes[start..@ends[index]]
 }
-
-// Whether every change is to a position that a state of this width has.
-pub fn Batch.fits(self, width: Int) -> Bool { @changes.all(change => change.position < width) }

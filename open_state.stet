@@ -90,6 +90,11 @@ inline fn OpenState.set_halves(edit self, node: Int, halves: Pair, tail: Int) ->
 // share is interned once, and no pair is stored for a half-changed state.
 pub inline fn OpenState.successor_root(self, edit stored: Parts, sorted: [Change]) -> Pair
     fails Full {
+  // The climb would take such a position for the end of the changes, and ignore it.
+  if sorted.last() is some(last) and last.position >= @values.size {
+    panic("a change's position is outside the state")
+  }
+
   var waiting = [u32(0); 32], waiting_levels = 0
   for at, change in sorted {
     next_position = if at + 1 < sorted.size { sorted[at + 1].position } else { @values.size }

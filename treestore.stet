@@ -106,9 +106,10 @@ pub fn Store.add_successor(edit self, parent: Handle, state: [u32]) -> Added fai
 }
 
 // Adds the successor of `parent` that these changes make, without reading the rest of the state.
-// They can be in any order, and if a position has several, the last one wins.
+// They can be in any order, and if a position has several, the last one wins. It panics if a
+// position is outside the state.
 pub fn Store.add_changes(edit self, parent: Handle, changes: [Change]) -> Added fails Full {
-  require parent.index < @size(), changes.all(change => change.position < @width)
+  require parent.index < @size()
   claim if succeeds {
     @has_recorded(old self, result, parent)
   } else {
@@ -124,7 +125,7 @@ pub fn Store.add_changes(edit self, parent: Handle, changes: [Change]) -> Added 
 // Adds the batch's successors of `parent`, and returns what adding them one by one would have. In a
 // large store this is faster, since their lookups wait for memory at the same time.
 pub fn Store.add_batch(edit self, parent: Handle, batch: Batch) -> List<Added> fails Full {
-  require parent.index < @size(), batch.fits(@width)
+  require parent.index < @size()
   claim if succeeds { result.size == batch.size() }
   claim every index in (old self).size()..@size() { @parents[index] == parent }
 

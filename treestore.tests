@@ -1,3 +1,6 @@
+import sim
+import tasks
+
 test "a state is new only the first time, and keeps its handle" {
   var store = Store.new(4)
   first = store.add([1, 2, 3, 4])
@@ -177,4 +180,19 @@ test "a batch that doesn't fit adds nothing, and repeats don't count against the
 
   added = store.add_batch(start, batch_of([[set(0, 1)], [], [set(0, 1)]]))
   expect added.map(one => one.is_new) == [true, false, false]
+}
+
+test "a change outside the state panics instead of being ignored" {
+  changes: List<Change> = each([set(3, 1)], [set(0, 1), set(3, 1)], [set(9, 1), set(0, 1)])
+  is_batched = each(false, true)
+  sim.allow_panics(1)
+  expect tasks.isolated(() => {
+    var store = Store.new(3)
+    start = store.add([0, 0, 0]).handle
+    if is_batched {
+      store.add_batch(start, batch_of([changes]))[0]
+    } else {
+      store.add_changes(start, changes)
+    }
+  }) fails tasks.StopReport { .. }
 }
