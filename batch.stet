@@ -1,6 +1,6 @@
 // Collects the successors of one state, so that a store can add them together.
 
-import ./differences { Change, append_differences, append_sorted }
+import ./differences { Change, append_sorted }
 
 // Each successor's changes are together in `changes`, in order of position, and `ends` says where
 // they end.
@@ -19,17 +19,8 @@ pub fn Batch.clear(edit self) {
 
 // Appends the successor that these changes make. They can be in any order, and if a position has
 // several, the last one wins.
-pub fn Batch.push_changes(edit self, changes: [Change]) {
+pub fn Batch.push(edit self, changes: [Change]) {
   append_sorted(edit @changes, changes)
-  @ends.push(@changes.size)
-}
-
-// Appends a successor that's given in full. `parent` has to be the values of the state that the
-// batch will be added to, since only the differences are kept.
-pub fn Batch.push_state(edit self, parent: [u32], successor: [u32]) {
-  require parent.size == successor.size
-
-  append_differences(edit @changes, parent, successor)
   @ends.push(@changes.size)
 }
 

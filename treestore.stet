@@ -133,13 +133,44 @@ pub fn Store.add_batch(edit self, parent: Handle, batch: Batch) -> List<Added> f
   @batch_roots.clear()
   for index in 0..batch.size() {
     root = @open.successor_root(edit @parts, batch.changes_of(index))
-    @roots.prefetch(root)
-    @batch_roots.push(root)
+    @queue_root(root)
   }
+
+  @add_batch_roots(parent)
+}
+
+// Like `add_batch`, for successors that are given in full.
+pub fn Store.add_successors(edit self, parent: Handle, states: [List<u32>]) -> List<Added>
+    fails Full {
+  require parent.index < @size()
+  claim if succeeds { result.size == states.size }
+  claim every index in (old self).size()..@size() { @parents[index] == parent }
+
+  @open_state(parent)
+  @batch_roots.clear()
+  for state in states {
+    if state.size != @width { panic("a successor doesn't have the store's width") }
+    @sorted_changes.clear()
+    append_differences(edit @sorted_changes, @open.values, state)
+    root = @open.successor_root(edit @parts, @sorted_changes)
+    @queue_root(root)
+  }
+
+  @add_batch_roots(parent)
+}
+
+// The root's slot loads while the next successor is being worked out.
+inline fn Store.queue_root(edit self, root: Pair) {
+  @roots.prefetch(root)
+  @batch_roots.push(root)
+}
+
+fn Store.add_batch_roots(edit self, parent: Handle) -> List<Added> fails Full {
+  proved require parent.index < @size()
 
   // Failing partway would mark states as visited that the caller was never told were new.
   if not @roots.has_room_for(@batch_roots) { fail Full {} }
-  List.filled_by(batch.size(), index => @add_root(@batch_roots[index], parent))
+  List.filled_by(@batch_roots.size, index => @add_root(@batch_roots[index], parent))
 }
 
 fn Store.open_state(edit self, handle: Handle) { @open.move_to(@parts, @roots.pairs[handle.index]) }

@@ -154,15 +154,14 @@ test "a successor that's refused partway leaves no trace on the next one" {
 
 fn batch_of(successors: [List<Change>]) -> Batch {
   var batch = Batch.new()
-  for changes in successors { batch.push_changes(changes) }
+  for changes in successors { batch.push(changes) }
   batch
 }
 
 test "a state that's in a batch twice is new only the first time" {
   var store = Store.new(3)
   start = store.add([0, 0, 0]).handle
-  var batch = batch_of([[set(2, 1), set(0, 1)], [], [set(1, 1)]])
-  batch.push_state([0, 0, 0], [1, 0, 1])
+  var batch = batch_of([[set(2, 1), set(0, 1)], [], [set(1, 1)], [set(0, 1), set(2, 1)]])
   added = store.add_batch(start, batch)
   expect added.map(one => (Int(one.handle.index), one.is_new))
     == [(1, true), (0, false), (2, true), (1, false)]

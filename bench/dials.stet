@@ -46,7 +46,7 @@ pub fn Dials.search(self, way: Way) -> Store {
     match way {
       :add_batch => {
         batch.clear()
-        for dial in 0..@count { batch.push_changes(@turn(state, dial)) }
+        for dial in 0..@count { batch.push(@turn(state, dial)) }
         _ = store.add_batch(parent, batch)
       }
       :add_changes => for dial in 0..@count { _ = store.add_changes(parent, @turn(state, dial)) }

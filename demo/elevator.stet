@@ -43,7 +43,7 @@ pub fn Controller.is_safe(self, state: [u32]) -> Bool {
 pub fn Controller.push_successors(self, state: [u32], edit batch: Batch) {
   for floor in 0..@floors {
     for light in [@button(0, floor), @call(floor), @button(1, floor)] {
-      if state[light] == 0 { batch.push_changes([Change { position: light, value: 1 }]) }
+      if state[light] == 0 { batch.push([Change { position: light, value: 1 }]) }
     }
   }
 
@@ -51,7 +51,7 @@ pub fn Controller.push_successors(self, state: [u32], edit batch: Batch) {
     @push_tick(state, car, edit batch)
     guard: Field = if @interlock is :trusts_timer { :timer } else { :motor_on }
     if state[@field(car, guard)] == 0 {
-      batch.push_changes([@set(car, :door_open, 1), @set(car, :timer, door_ticks)])
+      batch.push([@set(car, :door_open, 1), @set(car, :timer, door_ticks)])
     }
   }
 }
@@ -66,23 +66,23 @@ fn Controller.push_tick(self, state: [u32], car: Int, edit batch: Batch) {
   is_wanted_ahead = if is_going_up { is_wanted_above } else { is_wanted_below }
 
   if timer > 0 {
-    batch.push_changes([@set(car, :timer, timer - 1)])
+    batch.push([@set(car, :timer, timer - 1)])
   } else if state[@field(car, :motor_on)] == 1 {
     next_floor = if is_going_up { floor + 1 } else { floor - 1 }
-    batch.push_changes([@set(car, :floor, next_floor), @set(car, :motor_on, 0)])
+    batch.push([@set(car, :floor, next_floor), @set(car, :motor_on, 0)])
   } else if state[@field(car, :door_open)] == 1 {
-    batch.push_changes([@set(car, :door_open, 0)])
+    batch.push([@set(car, :door_open, 0)])
   } else if @is_wanted(state, car, floor, floor + 1) {
-    batch.push_changes([
+    batch.push([
       @set(car, :door_open, 1),
       @set(car, :timer, door_ticks),
       Change { position: @button(car, floor), value: 0 },
       Change { position: @call(floor), value: 0 },
     ])
   } else if is_wanted_ahead {
-    batch.push_changes([@set(car, :motor_on, 1), @set(car, :timer, travel_ticks)])
+    batch.push([@set(car, :motor_on, 1), @set(car, :timer, travel_ticks)])
   } else if is_wanted_above or is_wanted_below {
-    batch.push_changes([@set(car, :going_up, if is_going_up { 0 } else { 1 })])
+    batch.push([@set(car, :going_up, if is_going_up { 0 } else { 1 })])
   }
 }
 

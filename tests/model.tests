@@ -36,16 +36,18 @@ fn add_all(
   moves: [List<Change>],
 ) -> List<Added> {
   handle = store.handle_at(parent)
-  var batch = Batch.new()
+  states = moves.map(move => changed(from, move))
   match way {
-    :initial => return moves.map(move => store.add(changed(from, move)))
-    :changes => return moves.map(move => store.add_changes(handle, move))
-    :whole_states => return moves.map(move => store.add_successor(handle, changed(from, move)))
-    :batch_of_changes => for move in moves { batch.push_changes(move) }
-    :batch_of_states => for move in moves { batch.push_state(from, changed(from, move)) }
+    :initial => states.map(state => store.add(state))
+    :changes => moves.map(move => store.add_changes(handle, move))
+    :whole_states => states.map(state => store.add_successor(handle, state))
+    :batch_of_states => store.add_successors(handle, states)
+    :batch_of_changes => {
+      var batch = Batch.new()
+      for move in moves { batch.push(move) }
+      store.add_batch(handle, batch)
+    }
   }
-
-  store.add_batch(handle, batch)
 }
 
 type SmallWidth = Int where 1 <= it <= 70
