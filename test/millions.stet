@@ -1,12 +1,14 @@
-// Searches 4 million states of 1 KB each, and checks every handle and the memory that they take.
+// Checks the built package on millions of states, and on states of a million values.
 
+import treestore { Change, Store }
 import ../bench/dials { Dials }
 
 fn check(holds: Bool, rule: Str) {
   if not holds { panic("it should be that {rule}") }
 }
 
-fn main() {
+// Searches 4 million states of 1 KB each, and checks every handle and the memory that they take.
+fn check_many_states() {
   world = Dials { count: 11, width: 256 }
   var store = world.search(:add_batch), state = world.initial_state()
   check(store.size() == world.state_count(), "every state is new exactly once")
@@ -31,4 +33,26 @@ fn main() {
       check(store.path(handle).size == turns + 1, "a breadth-first path is a shortest one")
     }
   }
+}
+
+// This takes about a second. If each successor revisited its whole tree, it would take hours.
+fn check_wide_states() {
+  width = 1_000_003
+  var store = Store.new(width), state = List.filled_by(width, position => u32(position))
+  var last = store.add(state).handle
+  deadline = Clock.monotonic() + 60s
+  for step in 1..=300_000 {
+    change = Change { position: step * 7919 % width, value: u32(width + step) }
+    state[change.position] = change.value
+    last = store.add_changes(last, [change]).handle
+    check(Clock.monotonic() < deadline, "a successor only revisits the branches that changed")
+  }
+
+  check(store.expand(last) == state and store.find(state) == last, "a wide state comes back whole")
+  check(store.path(last).size == 300_001, "a long path is rebuilt in full")
+}
+
+fn main() {
+  check_many_states()
+  check_wide_states()
 }
