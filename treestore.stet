@@ -238,6 +238,8 @@ pub fn Store.path(self, handle: Handle) -> List<Handle> {
     decreases earliest.index
     invariant path.size > 0 and path[0] == handle and path[path.size - 1] == earliest
     invariant every step in path { step.index < @size() }
+
+    // The path is built backward, so each step so far is followed by its parent.
     invariant every step in 1..path.size { @parent(path[step - 1]) == path[step] }
 
     path.push(parent)
