@@ -15,3 +15,9 @@
    doesn't change that.
 5. Each distinct pair is stored once, and a successor only revisits the branches that changed, so
    nearly identical states cost a few words each.
+
+## Other rules
+- A state has from 1 to 2^30 values.
+- If several changes of one successor set the same position, the last one wins.
+- A batch gives the same handles and answers as adding its successors one by one, unless it fails
+  with `Full`. Then it adds no state, though the new parts that it had stored stay.
