@@ -73,7 +73,8 @@ With 5 floors it visits 103 million states, in 100 seconds and 2.3 GB.
 
 ## Speed
 bench/main.stet searches a space in which each move changes two values. These are its times for each
-successor, including the search's own work, on one core of a virtual AMD EPYC:
+successor, including the search's own work, on one core of a virtual AMD EPYC. When that machine
+was busy, all four took up to 60% longer.
 
 | States | `add_batch` | `add_changes` | `add_successor` | A `Set` of whole states | Bytes a state |
 |-|-|-|-|-|-|
