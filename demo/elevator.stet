@@ -3,7 +3,7 @@
 // A state is the first car's values, a call light for each floor, and then the second car's values.
 // That keeps each car within one half of the state, where it compresses best.
 
-import treestore { Batch, Change }
+import treestore { Change }
 
 pub type Floors = Int where 2 <= it <= 100
 
@@ -39,25 +39,25 @@ pub fn Controller.is_safe(self, state: [u32]) -> Bool {
   true
 }
 
-// Pushes one successor for each thing that can happen next.
-pub fn Controller.push_successors(self, state: [u32], edit batch: Batch) {
+// Calls `visit` with the changes of each thing that can happen next.
+pub fn Controller.each_move<E>(self, state: [u32], visit: fn([Change]) fails E) fails E {
   for floor in 0..@floors {
     for light in [@button(0, floor), @call(floor), @button(1, floor)] {
-      if state[light] == 0 { batch.push([Change { position: light, value: 1 }]) }
+      if state[light] == 0 { visit([Change { position: light, value: 1 }]) }
     }
   }
 
   for car in 0..car_count {
-    @push_tick(state, car, edit batch)
+    @tick(state, car, visit)
     guard: Field = if @interlock is :trusts_timer { :timer } else { :motor_on }
     if state[@field(car, guard)] == 0 {
-      batch.push([@set(car, :door_open, 1), @set(car, :timer, door_ticks)])
+      visit([@set(car, :door_open, 1), @set(car, :timer, door_ticks)])
     }
   }
 }
 
 // What a car does by itself as time passes.
-fn Controller.push_tick(self, state: [u32], car: Int, edit batch: Batch) {
+fn Controller.tick<E>(self, state: [u32], car: Int, visit: fn([Change]) fails E) fails E {
   floor = state[@field(car, :floor)]
   timer = state[@field(car, :timer)]
   is_going_up = state[@field(car, :going_up)] == 1
@@ -66,23 +66,23 @@ fn Controller.push_tick(self, state: [u32], car: Int, edit batch: Batch) {
   is_wanted_ahead = if is_going_up { is_wanted_above } else { is_wanted_below }
 
   if timer > 0 {
-    batch.push([@set(car, :timer, timer - 1)])
+    visit([@set(car, :timer, timer - 1)])
   } else if state[@field(car, :motor_on)] == 1 {
     next_floor = if is_going_up { floor + 1 } else { floor - 1 }
-    batch.push([@set(car, :floor, next_floor), @set(car, :motor_on, 0)])
+    visit([@set(car, :floor, next_floor), @set(car, :motor_on, 0)])
   } else if state[@field(car, :door_open)] == 1 {
-    batch.push([@set(car, :door_open, 0)])
+    visit([@set(car, :door_open, 0)])
   } else if @is_wanted(state, car, floor, floor + 1) {
-    batch.push([
+    visit([
       @set(car, :door_open, 1),
       @set(car, :timer, door_ticks),
       Change { position: @button(car, floor), value: 0 },
       Change { position: @call(floor), value: 0 },
     ])
   } else if is_wanted_ahead {
-    batch.push([@set(car, :motor_on, 1), @set(car, :timer, travel_ticks)])
+    visit([@set(car, :motor_on, 1), @set(car, :timer, travel_ticks)])
   } else if is_wanted_above or is_wanted_below {
-    batch.push([@set(car, :going_up, if is_going_up { 0 } else { 1 })])
+    visit([@set(car, :going_up, if is_going_up { 0 } else { 1 })])
   }
 }
 

@@ -16,7 +16,7 @@ fn search(controller: Controller, edit store: Store) -> Handle? {
     if not controller.is_safe(state) { return handle }
 
     batch.clear()
-    controller.push_successors(state, edit batch)
+    controller.each_move(state, changes => batch.push(changes))
     _ = store.add_batch(handle, batch)
     next += 1
   }
