@@ -4,7 +4,7 @@
 pub data Change { position: Size, value: u32 }
 
 // The number of values that are compared at once.
-const block_size = 16
+pub const block_size = 64
 
 // Appends the changes in order of position. Those of one position keep their order.
 pub inline fn append_sorted(edit out: List<Change>, changes: [Change]) {
@@ -19,23 +19,47 @@ pub inline fn append_sorted(edit out: List<Change>, changes: [Change]) {
 pub simd fn append_differences(edit out: List<Change>, before: [u32], after: [u32]) {
   require before.size == after.size
 
-  var start: Size = 0
-  while start + block_size <= after.size {
-    var differing: u32 = 0
-    for lane in 0..block_size {
-      differing |= if before[start + lane] != after[start + lane] { u32(1) << lane } else { 0 }
-    }
-
+  for start in 0..after.size by block_size {
+    var differing = differing_bits(before, after, start)
     while differing != 0 {
       position = start + differing.trailing_zeros()
       out.push(Change { position, value: after[position] })
       differing &= differing - 1
     }
+  }
+}
 
-    start += block_size
+// Returns a bit for each position of the block at `start`, which is set if its values differ. It's
+// only fast inside a `simd fn`.
+pub inline fn differing_bits(before: [u32], after: [u32], start: Size) -> u64 {
+  require before.size == after.size, start < after.size
+
+  end = min(start + block_size, after.size)
+  var differing: u64 = 0, at = start
+  if after.size < 8 {
+    for position in 0..end {
+      differing |= u64(before[position] != after[position]) << position
+    }
+
+    return differing
   }
 
-  for position in start..after.size {
-    if before[position] != after[position] { out.push(Change { position, value: after[position] }) }
+  while at + 8 < end {
+    differing |= differing_eight(before, after, at) << (at - start)
+    at += 8
   }
+
+  // The last eight may overlap those before them.
+  differing | ((differing_eight(before, after, end - 8) >> (at + 8 - end)) << (at - start))
+}
+
+inline fn differing_eight(before: [u32], after: [u32], start: Size) -> u64 {
+  require before.size == after.size, start + 8 <= after.size
+
+  var differing: u32 = 0
+  for lane in 0..8 {
+    differing |= if before[start + lane] != after[start + lane] { u32(1) << lane } else { 0 }
+  }
+
+  u64(differing)
 }

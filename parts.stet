@@ -82,6 +82,8 @@ fn Parts.expand_part(self, part: u32, edit values: [u32], level: Size) {
   }
 }
 
+pub fn Parts.half_count(self) -> Size { @levels.first()?.pairs.size else 0 }
+
 pub fn Parts.pair_count(self) -> Int { @levels.sum(level => level.pairs.size) }
 
 pub fn Parts.bytes_used(self) -> Int { @levels.sum(level => level.bytes_used()) }

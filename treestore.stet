@@ -8,6 +8,7 @@ import ./differences { append_differences, append_sorted }
 import ./open_state { OpenState }
 import ./pairs { Capacity, Pair, PairTable }
 import ./parts { Parts }
+import ./shortcuts { Shortcuts }
 
 // The number of values in each of a store's states.
 pub type Width = parts.Width
@@ -30,6 +31,13 @@ pub type Batch = batches.Batch
 // `is_new` is true only the first time that a state is added.
 pub data Added { handle: Handle, is_new: Bool }
 
+// Shortcuts unpack all of a parent's values, so for a wider state it's cheaper to climb.
+const max_shortcut_width = 2048
+
+// Shortcuts only pay if states share their halves. They're dropped once the halves outnumber an
+// eighth of the states by this many.
+const spare_halves = 1 << 16
+
 pub type Store {
   pub readonly width: Width,
 
@@ -41,7 +49,8 @@ pub type Store {
   // For each state, the one that it was first reached from. An initial state is its own parent.
   parents: List<Handle> = [],
 
-  // The state that was last expanded or given a successor.
+  // These find most successors. The rest climb the tree from `open`, which holds their parent.
+  shortcuts: Shortcuts = Shortcuts.off(),
   open: OpenState,
 
   // Scratch space, which is only kept to save allocating it in each call.
@@ -49,8 +58,8 @@ pub type Store {
   batch_roots: List<Pair> = [],
 }
   // No state has a later one as its parent, so a path can't go around in a circle.
-  claim @parents.size == @roots.pairs.size
-  claim every index, parent in @parents { parent.index <= index }
+  tested claim @parents.size == @roots.pairs.size
+  tested claim every index, parent in @parents { parent.index <= index }
 
   // Nothing changes a state's root, or where it was first reached from.
   claim every pub method {
@@ -83,9 +92,14 @@ pub fn Store.handle_at(self, index: Int) -> Handle {
 // Adds an initial state, which is one that a path can start at.
 pub fn Store.add(edit self, state: [u32]) -> Added fails Full {
   require state.size == @width
-  claim if succeeds { @has_recorded(old self, result, none) } else { @size() == (old self).size() }
+  tested claim if succeeds {
+    @has_recorded(old self, result, none)
+  } else {
+    @size() == (old self).size()
+  }
 
   root = @parts.intern(state)
+  if @size() == 0 and 4 <= @width <= max_shortcut_width { @shortcuts = Shortcuts.new(state) }
   @add_root(root, none)
 }
 
@@ -93,46 +107,39 @@ pub fn Store.add(edit self, state: [u32]) -> Added fails Full {
 // branches that changed.
 pub fn Store.add_successor(edit self, parent: Handle, state: [u32]) -> Added fails Full {
   require parent.index < @size(), state.size == @width
-  claim if succeeds {
+  tested claim if succeeds {
     @has_recorded(old self, result, parent)
   } else {
     @size() == (old self).size()
   }
 
-  @open_state(parent)
-  @sorted_changes.clear()
-  append_differences(edit @sorted_changes, @open.values, state)
-  @add_sorted_changes(parent)
+  @add_root(@root_of_successor(parent, state), parent)
 }
 
 // Adds the successor of `parent` that these changes make, without reading the rest of the state.
 // They can be in any order, and if a position has several, the last one wins. It panics if a
 // position is outside the state.
-pub fn Store.add_changes(edit self, parent: Handle, changes: [Change]) -> Added fails Full {
+pub inline fn Store.add_changes(edit self, parent: Handle, changes: [Change]) -> Added fails Full {
   require parent.index < @size()
-  claim if succeeds {
+  tested claim if succeeds {
     @has_recorded(old self, result, parent)
   } else {
     @size() == (old self).size()
   }
 
-  @open_state(parent)
-  @sorted_changes.clear()
-  append_sorted(edit @sorted_changes, changes)
-  @add_sorted_changes(parent)
+  @add_root(@root_after(parent, changes), parent)
 }
 
 // Adds the batch's successors of `parent`, and returns what adding them one by one would have. In a
 // large store this is faster, since their lookups wait for memory at the same time.
 pub fn Store.add_batch(edit self, parent: Handle, batch: Batch) -> List<Added> fails Full {
   require parent.index < @size()
-  claim if succeeds { result.size == batch.size() }
-  claim every index in (old self).size()..@size() { @parents[index] == parent }
+  tested claim if succeeds { result.size == batch.size() }
+  tested claim every index in (old self).size()..@size() { @parents[index] == parent }
 
-  @open_state(parent)
   @batch_roots.clear()
   for index in 0..batch.size() {
-    root = @open.successor_root(edit @parts, batch.changes_of(index))
+    root = @root_after(parent, batch.changes_of(index))
     @queue_root(root)
   }
 
@@ -143,16 +150,13 @@ pub fn Store.add_batch(edit self, parent: Handle, batch: Batch) -> List<Added> f
 pub fn Store.add_successors(edit self, parent: Handle, states: [List<u32>]) -> List<Added>
     fails Full {
   require parent.index < @size()
-  claim if succeeds { result.size == states.size }
-  claim every index in (old self).size()..@size() { @parents[index] == parent }
+  tested claim if succeeds { result.size == states.size }
+  tested claim every index in (old self).size()..@size() { @parents[index] == parent }
 
-  @open_state(parent)
   @batch_roots.clear()
   for state in states {
     if state.size != @width { panic("a successor doesn't have the store's width") }
-    @sorted_changes.clear()
-    append_differences(edit @sorted_changes, @open.values, state)
-    root = @open.successor_root(edit @parts, @sorted_changes)
+    root = @root_of_successor(parent, state)
     @queue_root(root)
   }
 
@@ -166,25 +170,75 @@ inline fn Store.queue_root(edit self, root: Pair) {
 }
 
 fn Store.add_batch_roots(edit self, parent: Handle) -> List<Added> fails Full {
-  proved require parent.index < @size()
+  require parent.index < @size()
 
   // Failing partway would mark states as visited that the caller was never told were new.
   if not @roots.has_room_for(@batch_roots) { fail Full {} }
   List.filled_by(@batch_roots.size, index => @add_root(@batch_roots[index], parent))
 }
 
+// Returns the root of a successor, and stores its parts that are new.
+inline fn Store.root_after(edit self, parent: Handle, changes: [Change]) -> Pair fails Full {
+  if @has_shortcuts_from(parent) and @shortcuts.root_after(changes) is some(root) { return root }
+  @climb_changes(parent, changes)
+}
+
+inline fn Store.root_of_successor(edit self, parent: Handle, state: [u32]) -> Pair fails Full {
+  if @has_shortcuts_from(parent) and @shortcuts.root_of_successor(state) is some(root) {
+    return root
+  }
+
+  @climb_differences(parent, state)
+}
+
+// Opens `parent` in the shortcuts, unless they're off.
+inline fn Store.has_shortcuts_from(edit self, parent: Handle) -> Bool {
+  @shortcuts.is_open(parent.index) or (@shortcuts.is_on and @open_shortcuts(parent))
+}
+
+fn Store.open_shortcuts(edit self, parent: Handle) -> Bool {
+  root = @roots.pairs[parent.index]
+  if @shortcuts.open(parent.index, root) { return true }
+
+  @open_state(parent)
+  @drop_unhelpful_shortcuts()
+  if @shortcuts.is_on { @shortcuts.learn_state(root, @open.values) }
+  @shortcuts.open(parent.index, root)
+}
+
+fn Store.drop_unhelpful_shortcuts(edit self) {
+  if @parts.half_count() > @size() / 8 + spare_halves { @shortcuts = Shortcuts.off() }
+}
+
 fn Store.open_state(edit self, handle: Handle) { @open.move_to(@parts, @roots.pairs[handle.index]) }
 
-// `parent` has to be the open state.
-fn Store.add_sorted_changes(edit self, parent: Handle) -> Added fails Full {
-  proved require parent.index < @size()
+fn Store.climb_changes(edit self, parent: Handle, changes: [Change]) -> Pair fails Full {
+  @open_state(parent)
+  @sorted_changes.clear()
+  append_sorted(edit @sorted_changes, changes)
+  @climb_sorted_changes(parent)
+}
 
+fn Store.climb_differences(edit self, parent: Handle, state: [u32]) -> Pair fails Full {
+  @open_state(parent)
+  @sorted_changes.clear()
+  append_differences(edit @sorted_changes, @open.values, state)
+  @climb_sorted_changes(parent)
+}
+
+// `parent` has to be the open state.
+fn Store.climb_sorted_changes(edit self, parent: Handle) -> Pair fails Full {
   root = @open.successor_root(edit @parts, @sorted_changes)
-  @add_root(root, parent)
+  if @shortcuts.is_open(parent.index) {
+    @shortcuts.learn(root, @sorted_changes)
+    @drop_unhelpful_shortcuts()
+  }
+
+  root
 }
 
 inline fn Store.add_root(edit self, root: Pair, parent: Handle?) -> Added fails Full {
-  proved require if parent is some(known) { known.index < @size() }
+  require if parent is some(known) { known.index < @size() }
 
   next_index = @size()
   handle = Handle { index: @roots.intern(root) }
@@ -209,11 +263,12 @@ pub fn Store.expand(self, handle: Handle) -> List<u32> {
   state
 }
 
-// Like `expand`, but for a search's inner loop. It doesn't allocate, and only looks up the parts
-// that differ from those of the last state that it expanded or that was given a successor.
+// Like `expand`, but for a search's inner loop. It reuses the caller's list, and seldom has to
+// walk the state's tree.
 pub fn Store.expand_into(edit self, handle: Handle, edit state: [u32]) {
   require handle.index < @size(), state.size == @width
 
+  if @has_shortcuts_from(handle) { return state.copy_from(@shortcuts.values) }
   @open_state(handle)
   state.copy_from(@open.values)
 }
@@ -230,8 +285,8 @@ pub fn Store.parent(self, handle: Handle) -> Handle? {
 pub fn Store.path(self, handle: Handle) -> List<Handle> {
   require handle.index < @size()
   claim terminates
-  claim result.size > 0 and @parent(result[0]) is none and result[result.size - 1] == handle
-  claim every step in 1..result.size { @parent(result[step]) == result[step - 1] }
+  tested claim result.size > 0 and @parent(result[0]) is none and result[result.size - 1] == handle
+  tested claim every step in 1..result.size { @parent(result[step]) == result[step - 1] }
 
   var path: List<Handle> = [handle], earliest = handle
   while @parent(earliest) is some(parent) {
@@ -255,7 +310,7 @@ pub fn Store.pair_count(self) -> Int { @size() + @parts.pair_count() }
 
 // The bytes that the tables take. It leaves out room that lists have reserved but not yet touched.
 pub fn Store.bytes_used(self) -> Int {
-  @roots.bytes_used() + @parts.bytes_used() + 4 * @parents.size
+  @roots.bytes_used() + @parts.bytes_used() + @shortcuts.bytes_used() + 4 * @parents.size
 }
 
 // Whether a call that returned `added` numbered its state properly. A new state gets a handle that

@@ -195,3 +195,38 @@ test "a change outside the state panics instead of being ignored" {
     }
   }) fails tasks.StopReport { .. }
 }
+
+test "a successor takes a shortcut once both of its halves are known" {
+  var store = Store.new(6)
+  start = store.add([1, 2, 3, 4, 5, 6]).handle
+
+  // The first round widens the fields, which forgets what was known.
+  for _ in 0..2 {
+    _ = store.add_changes(start, [set(0, 9)])
+    _ = store.add_changes(start, [set(5, 9)])
+  }
+
+  root = store.shortcuts.root_after([set(5, 9), set(0, 9)])
+  expect root is not none and root == store.parts.find([9, 2, 3, 4, 5, 9])
+  expect store.shortcuts.root_of_successor([9, 2, 3, 4, 5, 9]) == root
+  expect store.add_changes(start, [set(5, 9), set(0, 9)]).is_new
+}
+
+test "a store carries on without shortcuts once its values are too large to pack" {
+  var store = Store.new(10), state = List.filled(10, u32(0)), expanded = copy state
+  var last = store.add(state).handle
+  for position in 0..5 {
+    expect store.shortcuts.is_on == (position < 4)
+    state[position] = u32.max_value()
+    last = store.add_successor(last, state).handle
+    store.expand_into(last, edit expanded)
+    expect expanded == state and store.find(state) == last
+  }
+}
+
+test "a store drops its shortcuts if its states don't share halves" {
+  var store = Store.new(4), last = store.add([0, 0, 0, 0]).handle
+  for n in 1..100_000 { last = store.add_changes(last, [set(0, u32(n))]).handle }
+  expect not store.shortcuts.is_on
+  expect store.size() == 100_000 and store.expand(last) == [99_999, 0, 0, 0]
+}

@@ -21,9 +21,23 @@ fn changed(state: [u32], changes: [Change]) -> List<u32> {
 // With so few values, states often repeat, and the small ones are also the ids of parts.
 const values: List<u32> = [0, 1, 2, 0xffff_ffff]
 
-fn random_changes(edit rng: random.Rng, width: Int) -> List<Change> {
+// A store packs small values, and has to notice when they stop being small.
+type Values = small | rarely_large | often_large
+
+fn random_value(edit rng: random.Rng, kind: Values) -> u32 {
+  match kind {
+    :small => values[rng.below(3)]
+    :rarely_large => values[if rng.chance(0.02) { 3 } else { rng.below(2) }]
+    :often_large => values[rng.below(4)]
+  }
+}
+
+fn random_changes(edit rng: random.Rng, width: Int, kind: Values) -> List<Change> {
   count = if rng.chance(0.1) { rng.below(2 * width) } else { rng.below(4) }
-  List.filled_by(count, _ => Change { position: rng.below(width), value: values[rng.below(4)] })
+  List.filled_by(count, _ => Change {
+    position: rng.below(width),
+    value: random_value(edit rng, kind),
+  })
 }
 
 type Way = initial | changes | whole_states | batch_of_changes | batch_of_states
@@ -54,6 +68,7 @@ type SmallWidth = Int where 1 <= it <= 70
 
 test "a store agrees with a plain list, however its states are added" (
   width: SmallWidth,
+  kind: Values,
   seed: u64,
 ) {
   var rng = random.new(seed), store = Store.new(width), model = Model {}
@@ -64,7 +79,7 @@ test "a store agrees with a plain list, however its states are added" (
     way = Way.all[rng.below(Way.all.size)]
     parent = rng.below(model.visits.size)
     from = copy model.visits[parent]
-    moves = List.filled_by(rng.below(5), _ => random_changes(edit rng, width))
+    moves = List.filled_by(rng.below(5), _ => random_changes(edit rng, width, kind))
     path: [Int] = if way is :initial { [] } else { from.path }
     expected = moves.map(move => model.add(changed(from.state, move), path))
     added = add_all(edit store, way, parent, from.state, moves)
@@ -74,7 +89,7 @@ test "a store agrees with a plain list, however its states are added" (
     store.expand_into(store.handle_at(other), edit state)
     expect state == model.visits[other].state
 
-    nearby = changed(state, random_changes(edit rng, width))
+    nearby = changed(state, random_changes(edit rng, width, kind))
     expect store.find(nearby).map(handle => Int(handle.index))
       == model.visits.find_where(visit => visit.state == nearby)
   }
