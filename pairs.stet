@@ -4,7 +4,7 @@
 // A slot holds a 32-bit id, so there are at most 2^32 slots, and a quarter of them stay empty.
 pub const max_pairs = 3 << 30
 
-const min_slots = 64
+pub const min_slots = 64
 
 // A table of up to this many slots (256 KB) is kept sparse. It's then cheap to make the first probe
 // nearly always the last, which the processor can predict.
@@ -39,8 +39,10 @@ pub inline fn Pair.swapped_if(self, should_swap: Bool) -> Pair {
   Pair { bits: @bits.rotate_left(32 * Int(should_swap)) }
 }
 
+pub inline fn Pair.masked(self, mask: u64) -> Pair { Pair { bits: @bits & mask } }
+
 // Ids are small consecutive numbers, which a single multiplication would leave in regular patterns.
-inline fn Pair.hash(self) -> u32 {
+pub inline fn Pair.hash(self) -> u32 {
   golden_ratio: u64 = 0x9e37_79b9_7f4a_7c15
   mixed = @bits *% golden_ratio
   u32(((mixed ^ (mixed >> 32)) *% golden_ratio) >> 32)
@@ -83,14 +85,8 @@ pub inline fn PairTable.intern(edit self, pair: Pair) -> u32 fails Full {
   }
 }
 
-// Whether all of these pairs could be interned.
-pub fn PairTable.has_room_for(self, wanted: [Pair]) -> Bool {
-  room = @capacity - @pairs.size
-  wanted.size <= room or Set.of(wanted.filter(pair => @find(pair) is none)).size <= room
-}
-
 // Starts loading the slot that a search for this pair will read first.
-pub inline fn PairTable.prefetch(self, pair: Pair) { @slots.prefetch(pair.hash() & @mask()) }
+inline fn PairTable.prefetch(self, pair: Pair) { @slots.prefetch(pair.hash() & @mask()) }
 
 // The bytes that the pairs and the slots take.
 pub fn PairTable.bytes_used(self) -> Int { 8 * @pairs.size + 4 * @slots.size }
@@ -121,10 +117,10 @@ fn PairTable.insert(edit self, pair: Pair, at: u32) -> u32 fails Full {
   id
 }
 
-inline fn filled_slot(id: u32, hash: u32, mask: u32) -> u32 { (hash & ~mask) | (id + 1) }
+pub inline fn filled_slot(id: u32, hash: u32, mask: u32) -> u32 { (hash & ~mask) | (id + 1) }
 
 // The most pairs that this many slots may hold.
-fn max_load(slot_count: Size) -> Int {
+pub fn max_load(slot_count: Size) -> Int {
   if slot_count <= max_sparse_slots { slot_count / 8 } else { slot_count / 4 * 3 }
 }
 

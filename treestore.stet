@@ -6,7 +6,8 @@ pub module
 import ./batch as batches
 import ./differences { append_differences, append_sorted }
 import ./open_state { OpenState }
-import ./pairs { Capacity, Pair, PairTable }
+import ./pairs { Capacity, Pair }
+import ./roots { RootTable }
 import ./parts { Parts }
 import ./shortcuts { Shortcuts }
 
@@ -43,7 +44,7 @@ pub type Store {
 
   // Only whole states are here, and a state's id is its handle. If parts shared this table, a state
   // could be mistaken for a visited one because the same pair had been a part of another.
-  roots: PairTable,
+  roots: RootTable,
   parts: Parts,
 
   // For each state, the one that it was first reached from. An initial state is its own parent.
@@ -58,12 +59,12 @@ pub type Store {
   batch_roots: List<Pair> = [],
 }
   // No state has a later one as its parent, so a path can't go around in a circle.
-  tested claim @parents.size == @roots.pairs.size
+  tested claim @parents.size == @roots.size()
   tested claim every index, parent in @parents { parent.index <= index }
 
   // Nothing changes a state's root, or where it was first reached from.
   claim every pub method {
-    @roots.pairs.starts_with(old @roots.pairs) and @parents.starts_with(old @parents)
+    @roots.extends(old @roots) and @parents.starts_with(old @parents)
   }
 
 pub fn Store.new(width: Width) -> Store { Store.with_capacity(width, pairs.max_pairs) }
@@ -72,14 +73,14 @@ pub fn Store.new(width: Width) -> Store { Store.with_capacity(width, pairs.max_p
 fn Store.with_capacity(width: Width, capacity: Capacity) -> Store {
   Store {
     width,
-    roots: PairTable.new(capacity),
+    roots: RootTable.new(capacity),
     parts: Parts.new(width, capacity),
     open: OpenState.new(width),
   }
 }
 
 // The number of distinct states.
-pub fn Store.size(self) -> Size { @roots.pairs.size }
+pub fn Store.size(self) -> Size { @roots.size() }
 
 // Returns the handle of the state that was added after `index` others. Counting up until `size()`
 // visits the states breadth first, with no need for a queue.
@@ -197,7 +198,7 @@ inline fn Store.has_shortcuts_from(edit self, parent: Handle) -> Bool {
 }
 
 fn Store.open_shortcuts(edit self, parent: Handle) -> Bool {
-  root = @roots.pairs[parent.index]
+  root = @roots.pair(parent.index)
   if @shortcuts.open(parent.index, root) { return true }
 
   @open_state(parent)
@@ -210,7 +211,7 @@ fn Store.drop_unhelpful_shortcuts(edit self) {
   if @parts.half_count() > @size() / 8 + spare_halves { @shortcuts = Shortcuts.off() }
 }
 
-fn Store.open_state(edit self, handle: Handle) { @open.move_to(@parts, @roots.pairs[handle.index]) }
+fn Store.open_state(edit self, handle: Handle) { @open.move_to(@parts, @roots.pair(handle.index)) }
 
 fn Store.climb_changes(edit self, parent: Handle, changes: [Change]) -> Pair fails Full {
   @open_state(parent)
@@ -259,7 +260,7 @@ pub fn Store.expand(self, handle: Handle) -> List<u32> {
   require handle.index < @size()
 
   var state = List.filled(@width, u32(0))
-  @parts.expand(@roots.pairs[handle.index], edit state)
+  @parts.expand(@roots.pair(handle.index), edit state)
   state
 }
 

@@ -1,0 +1,187 @@
+// A flat hash table of whole states, each of which is the pair of its halves' numbers. It numbers
+// the pairs in the order that they arrive.
+//
+// This table is far too large for the cache, so it's laid out to make a search wait for memory as
+// seldom as it can. Halves are numbered as they're met, so a search tends to look up runs of pairs
+// that have one half in common, and nearby numbers for the other. Such pairs are hashed together,
+// as a tile, and get neighboring slots.
+
+import ./pairs { Capacity, Full, Pair, filled_slot, max_load, min_slots }
+
+// The number of pairs in a tile.
+const tile_size = 16
+
+// How many of the newest pairs are looked at to choose the tiles.
+const sample_size = 4096
+
+// A table of up to this many slots (256 KB) stays in the cache without tiles.
+const max_untiled_slots = 1 << 16
+
+// How many pairs ahead a rebuild asks for the slot that it will need.
+const prefetch_distance = 32
+
+// Most searches have so few halves that their numbers fit in 16 bits.
+data ShortPair { left: u16, right: u16 }
+
+// Which pairs are hashed together. A probe steps by `stride`, which takes it past the rest of its
+// tile. That's odd, so it reaches every slot in the end.
+table Tiling  | bits: u64             | stride: u32 {
+  untiled     | 0                     | 1
+  along_left  | tile_size - 1         | tile_size + 1
+  along_right | (tile_size - 1) << 32 | tile_size + 1
+}
+
+// A pair's id is its index in `short_pairs` followed by `long_pairs`, which has all the pairs from
+// the first that wasn't short. The slots are filled as a PairTable's are.
+pub type RootTable {
+  capacity: Capacity,
+  short_pairs: List<ShortPair> = [],
+  long_pairs: List<Pair> = [],
+  slots: List<u32> = List.filled(min_slots, u32(0)),
+  mask: u32 = min_slots - 1,
+  tile_bits: u64 = 0,
+  stride: u32 = 1,
+}
+
+// Where a search ended: at the pair, or at the empty slot where it would go.
+type Probe = found(u32) | vacant(u32)
+
+pub fn RootTable.new(capacity: Capacity) -> RootTable { RootTable { capacity } }
+
+pub inline fn RootTable.size(self) -> Size { @short_pairs.size + @long_pairs.size }
+
+pub inline fn RootTable.pair(self, id: Int) -> Pair {
+  require 0 <= id < @size()
+
+  if @short_pairs.get(id) is some(short) {
+    Pair(short.left, short.right)
+  } else {
+    @long_pairs[id - @short_pairs.size]
+  }
+}
+
+// Whether every pair of `earlier` has the same id here.
+pub spec fn RootTable.extends(self, earlier: RootTable) -> Bool {
+  @size() >= earlier.size() and every id in 0..earlier.size() { @pair(id) == earlier.pair(id) }
+}
+
+// Returns the pair's id, if it has one.
+pub fn RootTable.find(self, pair: Pair) -> u32? {
+  if @probe(pair, @hash(pair)) is :found(id) { id } else { none }
+}
+
+// Returns the pair's id, and gives it the next one if it's new.
+pub inline fn RootTable.intern(edit self, pair: Pair) -> u32 fails Full {
+  hash = @hash(pair)
+  id = @id_in_slot(hash & @mask, hash)
+  if @short_pairs.get(id) is some(short)
+      and short.left == pair.left()
+      and short.right == pair.right() {
+    return id
+  }
+
+  @intern_by_probing(pair, hash)
+}
+
+fn RootTable.intern_by_probing(edit self, pair: Pair, hash: u32) -> u32 fails Full {
+  match @probe(pair, hash) {
+    :found(id) => id
+    :vacant(at) => @insert(pair, hash, at)
+  }
+}
+
+// Whether all of these pairs could be interned.
+pub inline fn RootTable.has_room_for(self, wanted: [Pair]) -> Bool {
+  room = @capacity - @size()
+  wanted.size <= room or @count_new(wanted) <= room
+}
+
+fn RootTable.count_new(self, pairs: [Pair]) -> Size {
+  Set.of(pairs.filter(pair => @find(pair) is none)).size
+}
+
+// Starts loading the slot that a search for this pair will read first.
+pub inline fn RootTable.prefetch(self, pair: Pair) { @slots.prefetch(@hash(pair) & @mask) }
+
+// The bytes that the pairs and the slots take.
+pub fn RootTable.bytes_used(self) -> Int {
+  4 * @short_pairs.size + 8 * @long_pairs.size + 4 * @slots.size
+}
+
+// The hashes of one tile's pairs only differ in their lowest bits.
+inline fn RootTable.hash(self, pair: Pair) -> u32 {
+  within_tile = pair.masked(@tile_bits)
+  pair.masked(~@tile_bits).hash() ^ within_tile.left() ^ within_tile.right()
+}
+
+// If the slot is empty or has another tag, the result is too large to be an id.
+inline fn RootTable.id_in_slot(self, at: u32, hash: u32) -> u32 {
+  (@slots[at] ^ (hash & ~@mask)) -% 1
+}
+
+inline fn RootTable.probe(self, pair: Pair, hash: u32) -> Probe {
+  var at = hash & @mask
+  while @slots[at] != 0 {
+    id = @id_in_slot(at, hash)
+    if id < @size() and @pair(id) == pair { return :found(id) }
+    at = (at +% @stride) & @mask
+  }
+
+  :vacant(at)
+}
+
+// A search mostly meets recent states again, so the new pair takes its first slot. The one that it
+// displaces is still found, since every slot from there to `vacant` is full.
+inline fn RootTable.insert(edit self, pair: Pair, hash: u32, vacant: u32) -> u32 fails Full {
+  if @size() >= @capacity { fail Full {} }
+
+  id = u32(@size())
+  if @long_pairs.is_empty()
+      and u16.of(pair.left()) is some(left)
+      and u16.of(pair.right()) is some(right) {
+    @short_pairs.push(ShortPair { left, right })
+  } else {
+    @long_pairs.push(pair)
+  }
+
+  @slots[vacant] = @slots[hash & @mask]
+  @slots[hash & @mask] = filled_slot(id, hash, @mask)
+  if @size() > max_load(@slots.size) { @grow() }
+  id
+}
+
+fn RootTable.grow(edit self) {
+  slot_count = 2 * @slots.size
+  if slot_count > max_untiled_slots {
+    tiling = @best_tiling()
+    (@tile_bits, @stride) = (tiling.bits, tiling.stride)
+  }
+
+  // The old slots aren't needed, and freeing them first lowers the peak memory.
+  @slots = []
+  @slots = List.filled(slot_count, u32(0))
+  @mask = u32(slot_count - 1)
+
+  // The newest pairs go in first, so that they get their first slots.
+  for id in reverse 0..@size() {
+    if id >= prefetch_distance { @prefetch(@pair(id - prefetch_distance)) }
+    hash = @hash(@pair(id))
+    var at = hash & @mask
+    while @slots[at] != 0 { at = (at +% @stride) & @mask }
+    @slots[at] = filled_slot(u32(id), hash, @mask)
+  }
+}
+
+// Chooses the tiles that gather the newest pairs best. With tiles each probe reads another cache
+// line, so they have to gather a good part of the pairs to be worth it.
+fn RootTable.best_tiling(self) -> Tiling {
+  count = min(@size(), sample_size)
+  sample = List.filled_by(count, back => @pair(@size() - 1 - back))
+  var best: Tiling = :untiled, fewest_tiles = count * 3 / 4
+  for tiling in [Tiling.along_left, Tiling.along_right] {
+    tiles = Set.of(sample.map(pair => pair.masked(~tiling.bits))).size
+    if tiles < fewest_tiles { (best, fewest_tiles) = (tiling, tiles) }
+  }
+
+  best
+}

@@ -1,0 +1,83 @@
+import ./pairs { max_pairs }
+
+// With so few values, generated pairs often repeat, and some are only just too long to be short.
+table Side | value: u32 {
+  zero     | 0
+  one      | 1
+  longest  | 0xffff
+  too_long | 0x1_0000
+  all_bits | 0xffff_ffff
+}
+
+test "a table numbers pairs as a list without repeats would" (sides: List<(Side, Side)>) {
+  var interned = RootTable.new(max_pairs), model = List<Pair>()
+  for (left, right) in sides {
+    pair = Pair(left.value, right.value)
+    expect interned.find(pair).map(id => Int(id)) == model.find(pair)
+    model.push_unique(pair)
+    expect model.find(pair) == Int(interned.intern(pair))
+  }
+
+  expect List.filled_by(interned.size(), id => interned.pair(id)) == model
+}
+
+// Returns the nth of a series of pairs that suits this tiling.
+fn pair_for(tiling: Tiling, n: Int) -> Pair {
+  match tiling {
+    :untiled => Pair(u32(n), u32(n))
+    :along_left => Pair(u32(n % 300), u32(n / 300))
+    :along_right => Pair(u32(n / 300), u32(n % 300))
+  }
+}
+
+test "a growing table chooses the tiles that suit its pairs, and keeps their ids" {
+  tiling = each(Tiling.all)
+  var interned = RootTable.new(max_pairs)
+  for n in 0..100_000 { expect interned.intern(pair_for(tiling, n)) == n }
+  expect interned.tile_bits == tiling.bits
+  for n in 0..100_000 { expect interned.intern(pair_for(tiling, n)) == n }
+  expect interned.find(pair_for(tiling, 100_000)) is none
+}
+
+test "ids survive a change of tiles" {
+  var interned = RootTable.new(max_pairs)
+  pairs = List.filled_by(110_000, n => {
+    if n < 20_000 { pair_for(:along_left, n) } else { pair_for(:along_right, 100_000 + n) }
+  })
+
+  for id, pair in pairs {
+    expect interned.intern(pair) == id
+    if id == 20_000 { expect interned.tile_bits == Tiling.along_left.bits }
+  }
+
+  expect interned.tile_bits == Tiling.along_right.bits
+  for id, pair in pairs { expect interned.find(pair) == u32(id) }
+}
+
+// These all start at the last place of a tile, so the probes have to leave that place.
+test "pairs that crowd one place of their tiles all fit" {
+  var interned = RootTable.new(max_pairs)
+  for n in 0..10_000 { _ = interned.intern(pair_for(:along_right, n)) }
+  crowd = List
+    .filled_by(20_000 * tile_size, n => Pair(u32(1000 + n % 1000), u32(n / 1000)))
+    .filter(pair => interned.hash(pair) % tile_size == tile_size - 1)
+  for at, pair in crowd { expect interned.intern(pair) == 10_000 + at }
+  expect crowd.size > interned.slots.size / tile_size
+  for at, pair in crowd { expect interned.find(pair) == u32(10_000 + at) }
+}
+
+test "pairs with the same hash are told apart" {
+  a = Pair(13, 1564)
+  b = Pair(14, 912)
+  var interned = RootTable.new(max_pairs)
+  expect interned.hash(a) == interned.hash(b)
+  expect interned.intern(a) == 0 and interned.find(b) is none
+  expect interned.intern(b) == 1 and interned.intern(a) == 0 and interned.find(b) == 1
+}
+
+test "a full table refuses a new pair, and still finds its old ones" {
+  var interned = RootTable.new(1)
+  expect interned.intern(Pair(1, 2)) == 0
+  expect interned.intern(Pair(2, 1)) fails Full {}
+  expect interned.intern(Pair(1, 2)) == 0 and interned.find(Pair(2, 1)) is none
+}
