@@ -5,11 +5,8 @@
 // nodes 2n and 2n + 1. A leaf is a node with a single value.
 
 import ./differences { Change }
-import ./pairs { Full, Pair }
+import ./pairs { Full, Pair, no_id }
 import ./parts { Parts, Width, left_size }
-
-// No pair has this id, since a table's capacity is smaller.
-const no_part: u32 = 0xffff_ffff
 
 // The positions that a node covers.
 data Span { start: u32 = 0, end: u32 = 0 }
@@ -43,7 +40,7 @@ pub fn OpenState.new(width: Width) -> OpenState {
 
   OpenState {
     values: List.filled(width, u32(0)),
-    numbers: spans.map(span => if span.size() > 1 { no_part } else { 0 }),
+    numbers: spans.map(span => if span.size() > 1 { no_id } else { 0 }),
     spans,
     leaves,
     queue: List.filled(node_count, u32(0)),

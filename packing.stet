@@ -4,7 +4,7 @@
 // which it differs from the first state's value at that position, in a field that's just wide
 // enough for the values seen so far. A position that has never changed takes no bits at all.
 
-import ./differences { Change, block_size, differing_bits }
+import ./differences { Change, each_difference }
 import ./parts { left_size }
 
 // The packed values of one half of a state.
@@ -120,16 +120,7 @@ pub inline fn Packing.apply_differences(
 ) -> Bool {
   require before.size == after.size
 
-  for start in 0..after.size by block_size {
-    var differing = differing_bits(before, after, start)
-    while differing != 0 {
-      position = start + differing.trailing_zeros()
-      if not @set(edit packed, position, after[position]) { return false }
-      differing &= differing - 1
-    }
-  }
-
-  true
+  each_difference(before, after, change => @set(edit packed, change.position, change.value))
 }
 
 inline fn Packing.set(self, edit packed: Packed, position: Int, value: u32) -> Bool {
@@ -155,11 +146,20 @@ pub inline fn Packing.unpack(self, packed: Packed, edit values: [u32]) {
     return values.copy_from(@blocks[0].values(lanes)[..values.size])
   }
 
-  for index, block in @blocks {
-    row = block.values(lanes)
-    edit out = values[min(8 * index, values.size - 8)..][..8]
-    for at in 0..8 { out[at] = row[at] }
+  for index, block in @blocks[..values.size / 8] {
+    block.write(lanes, edit values[8 * index..][..8])
   }
+
+  if values.size % 8 > 0 {
+    @blocks[values.size / 8].write(lanes, edit values[values.size - 8..])
+  }
+}
+
+inline fn Block.write(self, lanes: [u32; 8], edit values: [u32]) {
+  require values.size == 8
+
+  row = @values(lanes)
+  for at in 0..8 { values[at] = row[at] }
 }
 
 // Each lane and shift is already in range. The masks tell the compiler so.

@@ -16,7 +16,7 @@ test "a packed state unpacks to the first state with its changes made" (
   first = List.filled_by(width, position => first_value +% u32(position))
   changes = flips.first_items(8).map(((pick, bits, shift)) => {
     position = Int(pick) % width
-    Change { position, value: first[position] ^ (bits >> Int(shift % 32)) }
+    Change { position, value: first[position] ^ (~bits >> Int(shift % 32)) }
   })
 
   var packing = Packing.new(first), state = copy first, packed = zero(), from_differences = zero()

@@ -4,6 +4,9 @@
 // A slot holds a 32-bit id, so there are at most 2^32 slots, and a quarter of them stay empty.
 pub const max_pairs = 3 << 30
 
+// No pair has this id, since a table's capacity is smaller.
+pub const no_id: u32 = 0xffff_ffff
+
 pub const min_slots = 64
 
 // A table of up to this many slots (256 KB) is kept sparse. It's then cheap to make the first probe
@@ -41,11 +44,11 @@ pub inline fn Pair.swapped_if(self, should_swap: Bool) -> Pair {
 
 pub inline fn Pair.masked(self, mask: u64) -> Pair { Pair { bits: @bits & mask } }
 
-// Ids are small consecutive numbers, which a single multiplication would leave in regular patterns.
+// Ids are small consecutive numbers, which either half of the product would leave in regular
+// patterns.
 pub inline fn Pair.hash(self) -> u32 {
   golden_ratio: u64 = 0x9e37_79b9_7f4a_7c15
-  mixed = @bits *% golden_ratio
-  u32(((mixed ^ (mixed >> 32)) *% golden_ratio) >> 32)
+  u32.wrap((@bits *% golden_ratio) ^ @bits.mul_high(golden_ratio))
 }
 
 // A pair's id is its index in `pairs`, so ids survive when the slots are rebuilt.

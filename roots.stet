@@ -9,7 +9,7 @@
 import ./pairs { Capacity, Full, Pair, filled_slot, max_load, min_slots }
 
 // The number of pairs in a tile.
-const tile_size = 16
+const tile_size = 256
 
 // How many of the newest pairs are looked at to choose the tiles.
 const sample_size = 4096
@@ -20,15 +20,19 @@ const max_untiled_slots = 1 << 16
 // How many pairs ahead a rebuild asks for the slot that it will need.
 const prefetch_distance = 32
 
+// How far ahead a lookup loads slots and pairs, for the lookups that are likely to follow it.
+const slots_ahead = 16
+const pairs_ahead = 24
+
 // Most searches have so few halves that their numbers fit in 16 bits.
 data ShortPair { left: u16, right: u16 }
 
-// Which pairs are hashed together. A probe steps by `stride`, which takes it past the rest of its
-// tile. That's odd, so it reaches every slot in the end.
-table Tiling  | bits: u64             | stride: u32 {
-  untiled     | 0                     | 1
-  along_left  | tile_size - 1         | tile_size + 1
-  along_right | (tile_size - 1) << 32 | tile_size + 1
+// Which pairs are hashed together: those that agree in `shared_bits`. A probe steps by `stride`,
+// which takes it past the rest of its tile. That's odd, so it reaches every slot in the end.
+table Tiling  | shared_bits: u64            | stride: u32 {
+  untiled     | ~u64(0)                     | 1
+  along_left  | ~u64(tile_size - 1)         | tile_size + 1
+  along_right | ~(u64(tile_size - 1) << 32) | tile_size + 1
 }
 
 // A pair's id is its index in `short_pairs` followed by `long_pairs`, which has all the pairs from
@@ -39,8 +43,10 @@ pub type RootTable {
   long_pairs: List<Pair> = [],
   slots: List<u32> = List.filled(min_slots, u32(0)),
   mask: u32 = min_slots - 1,
-  tile_bits: u64 = 0,
-  stride: u32 = 1,
+
+  // The tiling's columns, which are quicker to read from here.
+  shared_bits: u64 = Tiling.untiled.shared_bits,
+  stride: u32 = Tiling.untiled.stride,
 }
 
 // Where a search ended: at the pair, or at the empty slot where it would go.
@@ -70,20 +76,19 @@ pub fn RootTable.find(self, pair: Pair) -> u32? {
   if @probe(pair, @hash(pair)) is :found(id) { id } else { none }
 }
 
+// A quick search, which finds most of the pairs that are looked up, but can miss one.
+pub inline fn RootTable.find_in_first_slot(self, pair: Pair) -> u32? {
+  hash = @hash(pair)
+  id = @id_in_slot(hash & @mask, hash)
+  @slots.prefetch(Int(hash & @mask) + slots_ahead)
+  short = try @short_pairs.get(id)
+  @short_pairs.prefetch(Int(id) + pairs_ahead)
+  if short.left == pair.left() and short.right == pair.right() { id } else { none }
+}
+
 // Returns the pair's id, and gives it the next one if it's new.
 pub inline fn RootTable.intern(edit self, pair: Pair) -> u32 fails Full {
   hash = @hash(pair)
-  id = @id_in_slot(hash & @mask, hash)
-  if @short_pairs.get(id) is some(short)
-      and short.left == pair.left()
-      and short.right == pair.right() {
-    return id
-  }
-
-  @intern_by_probing(pair, hash)
-}
-
-fn RootTable.intern_by_probing(edit self, pair: Pair, hash: u32) -> u32 fails Full {
   match @probe(pair, hash) {
     :found(id) => id
     :vacant(at) => @insert(pair, hash, at)
@@ -108,10 +113,9 @@ pub fn RootTable.bytes_used(self) -> Int {
   4 * @short_pairs.size + 8 * @long_pairs.size + 4 * @slots.size
 }
 
-// The hashes of one tile's pairs only differ in their lowest bits.
+// One tile's pairs have consecutive hashes.
 inline fn RootTable.hash(self, pair: Pair) -> u32 {
-  within_tile = pair.masked(@tile_bits)
-  pair.masked(~@tile_bits).hash() ^ within_tile.left() ^ within_tile.right()
+  pair.masked(@shared_bits).hash() +% pair.left() +% pair.right()
 }
 
 // If the slot is empty or has another tag, the result is too large to be an id.
@@ -154,7 +158,7 @@ fn RootTable.grow(edit self) {
   slot_count = 2 * @slots.size
   if slot_count > max_untiled_slots {
     tiling = @best_tiling()
-    (@tile_bits, @stride) = (tiling.bits, tiling.stride)
+    (@shared_bits, @stride) = (tiling.shared_bits, tiling.stride)
   }
 
   // The old slots aren't needed, and freeing them first lowers the peak memory.
@@ -179,7 +183,7 @@ fn RootTable.best_tiling(self) -> Tiling {
   sample = List.filled_by(count, back => @pair(@size() - 1 - back))
   var best: Tiling = :untiled, fewest_tiles = count * 3 / 4
   for tiling in [Tiling.along_left, Tiling.along_right] {
-    tiles = Set.of(sample.map(pair => pair.masked(~tiling.bits))).size
+    tiles = Set.of(sample.map(pair => pair.masked(tiling.shared_bits))).size
     if tiles < fewest_tiles { (best, fewest_tiles) = (tiling, tiles) }
   }
 

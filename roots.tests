@@ -34,7 +34,7 @@ test "a growing table chooses the tiles that suit its pairs, and keeps their ids
   tiling = each(Tiling.all)
   var interned = RootTable.new(max_pairs)
   for n in 0..100_000 { expect interned.intern(pair_for(tiling, n)) == n }
-  expect interned.tile_bits == tiling.bits
+  expect interned.shared_bits == tiling.shared_bits
   for n in 0..100_000 { expect interned.intern(pair_for(tiling, n)) == n }
   expect interned.find(pair_for(tiling, 100_000)) is none
 }
@@ -47,28 +47,28 @@ test "ids survive a change of tiles" {
 
   for id, pair in pairs {
     expect interned.intern(pair) == id
-    if id == 20_000 { expect interned.tile_bits == Tiling.along_left.bits }
+    if id == 20_000 { expect interned.shared_bits == Tiling.along_left.shared_bits }
   }
 
-  expect interned.tile_bits == Tiling.along_right.bits
+  expect interned.shared_bits == Tiling.along_right.shared_bits
   for id, pair in pairs { expect interned.find(pair) == u32(id) }
 }
 
-// These all start at the last place of a tile, so the probes have to leave that place.
-test "pairs that crowd one place of their tiles all fit" {
+// A stride that shared a factor with the number of slots would only ever reach some of them.
+test "pairs whose first slots are a multiple of a tile apart all fit" {
   var interned = RootTable.new(max_pairs)
   for n in 0..10_000 { _ = interned.intern(pair_for(:along_right, n)) }
   crowd = List
-    .filled_by(20_000 * tile_size, n => Pair(u32(1000 + n % 1000), u32(n / 1000)))
-    .filter(pair => interned.hash(pair) % tile_size == tile_size - 1)
+    .filled_by(1000 * tile_size, n => Pair(u32(1000 + n % 1000), u32(n / 1000)))
+    .filter(pair => interned.hash(pair) % tile_size == 0)
   for at, pair in crowd { expect interned.intern(pair) == 10_000 + at }
-  expect crowd.size > interned.slots.size / tile_size
+  expect interned.stride > 1 and crowd.size > interned.slots.size / tile_size
   for at, pair in crowd { expect interned.find(pair) == u32(10_000 + at) }
 }
 
 test "pairs with the same hash are told apart" {
-  a = Pair(13, 1564)
-  b = Pair(14, 912)
+  a = Pair(240, 6)
+  b = Pair(256, 281)
   var interned = RootTable.new(max_pairs)
   expect interned.hash(a) == interned.hash(b)
   expect interned.intern(a) == 0 and interned.find(b) is none

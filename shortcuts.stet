@@ -6,10 +6,7 @@
 
 import ./differences { Change }
 import ./packing { Key, Packed, Packing, no_key }
-import ./pairs { Pair }
-
-// No pair has this id, since a table's capacity is smaller.
-const no_id: u32 = 0xffff_ffff
+import ./pairs { Pair, no_id }
 
 const min_slots = 64
 
@@ -68,9 +65,10 @@ pub type Shortcuts {
   left: Halves = Halves {},
   right: Halves = Halves {},
 
-  // The open state.
+  // The open state. If its keys were kept as a `Packed`, each lookup would copy this whole record.
   open_id: u32 = no_id,
-  packed: Packed = Packed(Key {}, Key {}),
+  left_key: Key = Key {},
+  right_key: Key = Key {},
   pub readonly values: List<u32> = [],
 }
 
@@ -91,8 +89,16 @@ pub simd fn Shortcuts.open(edit self, id: u32, root: Pair) -> Bool {
   left = @left.key_of(root.left()) else return false
   right = @right.key_of(root.right()) else return false
   @open_id = id
-  @packed = Packed(left, right)
-  @packing.unpack(@packed, edit @values)
+  (@left_key, @right_key) = (left, right)
+  @packing.unpack(Packed(left, right), edit @values)
+  true
+}
+
+// Writes out the state that has this root, if both of its halves are known.
+pub simd fn Shortcuts.expand(self, root: Pair, edit values: [u32]) -> Bool {
+  left = @left.key_of(root.left()) else return false
+  right = @right.key_of(root.right()) else return false
+  @packing.unpack(Packed(left, right), edit values)
   true
 }
 
@@ -108,8 +114,7 @@ pub simd fn Shortcuts.root_of_successor(self, state: [u32]) -> Pair? {
   if @packing.apply_differences(edit packed, @values, state) { @root_of(packed) } else { none }
 }
 
-// This copies in registers, where `copy` would make a call.
-inline fn Shortcuts.open_keys(self) -> Packed { Packed(@packed.left(), @packed.right()) }
+inline fn Shortcuts.open_keys(self) -> Packed { Packed(@left_key, @right_key) }
 
 inline fn Shortcuts.root_of(self, packed: Packed) -> Pair? {
   Pair(try @left.find(packed.left()), try @right.find(packed.right()))
@@ -135,7 +140,8 @@ pub fn Shortcuts.learn(edit self, root: Pair, changes: [Change]) -> ignorable Bo
   }
 
   if @packing.widen(changes) {
-    (@left, @right, @open_id, @packed) = (Halves {}, Halves {}, no_id, Packed(Key {}, Key {}))
+    (@left, @right, @open_id) = (Halves {}, Halves {}, no_id)
+    (@left_key, @right_key) = (Key {}, Key {})
   } else {
     self = Shortcuts.off()
   }

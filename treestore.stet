@@ -5,6 +5,7 @@ pub module
 
 import ./batch as batches
 import ./differences { append_differences, append_sorted }
+import ./moves { Move, Moves, large_move }
 import ./open_state { OpenState }
 import ./pairs { Capacity, Pair }
 import ./roots { RootTable }
@@ -50,7 +51,9 @@ pub type Store {
   // For each state, the one that it was first reached from. An initial state is its own parent.
   parents: List<Handle> = [],
 
-  // These find most successors. The rest climb the tree from `open`, which holds their parent.
+  // Three ways to find a successor's root, from the quickest to the one that always works: look up
+  // its move, look up its packed halves, or climb the tree from its open parent.
+  moves: Moves,
   shortcuts: Shortcuts = Shortcuts.off(),
   open: OpenState,
 
@@ -76,6 +79,7 @@ fn Store.with_capacity(width: Width, capacity: Capacity) -> Store {
     roots: RootTable.new(capacity),
     parts: Parts.new(width, capacity),
     open: OpenState.new(width),
+    moves: Moves.new(parts.left_size(width)),
   }
 }
 
@@ -106,7 +110,7 @@ pub fn Store.add(edit self, state: [u32]) -> Added fails Full {
 
 // Adds a state that was reached from `parent`. It compares the two, and then only revisits the
 // branches that changed.
-pub fn Store.add_successor(edit self, parent: Handle, state: [u32]) -> Added fails Full {
+pub simd fn Store.add_successor(edit self, parent: Handle, state: [u32]) -> Added fails Full {
   require parent.index < @size(), state.size == @width
   tested claim if succeeds {
     @has_recorded(old self, result, parent)
@@ -128,19 +132,19 @@ pub inline fn Store.add_changes(edit self, parent: Handle, changes: [Change]) ->
     @size() == (old self).size()
   }
 
-  @add_root(@root_after(parent, changes), parent)
+  @add_root(@root_after(parent, Move.of(changes), changes), parent)
 }
 
 // Adds the batch's successors of `parent`, and returns what adding them one by one would have. In a
 // large store this is faster, since their lookups wait for memory at the same time.
-pub fn Store.add_batch(edit self, parent: Handle, batch: Batch) -> List<Added> fails Full {
+pub simd fn Store.add_batch(edit self, parent: Handle, batch: Batch) -> List<Added> fails Full {
   require parent.index < @size()
   tested claim if succeeds { result.size == batch.size() }
   tested claim every index in (old self).size()..@size() { @parents[index] == parent }
 
   @batch_roots.clear()
   for index in 0..batch.size() {
-    root = @root_after(parent, batch.changes_of(index))
+    root = @root_after(parent, batch.move_of(index), batch.changes_of(index))
     @queue_root(root)
   }
 
@@ -148,7 +152,7 @@ pub fn Store.add_batch(edit self, parent: Handle, batch: Batch) -> List<Added> f
 }
 
 // Like `add_batch`, for successors that are given in full.
-pub fn Store.add_successors(edit self, parent: Handle, states: [List<u32>]) -> List<Added>
+pub simd fn Store.add_successors(edit self, parent: Handle, states: [List<u32>]) -> List<Added>
     fails Full {
   require parent.index < @size()
   tested claim if succeeds { result.size == states.size }
@@ -170,7 +174,7 @@ inline fn Store.queue_root(edit self, root: Pair) {
   @batch_roots.push(root)
 }
 
-fn Store.add_batch_roots(edit self, parent: Handle) -> List<Added> fails Full {
+inline fn Store.add_batch_roots(edit self, parent: Handle) -> List<Added> fails Full {
   require parent.index < @size()
 
   // Failing partway would mark states as visited that the caller was never told were new.
@@ -178,18 +182,48 @@ fn Store.add_batch_roots(edit self, parent: Handle) -> List<Added> fails Full {
   List.filled_by(@batch_roots.size, index => @add_root(@batch_roots[index], parent))
 }
 
-// Returns the root of a successor, and stores its parts that are new.
-inline fn Store.root_after(edit self, parent: Handle, changes: [Change]) -> Pair fails Full {
-  if @has_shortcuts_from(parent) and @shortcuts.root_after(changes) is some(root) { return root }
-  @climb_changes(parent, changes)
+// Returns the root of a successor, and stores its parts that are new. `move` spells `changes`.
+inline fn Store.root_after(edit self, parent: Handle, move: Move, changes: [Change]) -> Pair
+    fails Full {
+  @remembered_root(parent, move) else @work_out_changes(parent, move, changes)
 }
 
+// The same, for a successor that's given in full. It's only fast inside a `simd fn`.
 inline fn Store.root_of_successor(edit self, parent: Handle, state: [u32]) -> Pair fails Full {
-  if @has_shortcuts_from(parent) and @shortcuts.root_of_successor(state) is some(root) {
-    return root
+  move = if @has_shortcuts_from(parent) {
+    Move.between(@shortcuts.values, state)
+  } else {
+    large_move
   }
 
-  @climb_differences(parent, state)
+  @remembered_root(parent, move) else @work_out_state(parent, move, state)
+}
+
+inline fn Store.remembered_root(self, parent: Handle, move: Move) -> Pair? {
+  if @moves.is_open(parent.index) { @moves.root_after(move) } else { none }
+}
+
+fn Store.work_out_changes(edit self, parent: Handle, move: Move, changes: [Change]) -> Pair
+    fails Full {
+  from = @roots.pair(parent.index)
+  @moves.open(parent.index, from)
+  if @remembered_root(parent, move) is some(root) { return root }
+
+  shortcut = if @has_shortcuts_from(parent) { @shortcuts.root_after(changes) } else { none }
+  root = shortcut else @climb_changes(parent, changes)
+  @moves.learn(from, move, root, @size())
+  root
+}
+
+fn Store.work_out_state(edit self, parent: Handle, move: Move, state: [u32]) -> Pair fails Full {
+  from = @roots.pair(parent.index)
+  @moves.open(parent.index, from)
+  if @remembered_root(parent, move) is some(root) { return root }
+
+  shortcut = if @has_shortcuts_from(parent) { @shortcuts.root_of_successor(state) } else { none }
+  root = shortcut else @climb_differences(parent, state)
+  @moves.learn(from, move, root, @size())
+  root
 }
 
 // Opens `parent` in the shortcuts, unless they're off.
@@ -241,6 +275,14 @@ fn Store.climb_sorted_changes(edit self, parent: Handle) -> Pair fails Full {
 inline fn Store.add_root(edit self, root: Pair, parent: Handle?) -> Added fails Full {
   require if parent is some(known) { known.index < @size() }
 
+  if @roots.find_in_first_slot(root) is some(index) {
+    return Added { handle: Handle { index }, is_new: false }
+  }
+
+  @intern_root(root, parent)
+}
+
+fn Store.intern_root(edit self, root: Pair, parent: Handle?) -> Added fails Full {
   next_index = @size()
   handle = Handle { index: @roots.intern(root) }
   is_new = handle.index == next_index
@@ -260,7 +302,8 @@ pub fn Store.expand(self, handle: Handle) -> List<u32> {
   require handle.index < @size()
 
   var state = List.filled(@width, u32(0))
-  @parts.expand(@roots.pair(handle.index), edit state)
+  root = @roots.pair(handle.index)
+  if not @shortcuts.expand(root, edit state) { @parts.expand(root, edit state) }
   state
 }
 
@@ -269,6 +312,9 @@ pub fn Store.expand(self, handle: Handle) -> List<u32> {
 pub fn Store.expand_into(edit self, handle: Handle, edit state: [u32]) {
   require handle.index < @size(), state.size == @width
 
+  root = @roots.pair(handle.index)
+  @moves.open(handle.index, root)
+  if @shortcuts.expand(root, edit state) { return }
   if @has_shortcuts_from(handle) { return state.copy_from(@shortcuts.values) }
   @open_state(handle)
   state.copy_from(@open.values)
@@ -311,7 +357,11 @@ pub fn Store.pair_count(self) -> Int { @size() + @parts.pair_count() }
 
 // The bytes that the tables take. It leaves out room that lists have reserved but not yet touched.
 pub fn Store.bytes_used(self) -> Int {
-  @roots.bytes_used() + @parts.bytes_used() + @shortcuts.bytes_used() + 4 * @parents.size
+  @roots.bytes_used()
+    + @parts.bytes_used()
+    + @moves.bytes_used()
+    + @shortcuts.bytes_used()
+    + 4 * @parents.size
 }
 
 // Whether a call that returned `added` numbered its state properly. A new state gets a handle that

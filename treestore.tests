@@ -200,16 +200,17 @@ test "a successor takes a shortcut once both of its halves are known" {
   var store = Store.new(6)
   start = store.add([1, 2, 3, 4, 5, 6]).handle
 
-  // The first round widens the fields, which forgets what was known.
+  // These values are too large for a move to be remembered. The first round widens the fields,
+  // which forgets what was known.
   for _ in 0..2 {
-    _ = store.add_changes(start, [set(0, 9)])
-    _ = store.add_changes(start, [set(5, 9)])
+    _ = store.add_changes(start, [set(0, 900)])
+    _ = store.add_changes(start, [set(5, 900)])
   }
 
-  root = store.shortcuts.root_after([set(5, 9), set(0, 9)])
-  expect root is not none and root == store.parts.find([9, 2, 3, 4, 5, 9])
-  expect store.shortcuts.root_of_successor([9, 2, 3, 4, 5, 9]) == root
-  expect store.add_changes(start, [set(5, 9), set(0, 9)]).is_new
+  root = store.shortcuts.root_after([set(5, 900), set(0, 900)])
+  expect root is not none and root == store.parts.find([900, 2, 3, 4, 5, 900])
+  expect store.shortcuts.root_of_successor([900, 2, 3, 4, 5, 900]) == root
+  expect store.add_changes(start, [set(5, 900), set(0, 900)]).is_new
 }
 
 test "a store carries on without shortcuts once its values are too large to pack" {
@@ -229,4 +230,19 @@ test "a store drops its shortcuts if its states don't share halves" {
   for n in 1..100_000 { last = store.add_changes(last, [set(0, u32(n))]).handle }
   expect not store.shortcuts.is_on
   expect store.size() == 100_000 and store.expand(last) == [99_999, 0, 0, 0]
+}
+
+test "a move that's been made from each of two halves is remembered for both together" {
+  var store = Store.new(4)
+  move = [set(3, 1), set(0, 1)]
+  for state in [[2, 2, 3, 3], [4, 4, 5, 5]] {
+    _ = store.add_changes(store.add(state.map(value => u32(value))).handle, move)
+  }
+
+  parent = store.add([2, 2, 5, 5]).handle
+  var state = List.filled(4, u32(0))
+  store.expand_into(parent, edit state)
+  root = store.remembered_root(parent, Move.of(move))
+  expect root is not none and root == store.parts.find([1, 2, 5, 1])
+  expect store.expand(store.add_changes(parent, move).handle) == [1, 2, 5, 1]
 }

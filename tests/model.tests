@@ -107,6 +107,41 @@ test "a store agrees with a plain list, however its states are added" (
   expect store.pair_count() <= parts.size
 }
 
+type WideWidth = Int where 1 <= it <= 600
+
+// A controller makes the same few moves from state after state, which a store remembers. Some of
+// these have too many changes for that, or values or positions that are too high.
+test "a store agrees with a plain list on a search of a generated controller" (
+  width: WideWidth,
+  is_narrow: Bool,
+  seed: u64,
+) {
+  var rng = random.new(seed), model = Model {}
+  var state = List.filled_by(if is_narrow { width % 12 + 1 } else { width }, _ => u32(rng.below(3)))
+  var store = Store.new(state.size)
+  positions = List.filled_by(6, _ => rng.below(state.size))
+  move_values: List<u32> = [0, 1, 2, 1, 0, 127, 128]
+  moves = List.filled_by(6, _ => List.filled_by(rng.below(6), _ => {
+    Change { position: positions[rng.below(6)], value: move_values[rng.below(7)] }
+  }))
+
+  _ = store.add(state)
+  _ = model.add(state, [])
+  for parent in 0..40 {
+    from = copy model.visits.get(parent) else break
+    if rng.chance(0.8) {
+      store.expand_into(store.handle_at(parent), edit state)
+      expect state == from.state
+    }
+
+    expected = moves.map(move => model.add(changed(from.state, move), from.path))
+    added = add_all(edit store, Way.all[1 + rng.below(4)], parent, from.state, moves)
+    expect added.map(one => (Int(one.handle.index), one.is_new)) == expected
+  }
+
+  for index, visit in model.visits { expect store.expand(store.handle_at(index)) == visit.state }
+}
+
 data Part { depth: Int, values: List<u32> }
 
 // Collects a state, its halves, their halves and so on, apart from single values.

@@ -1,0 +1,196 @@
+// Remembers what each move does to each half, so that most successors take two table reads.
+//
+// A move is a list of changes. A controller has few of them, and makes each one again and again
+// from the same halves. This holds nothing that the tree doesn't, so it's free not to learn a move,
+// and whenever it has no answer the store works one out.
+
+import ./differences { Change, each_difference }
+import ./pairs { Pair, no_id }
+
+// Up to four changes, spelled out in 16 bits each: the position + 1, and then the value.
+pub type Move { bits: u64 }
+
+const change_bits = 16
+const value_bits = 7
+const max_changes = 64 / change_bits
+const max_position = (1 << (change_bits - value_bits)) - 2
+
+const no_changes = Move { bits: 0 }
+
+// Stands for every move that can't be spelled. It has a value with no position.
+pub const large_move = Move { bits: 1 }
+
+pub inline fn Move.of(changes: [Change]) -> Move {
+  if changes.size > max_changes { return large_move }
+  var move = no_changes
+  for change in changes { move = move.followed_by(change) else return large_move }
+  move
+}
+
+// The move that turns `before` into `after`. It's only fast inside a `simd fn`.
+pub inline fn Move.between(before: [u32], after: [u32]) -> Move {
+  require before.size == after.size
+
+  var move = no_changes
+  fits = each_difference(before, after, change => {
+    if move.bits >> (64 - change_bits) != 0 { return false }
+    move = move.followed_by(change) else return false
+    true
+  })
+
+  if fits { move } else { large_move }
+}
+
+// The move has to have room for another change.
+inline fn Move.followed_by(self, change: Change) -> Move? {
+  if change.position > max_position or change.value >= 1 << value_bits { return none }
+  Move { bits: (@bits << change_bits) + (u64(change.position + 1) << value_bits) + change.value }
+}
+
+// Returns the changes that come before the position `middle`, and the rest.
+fn Move.split(self, middle: Size) -> (Move, Move) {
+  var left = no_changes, right = no_changes
+  for index in reverse 0..max_changes {
+    change = u16.wrap(@bits >> (index * change_bits))
+    if change == 0 { continue }
+    edit side = if change >> value_bits <= middle { left } else { right }
+    side.bits = (side.bits << change_bits) + change
+  }
+
+  (left, right)
+}
+
+// An outcome that hasn't been learned. Halves with numbers this high are left out.
+const unknown: u16 = 0xffff
+
+const min_slots = 16
+
+// With more moves than this, the tables would be too large to be quick.
+const max_moves = 4096
+
+// There can be this many outcomes (2 MB), and one more for each state.
+const spare_outcomes = 1 << 20
+
+// Where a move's column for each half starts. An empty slot is also the slot of `no_changes`.
+data Slot { move: Move = no_changes, left: u32 = 0, right: u32 = 0 }
+
+// `outcomes` is a grid, stored by column. It has a column for each thing that a move does to one
+// half, and a row for each half's number, where it gives the number of the changed half. Column 0
+// is for a half that's left alone, so a lookup needn't ask which halves changed.
+//
+// `slots` finds the moves by linear probing, and is kept sparse. One state is open at a time, and
+// it's the parent of the successors that are looked up.
+pub type Moves {
+  middle: Size,
+  slots: List<Slot> = List.filled(min_slots, Slot {}),
+  move_count: Size = 0,
+  columns: Map<u64, Size> = Map(),  // All but column 0, by their changes.
+  row_count: Size = 0,
+  outcomes: List<u16> = [],
+
+  // The open state.
+  open_id: u32 = no_id,
+  left_row: u16 = 0,
+  right_row: u16 = 0,
+}
+
+// `middle` is the position at which a state's right half starts.
+pub fn Moves.new(middle: Size) -> Moves { Moves { middle } }
+
+pub inline fn Moves.is_open(self, id: u32) -> Bool { @open_id == id }
+
+// Opens the state that has this id and root, if both of its halves have rows.
+pub inline fn Moves.open(edit self, id: u32, root: Pair) {
+  if max(root.left(), root.right()) < @row_count {
+    (@open_id, @left_row, @right_row) = (id, u16(root.left()), u16(root.right()))
+  }
+}
+
+// Returns the root of the open state after this move.
+pub inline fn Moves.root_after(self, move: Move) -> Pair? {
+  slot = @slots[try @find(move)]
+  left = @outcomes[Int(slot.left) + @left_row]
+  right = @outcomes[Int(slot.right) + @right_row]
+  if left == unknown or right == unknown { none } else { Pair(left, right) }
+}
+
+// A product's best bits are its highest, so the bytes are swapped to bring those down.
+inline fn Moves.first_slot(self, move: Move) -> Int {
+  Int((move.bits *% 0x9e37_79b9_7f4a_7c15).swap_bytes() & u64(@slots.size - 1))
+}
+
+inline fn Moves.find(self, move: Move) -> Int? {
+  var at = @first_slot(move)
+  while @slots[at].move != move {
+    if @slots[at].move == no_changes { return none }
+    at = (at + 1) & (@slots.size - 1)
+  }
+
+  at
+}
+
+// Remembers that this move turns the root `from` into `to`, if there's room. A store with more
+// states allows more room.
+pub fn Moves.learn(edit self, from: Pair, move: Move, to: Pair, state_count: Size) {
+  highest = max(max(from.left(), from.right()), max(to.left(), to.right()))
+  if move == large_move or highest >= unknown { return }
+
+  // Adding a quarter each time leaves few rows unused.
+  row_count = if highest < @row_count { @row_count } else { min(Int(highest) * 5 / 4 + 8, unknown) }
+
+  // A new move may need two more columns.
+  if row_count * (@column_count() + 2) > spare_outcomes + state_count { return }
+  if row_count > @row_count { @add_rows(row_count) }
+  if @find(move) is none and @move_count < max_moves { @add_move(move) }
+
+  slot = @slots[@find(move) else return]
+  @outcomes[Int(slot.left) + from.left()] = u16(to.left())
+  @outcomes[Int(slot.right) + from.right()] = u16(to.right())
+}
+
+fn Moves.column_count(self) -> Int { 1 + @columns.size }
+
+// Moves the columns apart in place, starting with the last.
+fn Moves.add_rows(edit self, row_count: Size) {
+  @outcomes.grow_to(@column_count() * row_count, unknown)
+  for column in reverse 0..@column_count() {
+    @outcomes.copy_items(column * @row_count, column * row_count, @row_count)
+    @outcomes[column * row_count..][@row_count..row_count].fill(unknown)
+  }
+
+  for row in 0..row_count { @outcomes[row] = u16(row) }
+  for edit slot in @slots {
+    if slot.move == no_changes { continue }
+    slot.left = u32(slot.left / @row_count * row_count)
+    slot.right = u32(slot.right / @row_count * row_count)
+  }
+
+  @row_count = row_count
+}
+
+fn Moves.add_move(edit self, move: Move) {
+  (left, right) = move.split(@middle)
+  @fill_slot(Slot { move, left: @column_start(left), right: @column_start(right) })
+  @move_count += 1
+  if 16 * @move_count <= @slots.size { return }
+
+  for slot in replace(edit @slots, List.filled(2 * @slots.size, Slot {})) {
+    if slot.move != no_changes { @fill_slot(slot) }
+  }
+}
+
+// Returns where the column for these changes starts, and adds it if it's new.
+fn Moves.column_start(edit self, changes: Move) -> u32 {
+  if changes == no_changes { return 0 }
+  column = @columns.get_or_insert(changes.bits, @column_count())
+  @outcomes.grow_to(@column_count() * @row_count, unknown)
+  u32(column * @row_count)
+}
+
+fn Moves.fill_slot(edit self, slot: Slot) {
+  var at = @first_slot(slot.move)
+  while @slots[at].move != no_changes { at = (at + 1) & (@slots.size - 1) }
+  @slots[at] = slot
+}
+
+pub fn Moves.bytes_used(self) -> Int { 2 * @outcomes.size + 16 * @slots.size }
