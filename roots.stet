@@ -129,6 +129,7 @@ inline fn RootTable.probe(self, pair: Pair, hash: u32) -> Probe {
     id = @id_in_slot(at, hash)
     if id < @size() and @pair(id) == pair { return :found(id) }
     at = (at +% @stride) & @mask
+    @slots.prefetch(Int(at) + slots_ahead)
   }
 
   :vacant(at)

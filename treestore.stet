@@ -143,7 +143,8 @@ pub simd fn Store.add_batch(edit self, parent: Handle, batch: Batch) -> List<Add
   tested claim every index in (old self).size()..@size() { @parents[index] == parent }
 
   @batch_roots.clear()
-  for index in 0..batch.size() {
+  if @moves.is_open(parent.index) { queue_remembered(@moves, @roots, batch, edit @batch_roots) }
+  for index in @batch_roots.size..batch.size() {
     root = @root_after(parent, batch.move_of(index), batch.changes_of(index))
     @queue_root(root)
   }
@@ -168,6 +169,16 @@ pub simd fn Store.add_successors(edit self, parent: Handle, states: [List<u32>])
   @add_batch_roots(parent)
 }
 
+// Queues the roots of the batch's successors of the open state, up to the first whose move isn't
+// known. With nothing else to do, this loop keeps its values in registers.
+fn queue_remembered(known: Moves, root_table: RootTable, batch: Batch, edit queue: List<Pair>) {
+  for index in 0..batch.size() {
+    root = known.root_after(batch.move_of(index)) else return
+    root_table.prefetch(root)
+    queue.push(root)
+  }
+}
+
 // The root's slot loads while the next successor is being worked out.
 inline fn Store.queue_root(edit self, root: Pair) {
   @roots.prefetch(root)
@@ -175,11 +186,15 @@ inline fn Store.queue_root(edit self, root: Pair) {
 }
 
 inline fn Store.add_batch_roots(edit self, parent: Handle) -> List<Added> fails Full {
-  require parent.index < @size()
+  proved require parent.index < @size()
 
   // Failing partway would mark states as visited that the caller was never told were new.
   if not @roots.has_room_for(@batch_roots) { fail Full {} }
-  List.filled_by(@batch_roots.size, index => @add_root(@batch_roots[index], parent))
+
+  // Since this closure can't fail, the list is allocated at its full size.
+  List.filled_by(@batch_roots.size, index => {
+    @add_root(@batch_roots[index], parent) catch _ { panic("the roots have room") }
+  })
 }
 
 // Returns the root of a successor, and stores its parts that are new. `move` spells `changes`.
@@ -273,7 +288,7 @@ fn Store.climb_sorted_changes(edit self, parent: Handle) -> Pair fails Full {
 }
 
 inline fn Store.add_root(edit self, root: Pair, parent: Handle?) -> Added fails Full {
-  require if parent is some(known) { known.index < @size() }
+  proved require if parent is some(known) { known.index < @size() }
 
   if @roots.find_in_first_slot(root) is some(index) {
     return Added { handle: Handle { index }, is_new: false }
@@ -283,6 +298,8 @@ inline fn Store.add_root(edit self, root: Pair, parent: Handle?) -> Added fails 
 }
 
 fn Store.intern_root(edit self, root: Pair, parent: Handle?) -> Added fails Full {
+  proved require if parent is some(known) { known.index < @size() }
+
   next_index = @size()
   handle = Handle { index: @roots.intern(root) }
   is_new = handle.index == next_index
