@@ -9,6 +9,7 @@ import ./moves { Move, Moves, large_move }
 import ./open_state { OpenState }
 import ./pairs { Capacity, Pair }
 import ./roots { RootTable }
+import ./parents { Parents }
 import ./parts { Parts }
 import ./shortcuts { Shortcuts }
 
@@ -49,7 +50,7 @@ pub type Store {
   parts: Parts,
 
   // For each state, the one that it was first reached from. An initial state is its own parent.
-  parents: List<Handle> = [],
+  parents: Parents = Parents.new(),
 
   // Three ways to find a successor's root, from the quickest to the one that always works: look up
   // its move, look up its packed halves, or climb the tree from its open parent.
@@ -62,12 +63,12 @@ pub type Store {
   batch_roots: List<Pair> = [],
 }
   // No state has a later one as its parent, so a path can't go around in a circle.
-  tested claim @parents.size == @roots.size()
-  tested claim every index, parent in @parents { parent.index <= index }
+  tested claim @parents.size() == @roots.size()
+  tested claim every index in 0..@parents.size() { @parents.at(index) <= index }
 
   // Nothing changes a state's root, or where it was first reached from.
   claim every pub method {
-    @roots.extends(old @roots) and @parents.starts_with(old @parents)
+    @roots.extends(old @roots) and @parents.extends(old @parents)
   }
 
 pub fn Store.new(width: Width) -> Store { Store.with_capacity(width, pairs.max_pairs) }
@@ -140,7 +141,7 @@ pub inline fn Store.add_changes(edit self, parent: Handle, changes: [Change]) ->
 pub simd fn Store.add_batch(edit self, parent: Handle, batch: Batch) -> List<Added> fails Full {
   require parent.index < @size()
   tested claim if succeeds { result.size == batch.size() }
-  tested claim every index in (old self).size()..@size() { @parents[index] == parent }
+  tested claim every index in (old self).size()..@size() { @parents.at(index) == parent.index }
 
   @batch_roots.clear()
   if @moves.is_open(parent.index) { queue_remembered(@moves, @roots, batch, edit @batch_roots) }
@@ -157,7 +158,7 @@ pub simd fn Store.add_successors(edit self, parent: Handle, states: [List<u32>])
     fails Full {
   require parent.index < @size()
   tested claim if succeeds { result.size == states.size }
-  tested claim every index in (old self).size()..@size() { @parents[index] == parent }
+  tested claim every index in (old self).size()..@size() { @parents.at(index) == parent.index }
 
   @batch_roots.clear()
   for state in states {
@@ -303,7 +304,7 @@ fn Store.intern_root(edit self, root: Pair, parent: Handle?) -> Added fails Full
   next_index = @size()
   handle = Handle { index: @roots.intern(root) }
   is_new = handle.index == next_index
-  if is_new { @parents.push(parent else handle) }
+  if is_new { @parents.push((parent else handle).index) }
   Added { handle, is_new }
 }
 
@@ -341,7 +342,7 @@ pub fn Store.expand_into(edit self, handle: Handle, edit state: [u32]) {
 pub fn Store.parent(self, handle: Handle) -> Handle? {
   require handle.index < @size()
 
-  parent = @parents[handle.index]
+  parent = Handle { index: @parents.at(handle.index) }
   if parent == handle { none } else { parent }
 }
 
@@ -378,7 +379,7 @@ pub fn Store.bytes_used(self) -> Int {
     + @parts.bytes_used()
     + @moves.bytes_used()
     + @shortcuts.bytes_used()
-    + 4 * @parents.size
+    + @parents.bytes_used()
 }
 
 // Whether a call that returned `added` numbered its state properly. A new state gets a handle that

@@ -21,6 +21,6 @@ test "the search prints the shortest way to the bug" {
 test "the mended controller is safe" {
   expect printed_report(:checks_motor).lines() == [
     "checks_motor: all 24,992 states are safe",
-    "  Each takes 31.9 bytes, where a plain copy takes 64.",
+    "  Each takes 29.1 bytes, where a plain copy takes 64.",
   ]
 }
