@@ -5,11 +5,16 @@
 
 const block_size = 32
 
-// A block whose parents are too far apart for that says where they start in `far_parents`.
-type Block = near(u32, [u8; block_size]) | far(u32)
+// A near block has its lowest parent. A block whose parents are too far apart says where they start
+// in `far_parents`.
+type Block = near(u32) | far(u32)
 
-// `newest` has the parents that don't fill a block yet.
-pub type Parents { blocks: List<Block> = [], far_parents: List<u32> = [], newest: List<u32> = [] }
+pub type Parents {
+  blocks: List<Block> = [],
+  offsets: List<u8> = [],  // One for each parent in `blocks`, though a far block's aren't used.
+  far_parents: List<u32> = [],
+  newest: List<u32> = [],  // The parents that don't fill a block yet.
+}
 
 pub fn Parents.new() -> Parents { Parents {} }
 
@@ -21,7 +26,7 @@ pub fn Parents.at(self, index: Int) -> u32 {
   within = index % block_size
   block = @blocks.get(index / block_size) else return @newest[within]
   match block {
-    :near(lowest, offsets) => lowest + offsets[within]
+    :near(lowest) => lowest + @offsets[index]
     :far(start) => @far_parents[Int(start) + within]
   }
 }
@@ -45,18 +50,17 @@ fn Parents.close_block(edit self) {
   }
 
   if highest - lowest <= u8.max_value() {
-    var offsets = [u8(0); block_size]
-    for within in 0..block_size { offsets[within] = u8(@newest[within] - lowest) }
-    @blocks.push(:near(lowest, offsets))
+    @blocks.push(:near(lowest))
+    for parent in @newest { @offsets.push(u8(parent - lowest)) }
   } else {
     @blocks.push(:far(u32(@far_parents.size)))
     @far_parents.extend(@newest)
+    @offsets.grow_by(block_size, 0)
   }
 
   @newest.clear()
 }
 
-// A block has a byte for its case, four for its number, and one for each offset.
 pub fn Parents.bytes_used(self) -> Int {
-  (5 + block_size) * @blocks.size + 4 * (@far_parents.size + @newest.size)
+  5 * @blocks.size + @offsets.size + 4 * (@far_parents.size + @newest.size)
 }
