@@ -13,20 +13,24 @@ pub type Parents {
   blocks: List<Block> = [],
   offsets: List<u8> = [],  // One for each parent in `blocks`, though a far block's aren't used.
   far_parents: List<u32> = [],
-  newest: List<u32> = [],  // The parents that don't fill a block yet.
+  newest: List<u32> = [],  // The parents that aren't in a block yet.
 }
+  claim @offsets.size == block_size * @blocks.size and @newest.size <= block_size
+  claim every block in @blocks {
+    if block is :far(start) { start + block_size <= @far_parents.size }
+  }
 
 pub fn Parents.new() -> Parents { Parents {} }
 
 pub fn Parents.size(self) -> Int { block_size * @blocks.size + @newest.size }
 
-pub fn Parents.at(self, index: Int) -> u32 {
+pub fn Parents.at(self, index: Int) -> Size {
   require 0 <= index < @size()
 
   within = index % block_size
   block = @blocks.get(index / block_size) else return @newest[within]
   match block {
-    :near(lowest) => lowest + @offsets[index]
+    :near(lowest) => Int(lowest) + @offsets[index]
     :far(start) => @far_parents[Int(start) + within]
   }
 }
@@ -37,12 +41,16 @@ pub spec fn Parents.extends(self, earlier: Parents) -> Bool {
 }
 
 pub inline fn Parents.push(edit self, parent: u32) {
-  @newest.push(parent)
+  claim @size() == (old self).size() + 1 and @at(@size() - 1) == parent
+  claim @extends(old self)
+
   if @newest.size == block_size { @close_block() }
+  @newest.push(parent)
 }
 
 fn Parents.close_block(edit self) {
   require @newest.size == block_size
+  claim @size() == (old self).size() and @extends(old self) and @newest.is_empty()
 
   var lowest = u32.max_value(), highest: u32 = 0
   for parent in @newest {

@@ -4,7 +4,7 @@ fn parents_of(plain: [u32]) -> Parents {
   parents
 }
 
-fn Parents.list(self) -> List<u32> { List.filled_by(@size(), index => @at(index)) }
+fn Parents.list(self) -> List<u32> { List.filled_by(@size(), index => u32(@at(index))) }
 
 test "parents come back as a plain list has them" (runs: List<(u32, u8, u8)>) {
   var plain = List<u32>()

@@ -73,11 +73,15 @@ pub spec fn RootTable.extends(self, earlier: RootTable) -> Bool {
 
 // Returns the pair's id, if it has one.
 pub fn RootTable.find(self, pair: Pair) -> u32? {
+  claim if result is some(id) { id < @size() and @pair(id) == pair }
+
   if @probe(pair, @hash(pair)) is :found(id) { id } else { none }
 }
 
 // A quick search, which finds most of the pairs that are looked up, but can miss one.
 pub inline fn RootTable.find_in_first_slot(self, pair: Pair) -> u32? {
+  claim if result is some(id) { id < @size() and @pair(id) == pair }
+
   hash = @hash(pair)
   id = @id_in_slot(hash & @mask, hash)
   @slots.prefetch(Int(hash & @mask) + slots_ahead)
@@ -88,6 +92,10 @@ pub inline fn RootTable.find_in_first_slot(self, pair: Pair) -> u32? {
 
 // Returns the pair's id, and gives it the next one if it's new.
 pub inline fn RootTable.intern(edit self, pair: Pair) -> u32 fails Full {
+  claim if succeeds { result < @size() and @pair(result) == pair }
+  claim @size() == (old self).size() + Int(succeeds and result == (old self).size())
+  claim @extends(old self)
+
   hash = @hash(pair)
   match @probe(pair, hash) {
     :found(id) => id

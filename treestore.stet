@@ -8,9 +8,9 @@ import ./differences { append_differences, append_sorted }
 import ./moves { Move, Moves, large_move }
 import ./open_state { OpenState }
 import ./pairs { Capacity, Pair }
-import ./roots { RootTable }
 import ./parents { Parents }
 import ./parts { Parts }
+import ./roots { RootTable }
 import ./shortcuts { Shortcuts }
 
 // The number of values in each of a store's states.
@@ -63,8 +63,8 @@ pub type Store {
   batch_roots: List<Pair> = [],
 }
   // No state has a later one as its parent, so a path can't go around in a circle.
-  tested claim @parents.size() == @roots.size()
-  tested claim every index in 0..@parents.size() { @parents.at(index) <= index }
+  claim @parents.size() == @roots.size()
+  claim every index in 0..@parents.size() { @parents.at(index) <= index }
 
   // Nothing changes a state's root, or where it was first reached from.
   claim every pub method {
@@ -98,11 +98,7 @@ pub fn Store.handle_at(self, index: Int) -> Handle {
 // Adds an initial state, which is one that a path can start at.
 pub fn Store.add(edit self, state: [u32]) -> Added fails Full {
   require state.size == @width
-  tested claim if succeeds {
-    @has_recorded(old self, result, none)
-  } else {
-    @size() == (old self).size()
-  }
+  claim if succeeds { @has_recorded(old self, result, none) } else { @size() == (old self).size() }
 
   root = @parts.intern(state)
   if @size() == 0 and 4 <= @width <= max_shortcut_width { @shortcuts = Shortcuts.new(state) }
@@ -113,7 +109,7 @@ pub fn Store.add(edit self, state: [u32]) -> Added fails Full {
 // branches that changed.
 pub simd fn Store.add_successor(edit self, parent: Handle, state: [u32]) -> Added fails Full {
   require parent.index < @size(), state.size == @width
-  tested claim if succeeds {
+  claim if succeeds {
     @has_recorded(old self, result, parent)
   } else {
     @size() == (old self).size()
@@ -127,7 +123,7 @@ pub simd fn Store.add_successor(edit self, parent: Handle, state: [u32]) -> Adde
 // position is outside the state.
 pub inline fn Store.add_changes(edit self, parent: Handle, changes: [Change]) -> Added fails Full {
   require parent.index < @size()
-  tested claim if succeeds {
+  claim if succeeds {
     @has_recorded(old self, result, parent)
   } else {
     @size() == (old self).size()
@@ -140,8 +136,8 @@ pub inline fn Store.add_changes(edit self, parent: Handle, changes: [Change]) ->
 // large store this is faster, since their lookups wait for memory at the same time.
 pub simd fn Store.add_batch(edit self, parent: Handle, batch: Batch) -> List<Added> fails Full {
   require parent.index < @size()
-  tested claim if succeeds { result.size == batch.size() }
-  tested claim every index in (old self).size()..@size() { @parents.at(index) == parent.index }
+  claim if succeeds { result.size == batch.size() }
+  claim every index in (old self).size()..@size() { @parents.at(index) == parent.index }
 
   @batch_roots.clear()
   if @moves.is_open(parent.index) { queue_remembered(@moves, @roots, batch, edit @batch_roots) }
@@ -157,8 +153,8 @@ pub simd fn Store.add_batch(edit self, parent: Handle, batch: Batch) -> List<Add
 pub simd fn Store.add_successors(edit self, parent: Handle, states: [List<u32>]) -> List<Added>
     fails Full {
   require parent.index < @size()
-  tested claim if succeeds { result.size == states.size }
-  tested claim every index in (old self).size()..@size() { @parents.at(index) == parent.index }
+  claim if succeeds { result.size == states.size }
+  claim every index in (old self).size()..@size() { @parents.at(index) == parent.index }
 
   @batch_roots.clear()
   for state in states {
@@ -342,7 +338,7 @@ pub fn Store.expand_into(edit self, handle: Handle, edit state: [u32]) {
 pub fn Store.parent(self, handle: Handle) -> Handle? {
   require handle.index < @size()
 
-  parent = Handle { index: @parents.at(handle.index) }
+  parent = Handle { index: u32(@parents.at(handle.index)) }
   if parent == handle { none } else { parent }
 }
 
@@ -350,8 +346,8 @@ pub fn Store.parent(self, handle: Handle) -> Handle? {
 pub fn Store.path(self, handle: Handle) -> List<Handle> {
   require handle.index < @size()
   claim terminates
-  tested claim result.size > 0 and @parent(result[0]) is none and result[result.size - 1] == handle
-  tested claim every step in 1..result.size { @parent(result[step]) == result[step - 1] }
+  claim result.size > 0 and @parent(result[0]) is none and result[result.size - 1] == handle
+  claim every step in 1..result.size { @parent(result[step]) == result[step - 1] }
 
   var path: List<Handle> = [handle], earliest = handle
   while @parent(earliest) is some(parent) {

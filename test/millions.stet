@@ -1,6 +1,6 @@
 // Checks the built package on millions of states, and on states of a million values.
 
-import treestore { Change, Store }
+import treestore { Change, Handle, Store }
 import ../bench/dials { Dials }
 
 fn check(holds: Bool, rule: Str) {
@@ -35,6 +35,32 @@ fn check_many_states() {
   }
 }
 
+// Flips 18 bits in a state's left half and 3 in its right, so the halves' numbers outgrow 16 bits
+// partway through. Each answer is checked against a plain list of handles, indexed by those bits.
+fn check_many_halves() {
+  bit_count = 21
+  var store = Store.new(36), state = List.filled(36, u32(0)), next = 0
+  var handles = List<Handle?>.filled(1 << bit_count, none), numbers: List<Int> = [0]
+  handles[0] = store.add(state).handle
+  while next < store.size() {
+    parent = store.handle_at(next)
+    store.expand_into(parent, edit state)
+    for position in 0..bit_count {
+      check(state[position] == (numbers[next] >> position) & 1, "a handle expands to its state")
+      number = numbers[next] ^ (1 << position)
+      added = store.add_changes(parent, [Change { position, value: 1 - state[position] }])
+      check(added.is_new == (handles[number] is none), "a state is new exactly once")
+      check(added.is_new or handles[number] == added.handle, "a state keeps its handle")
+      handles[number] = added.handle
+      if added.is_new { numbers.push(number) }
+    }
+
+    next += 1
+  }
+
+  check(store.size() == 1 << bit_count, "every state is visited")
+}
+
 // This takes about a second. If each successor revisited its whole tree, it would take hours.
 fn check_wide_states() {
   width = 1_000_003
@@ -54,5 +80,6 @@ fn check_wide_states() {
 
 fn main() {
   check_many_states()
+  check_many_halves()
   check_wide_states()
 }
