@@ -2,7 +2,7 @@
 
 A visited-state set for searching a controller's states. It splits each state into halves, then
 quarters, and stores each distinct pair of parts once, so millions of nearly identical states cost
-as little as 20 bytes each. It tells you whether a state is new, gives you a four-byte handle for
+as little as 13 bytes each. It tells you whether a state is new, gives you a four-byte handle for
 it, and can rebuild the path that first reached it.
 
 ## Using it
@@ -38,8 +38,8 @@ fn main() {
 |-|-|
 | `add(state)` | Adds an initial state, and returns `Added { handle, is_new }`. |
 | `add_successor(parent, state)` | Adds a state that was reached from `parent`. It compares the two, and only revisits the branches that changed. |
-| `add_changes(parent, changes)` | The same, given just the values to set. |
-| `add_batch(parent, batch)` | Adds several successors at once, which is the fastest way. Fill a `Batch` with `push(changes)`, and `clear()` it for the next parent. |
+| `add_changes(parent, changes)` | The same, given just the values to set, which is faster. |
+| `add_batch(parent, batch)` | Adds several successors at once, and lets their lookups wait for memory together. Fill a `Batch` with `push(changes)`, and `clear()` it for the next parent. |
 | `add_successors(parent, states)` | The same, for successors that are given in full. |
 | `find(state)` | Returns a state's handle, or none if it hasn't been added. |
 | `expand(handle)` | Returns a handle's state. In a loop, `expand_into(handle, edit state)` is faster. |
@@ -67,19 +67,38 @@ the number of floors.
       4. car0.timer = 0
       5. car0.door_open = 1, car0.timer = 2
     checks_motor: all 7,916,704 states are safe
-      Each takes 20.5 bytes, where a plain copy takes 88.
+      Each takes 13.8 bytes, where a plain copy takes 88.
 
-With 5 floors it visits 103 million states, in 100 seconds and 2.3 GB.
+With 5 floors it visits 103 million states, in 80 seconds and 1.6 GB.
 
 ## Speed
-bench/main.stet searches a space in which each move changes two values. These are its times for each
-successor, including the search's own work, on one core of a virtual AMD EPYC. When that machine
-was busy, all four took up to 60% longer.
+bench/controllers.stet searches a controller breadth first, and then expands the paths to a thousand
+of its states. These are its times for each successor, including the search's own work, on one core
+of a busy virtual Intel Xeon. They vary by a quarter or more from run to run.
+
+| Controller | `add_batch` | `add_changes` | `add_successor` | Peak memory |
+|-|-|-|-|-|
+| Two elevator cars: 7.9 million states of 22 values (`elevator 4`) | 65 ns | 78 ns | 113 ns | 110 MB |
+| Eight units that share a lock: 9.8 million states of 100 values (`units 8`) | 61 ns | 57 ns | 122 ns | 130 MB |
+
+bench/main.stet compares the store with a `Set`, on a simpler space in which each move changes two
+values.
 
 | States | `add_batch` | `add_changes` | `add_successor` | A `Set` of whole states | Bytes a state |
 |-|-|-|-|-|-|
-| 4 million of 256 bytes (arguments `11 64`) | 66 ns | 110 ns | 121 ns | 211 ns | 20 |
-| 1 million of 4 KB (arguments `10 1024`) | 90 ns | 121 ns | 174 ns | 1,327 ns | 20 |
+| 4 million of 256 bytes (`11 64`) | 38 ns | 33 ns | 91 ns | 511 ns | 13 |
+| 1 million of 4 KB (`10 1024`) | 136 ns | 107 ns | 412 ns | 2,371 ns | 13 |
+
+A store has three ways to find a successor's halves, and uses the first that can answer. They only
+differ in speed.
+
+| Way | When it applies |
+|-|-|
+| It looks up what the same changes did to each half before (moves.stet). | There are up to four changes, with positions below 511 and values below 128, and the halves are among the first 65,535 stored. |
+| It looks up each half by its packed values (shortcuts.stet). | States have 4 to 2,048 values, the ones that vary fit in about 127 bits for each half, and there are far fewer halves than states. |
+| It climbs the changed branches of the tree (open_state.stet). | Always. This is how new parts get stored. |
+
+bench/unusual.stet times loads that the quick ways suit less well.
 
 ## What's proved, and what's only tested
 Proved:
@@ -93,10 +112,12 @@ Proved:
 - `path` always finishes. It starts at a state with no parent, ends at the handle, and each step is
   the parent of the next.
 
-Only tested, against a plain list of whole states, on small worlds in full, and on 4 million states:
+Only tested, against a plain list of whole states, on small worlds in full, and on generated
+controllers. The first three are also checked on millions of states:
 - Two states get the same handle exactly when all their values agree.
 - Every handle expands to its original state.
 - A state is new exactly once, even if all of its parts have been seen before.
+- A remembered move or a packed half gives the same answer as climbing the tree.
 - Parts are shared, and a successor only revisits the branches that changed.
 - A batch that fails with `Full` adds no state. `Full` is tested on tiny tables, not at its real limit.
 

@@ -132,8 +132,8 @@ pub inline fn Store.add_changes(edit self, parent: Handle, changes: [Change]) ->
   @add_root(@root_after(parent, Move.of(changes), changes), parent)
 }
 
-// Adds the batch's successors of `parent`, and returns what adding them one by one would have. In a
-// large store this is faster, since their lookups wait for memory at the same time.
+// Adds the batch's successors of `parent`, and returns what adding them one by one would have.
+// Their lookups wait for memory at the same time.
 pub simd fn Store.add_batch(edit self, parent: Handle, batch: Batch) -> List<Added> fails Full {
   require parent.index < @size()
   claim if succeeds { result.size == batch.size() }
