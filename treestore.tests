@@ -246,3 +246,163 @@ test "a move that's been made from each of two halves is remembered for both tog
   expect root is not none and root == store.parts.find([1, 2, 5, 1])
   expect store.expand(store.add_changes(parent, move).handle) == [1, 2, 5, 1]
 }
+
+// The tests below each bring a store to the point where a quick way is dropped, reset or outgrown,
+// and then let each kind of call be the one that it happens in.
+type Way = changes | whole_states | batch_of_changes | batch_of_states
+
+fn with_changes(state: [u32], changes: [Change]) -> List<u32> {
+  var result = copy state
+  for change in changes { result[change.position] = change.value }
+  result
+}
+
+fn Store.add_by(edit self, way: Way, parent: Handle, moves: [List<Change>]) -> List<Added> {
+  from = @expand(parent)
+  states = moves.map(move => with_changes(from, move))
+  match way {
+    :changes => moves.map(move => @add_changes(parent, move))
+    :whole_states => states.map(state => @add_successor(parent, state))
+    :batch_of_changes => @add_batch(parent, batch_of(moves))
+    :batch_of_states => @add_successors(parent, states)
+  }
+}
+
+// Makes the moves from the state `from`, twice so that the second round meets whatever the first
+// one left behind. The answers are compared with `find`, which uses neither of the quick ways.
+fn Store.check_moves(edit self, way: Way, from: [u32], moves: [List<Change>]) {
+  parent = @find(from) else panic("the parent has been added")
+  states = moves.map(move => with_changes(from, move))
+  var expanded = copy from
+  for _ in 0..2 {
+    are_new = List.filled_by(states.size, at => {
+      @find(states[at]) is none and not states[..at].has(states[at])
+    })
+
+    added = @add_by(way, parent, moves)
+    expect added.map(one => one.is_new) == are_new
+    for at, one in added {
+      @expand_into(one.handle, edit expanded)
+      expect @find(states[at]) == one.handle and @expand(one.handle) == states[at]
+      expect expanded == states[at] and (not one.is_new or @parent(one.handle) == parent)
+    }
+  }
+}
+
+// It has the states [n, 1, n, 2], each of which has two halves of its own.
+fn store_of_unrelated_states(count: u32) -> Store {
+  var store = Store.new(4)
+  for n in 0..count { _ = store.add([n, 1, n, 2]) }
+  store
+}
+
+test "shortcuts can be dropped while a state is being opened" {
+  unrelated = store_of_unrelated_states(50_000)
+  expect unrelated.shortcuts.is_on
+
+  var store = copy unrelated, state = List.filled(4, u32(0))
+  store.expand_into(store.handle_at(7), edit state)
+  expect state == [7, 1, 7, 2] and not store.shortcuts.is_on
+  for way in Way.all {
+    store = copy unrelated
+    store.check_moves(way, [7, 1, 7, 2], [[set(0, 8)], [set(0, 8), set(2, 8)], []])
+    expect not store.shortcuts.is_on
+  }
+}
+
+test "shortcuts can be dropped between two successors of a state" {
+  var almost = store_of_unrelated_states(34_940), state = List.filled(4, u32(0))
+  almost.expand_into(almost.handle_at(34_939), edit state)
+  expect almost.shortcuts.is_open(34_939)
+  for way in Way.all {
+    var store = copy almost
+    store.check_moves(way, state, List.filled_by(40, n => [set(0, u32(40_000 + n))]))
+    expect not store.shortcuts.is_on
+  }
+}
+
+test "opening a state can widen the fields, or show that it's too large to pack" {
+  way = each(Way.all)
+  value: u32 = each(900, u32.max_value())
+  var store = Store.new(8), state = List.filled(8, u32(0)), large = List.filled(8, value)
+  first = store.add(state).handle
+  store.check_moves(way, state, [[set(0, 1)], [set(7, 1)]])
+
+  handle = store.add(large).handle
+  if each(false, true) {
+    store.expand_into(handle, edit state)
+    expect state == large
+  }
+
+  store.check_moves(way, large, [[set(0, 1)], [set(7, 1)]])
+  expect store.shortcuts.is_on == (value == 900)
+  store.expand_into(first, edit state)
+  expect state == List.filled(8, u32(0))
+}
+
+// The moves before and after the large one are too large to be remembered, so they rely on keys.
+test "a field can widen, or run out of room, between two successors of a state" {
+  way = each(Way.all)
+  count = each(1, 4)
+  var store = Store.new(8), state = List.filled(8, u32(0))
+  _ = store.add(state)
+  others: List<List<Change>> = [[set(1, 200)], [set(5, 200)]]
+  store.check_moves(way, state, others)
+
+  large = List.filled_by(count, position => set(position, u32.max_value()))
+  store.check_moves(way, state, [others[0], large, others[0], others[1], others[0] + others[1]])
+  expect store.shortcuts.is_on == (count == 1)
+}
+
+test "the grid of moves can grow, and then fill up, between two successors of a state" {
+  way = each(Way.all)
+  var store = Store.new(6), state = List.filled(6, u32(0))
+  start = store.add(state).handle
+  for first in 0..33 {
+    store.check_moves(way, state, List.filled_by(128, n => [set(0, u32(first)), set(5, u32(n))]))
+  }
+
+  store.expand_into(start, edit state)
+  expect store.remembered_root(start, Move.of([set(0, 1), set(5, 1)])) is not none
+  expect store.remembered_root(start, Move.of([set(0, 32), set(5, 1)])) is none
+}
+
+// Past that, a half has no row in the grid of moves, and a root isn't a short pair.
+test "the halves' numbers can outgrow 16 bits between two successors of a state" {
+  almost = store_of_unrelated_states(32_766)
+  moves: List<List<Change>> = List.filled_by(6, n => [set(1 + 2 * (n % 2), u32(10 + n))])
+  for way in Way.all {
+    var store = copy almost
+    store.check_moves(way, [7, 1, 7, 2], moves)
+    expect almost.parts.half_count() < 0xffff < 0x1_0000 < store.parts.half_count()
+    store.check_moves(way, [7, 14, 7, 2], moves)
+    store.check_moves(way, [7, 1, 7, 2], moves)
+  }
+}
+
+// The table is rebuilt with tiles as its 8,193rd state arrives.
+test "the table of states can change its hash between two successors of a state" {
+  var almost = Store.new(2)
+  for n in 0..u32(8190) { _ = almost.add([n % 300, n / 300]) }
+  for way in Way.all {
+    var store = copy almost
+    store.check_moves(way, [0, 0], List.filled_by(12, n => [set(n % 2, u32(295 + n % 10))]))
+    expect store.size() > 8193
+    for n in 0..u32(8190) { expect store.find([n % 300, n / 300]) == store.handle_at(n) }
+  }
+}
+
+test "a store that fills up between two successors still answers for the states that it has" {
+  way = each(Way.all)
+  var store = Store.with_capacity(4, 4)
+  start = store.add([0, 0, 0, 0]).handle
+  known: List<List<Change>> = [[set(0, 1)], [set(3, 1)]]
+  store.check_moves(way, [0, 0, 0, 0], known)
+
+  // These run out of halves, and then of states.
+  refused: List<Change> = each([set(1, 7), set(2, 8)], [set(0, 1), set(3, 1)])
+  expect store.add_by(way, start, known + [[set(1, 7)], refused]) fails Full {}
+  expect store.size() == if way is :batch_of_changes | :batch_of_states { 3 } else { 4 }
+  expect store.find(with_changes([0, 0, 0, 0], refused)) is none
+  store.check_moves(way, [0, 0, 0, 0], known)
+}
