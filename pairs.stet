@@ -1,6 +1,8 @@
 // A flat hash table that stores each distinct pair of 32-bit numbers once, and numbers the pairs in
 // the order that they arrive.
 
+import ./probing { Slots }
+
 // A slot holds a 32-bit id, so there are at most 2^32 slots, and a quarter of them stay empty.
 pub const max_pairs = 3 << 30
 
@@ -61,24 +63,40 @@ pub type PairTable {
   pub readonly capacity: Capacity,
   slots: List<u32>,
 }
+  claim is_slot_count(@slots.size) and @pairs.size <= min(max_load(@slots.size), @capacity)
+  claim finds_all(@slots, @pairs)
+
+  // Each distinct pair is stored once.
+  claim every later in 0..@pairs.size {
+    every earlier in 0..later { @pairs[earlier] != @pairs[later] }
+  }
 
 // Where a search ended: at the pair, or at the empty slot where it would go.
 type Probe = found(u32) | vacant(u32)
 
 pub fn PairTable.new(capacity: Capacity) -> PairTable {
+  claim result.pairs.is_empty() and result.capacity == capacity
+
   PairTable { pairs: [], capacity, slots: List.filled(min_slots, u32(0)) }
 }
 
 // Returns the pair's id, if it has one.
 pub fn PairTable.find(self, pair: Pair) -> u32? {
-  claim if result is some(id) { id < @pairs.size and @pairs[id] == pair }
+  claim never panics
+  claim if result is some(id) {
+    id < @pairs.size and @pairs[id] == pair
+  } else {
+    not @pairs.has(pair)
+  }
 
   if @probe(pair) is :found(id) { id } else { none }
 }
 
 // Returns the pair's id, and gives it the next one if it's new.
 pub inline fn PairTable.intern(edit self, pair: Pair) -> u32 fails Full {
+  claim never panics
   claim if succeeds { result < @pairs.size and @pairs[result] == pair }
+  claim fails == (old @pairs.size == @capacity and not (old @pairs).has(pair))
   claim @pairs
     == if succeeds and result == old @pairs.size { old @pairs + [pair] } else { old @pairs }
 
@@ -88,35 +106,63 @@ pub inline fn PairTable.intern(edit self, pair: Pair) -> u32 fails Full {
   }
 }
 
-// Starts loading the slot that a search for this pair will read first.
-inline fn PairTable.prefetch(self, pair: Pair) { @slots.prefetch(pair.hash() & @mask()) }
-
 // The bytes that the pairs and the slots take.
 pub fn PairTable.bytes_used(self) -> Int { 8 * @pairs.size + 4 * @slots.size }
 
 inline fn PairTable.mask(self) -> u32 { u32(@slots.size - 1) }
 
 inline fn PairTable.probe(self, pair: Pair) -> Probe {
+  claim match result {
+    :found(id) => id < @pairs.size and @pairs[id] == pair
+    :vacant(at) => not @pairs.has(pair) and linear(@slots).ends_at(pair.hash() & @mask(), at)
+  }
+
   hash = pair.hash()
   mask = @mask()
   tag = hash & ~mask
   var at = hash & mask
+  proof probing.leads_to_itself(linear(@slots), at)
   loop {
+    invariant at <= mask and linear(@slots).leads(hash & mask, at)
+    invariant every known, stored in @pairs {
+      if stored == pair {
+        linear(@slots).finds(at, filled_slot(u32(known), hash, mask))
+      }
+    }
+
+    proof if @pairs.find(pair) is some(known) {
+      probing.finds_here_or_later(linear(@slots), at, filled_slot(u32(known), hash, mask))
+      slot_gives_id(u32(known), hash, mask)
+    }
+
     // If the slot is empty or has another tag, this is too large to be an id.
     id = (@slots[at] ^ tag) -% 1
     if id < @pairs.size and @pairs[id] == pair { return :found(id) }
     if @slots[at] == 0 { return :vacant(at) }
+    proof probing.leads_further(linear(@slots), hash & mask, at)
     at = (at +% 1) & mask
   }
 }
 
 fn PairTable.insert(edit self, pair: Pair, at: u32) -> u32 fails Full {
+  proved require not @pairs.has(pair) and linear(@slots).ends_at(pair.hash() & @mask(), at)
+  claim fails == (old @pairs.size == @capacity)
+  claim if succeeds {
+    result == old @pairs.size and @pairs == old @pairs + [pair]
+  } else {
+    @pairs == old @pairs
+  }
+
   if @pairs.size >= @capacity { fail Full {} }
 
   id = u32(@pairs.size)
+  mask = @mask()
+  spec before = linear(@slots)
   @pairs.push(pair)
-  @slots[at] = filled_slot(id, pair.hash(), @mask())
-  if @pairs.size > max_load(@slots.size) { @grow() }
+  @slots[at] = filled_slot(id, pair.hash(), mask)
+  proof slot_gives_id(id, pair.hash(), mask)
+  proof probing.fill_keeps_entries(before, linear(@slots), pair.hash() & mask, at, @slots[at])
+  if @pairs.size > max_load(@slots.size) { grow(edit @slots, @pairs) }
   id
 }
 
@@ -127,18 +173,66 @@ pub fn max_load(slot_count: Size) -> Int {
   if slot_count <= max_sparse_slots { slot_count / 8 } else { slot_count / 4 * 3 }
 }
 
-fn PairTable.grow(edit self) {
-  slot_count = 2 * @slots.size
+// Doubles the slots, and fills them afresh.
+fn grow(edit slots: List<u32>, pairs: [Pair]) {
+  proved require is_slot_count(slots.size) and slots.size < 1 << 32 and pairs.size < slots.size
+  claim slots.size == 2 * old slots.size and is_slot_count(slots.size) and finds_all(slots, pairs)
+
+  slot_count = 2 * slots.size
+  proof slot_count_doubles(slots.size)
 
   // The old slots aren't needed, and freeing them first lowers the peak memory.
-  @slots = []
-  @slots = List.filled(slot_count, u32(0))
-  mask = @mask()
-  for id, pair in @pairs {
-    if @pairs.get(id + prefetch_distance) is some(later) { @prefetch(later) }
+  slots = []
+  slots = List.filled(slot_count, u32(0))
+  mask = u32(slot_count - 1)
+  for id, pair in pairs {
+    invariant slots.size == slot_count and finds_all(slots, pairs[..id])
+
+    if pairs.get(id + prefetch_distance) is some(later) { slots.prefetch(later.hash() & mask) }
     hash = pair.hash()
     var at = hash & mask
-    while @slots[at] != 0 { at = (at +% 1) & mask }
-    @slots[at] = filled_slot(u32(id), hash, mask)
+    spec before = linear(slots)
+    proof probing.leads_to_itself(before, at)
+    while slots[at] != 0 {
+      invariant at <= mask and before.leads(hash & mask, at)
+
+      proof probing.leads_further(before, hash & mask, at)
+      at = (at +% 1) & mask
+    }
+
+    slots[at] = filled_slot(u32(id), hash, mask)
+    proof slot_gives_id(u32(id), hash, mask)
+    proof probing.fill_keeps_entries(before, linear(slots), hash & mask, at, slots[at])
   }
+}
+
+// Whether this is a power of two that a 32-bit hash can cover.
+pub spec fn is_slot_count(count: Int) -> Bool {
+  min_slots <= count <= 1 << 32 and is_mask(u32(count - 1))
+}
+
+spec fn is_mask(mask: u32) -> Bool { mask & (mask +% 1) == 0 }
+
+spec fn linear(slots: [u32]) -> Slots {
+  Slots { entries: slots, mask: u32.wrap(slots.size - 1), stride: 1 }
+}
+
+// Whether a search for each pair meets the slot that has its id.
+spec fn finds_all(slots: [u32], pairs: [Pair]) -> Bool {
+  mask = linear(slots).mask
+  pairs.size <= mask and every id, pair in pairs {
+    linear(slots).finds(pair.hash() & mask, filled_slot(u32(id), pair.hash(), mask))
+  }
+}
+
+pub proof fn slot_count_doubles(count: Int) {
+  require is_slot_count(count), count < 1 << 32
+  claim is_slot_count(2 * count)
+}
+
+// A filled slot isn't taken for an empty one, and a search with the same hash reads its id back.
+pub proof fn slot_gives_id(id: u32, hash: u32, mask: u32) {
+  require is_mask(mask), id < mask
+  claim filled_slot(id, hash, mask) != 0
+    and (filled_slot(id, hash, mask) ^ (hash & ~mask)) -% 1 == id
 }
