@@ -166,7 +166,12 @@ fn PairTable.insert(edit self, pair: Pair, at: u32) -> u32 fails Full {
   id
 }
 
-pub inline fn filled_slot(id: u32, hash: u32, mask: u32) -> u32 { (hash & ~mask) | (id + 1) }
+pub inline fn filled_slot(id: u32, hash: u32, mask: u32) -> u32 {
+  require id < no_id
+  claim never panics
+
+  (hash & ~mask) | (id + 1)
+}
 
 // The most pairs that this many slots may hold.
 pub fn max_load(slot_count: Size) -> Int {

@@ -6,7 +6,8 @@
 // that have one half in common, and nearby numbers for the other. Such pairs are hashed together,
 // as a tile, and get neighboring slots.
 
-import ./pairs { Capacity, Full, Pair, filled_slot, max_load, min_slots }
+import ./pairs { Capacity, Full, Pair, filled_slot, is_slot_count, max_load, min_slots }
+import ./probing { Slots }
 
 // The number of pairs in a tile.
 const tile_size = 256
@@ -38,7 +39,7 @@ table Tiling  | shared_bits: u64            | stride: u32 {
 // A pair's id is its index in `short_pairs` followed by `long_pairs`, which has all the pairs from
 // the first that wasn't short. The slots are filled as a PairTable's are.
 pub type RootTable {
-  capacity: Capacity,
+  pub readonly capacity: Capacity,
   short_pairs: List<ShortPair> = [],
   long_pairs: List<Pair> = [],
   slots: List<u32> = List.filled(min_slots, u32(0)),
@@ -52,7 +53,11 @@ pub type RootTable {
 // Where a search ended: at the pair, or at the empty slot where it would go.
 type Probe = found(u32) | vacant(u32)
 
-pub fn RootTable.new(capacity: Capacity) -> RootTable { RootTable { capacity } }
+pub fn RootTable.new(capacity: Capacity) -> RootTable {
+  claim result.is_valid() and result.size() == 0 and result.capacity == capacity
+
+  RootTable { capacity }
+}
 
 pub inline fn RootTable.size(self) -> Size { @short_pairs.size + @long_pairs.size }
 
@@ -71,9 +76,37 @@ pub spec fn RootTable.extends(self, earlier: RootTable) -> Bool {
   @size() >= earlier.size() and every id in 0..earlier.size() { @pair(id) == earlier.pair(id) }
 }
 
+pub spec fn RootTable.has(self, pair: Pair) -> Bool {
+  any id in 0..@size() { @pair(id) == pair }
+}
+
+// Whether every pair can be found, and there's room for another. This isn't a claim on the type,
+// since it doesn't hold while the table grows.
+pub spec fn RootTable.is_valid(self) -> Bool {
+  opaque
+  @has_slots() and @size() <= min(max_load(@slots.size), @capacity) and @finds_from(0)
+}
+
+spec fn RootTable.has_slots(self) -> Bool {
+  is_slot_count(@slots.size) and @mask == @slots.size - 1 and @size() <= @mask
+}
+
+spec fn RootTable.probed(self) -> Slots { Slots { entries: @slots, mask: @mask, stride: @stride } }
+
+// Whether a search for each pair, from this id on, meets the slot that has its id.
+spec fn RootTable.finds_from(self, first_id: Int) -> Bool {
+  require 0 <= first_id and @size() <= @mask
+
+  every id in first_id..@size() {
+    hash = @hash(@pair(id))
+    @probed().finds(hash & @mask, filled_slot(u32(id), hash, @mask))
+  }
+}
+
 // Returns the pair's id, if it has one.
-pub fn RootTable.find(self, pair: Pair) -> u32? {
-  claim if result is some(id) { id < @size() and @pair(id) == pair }
+internal fn RootTable.find(self, pair: Pair) -> u32? {
+  proved require @is_valid()
+  claim if result is some(id) { id < @size() and @pair(id) == pair } else { not @has(pair) }
 
   if @probe(pair, @hash(pair)) is :found(id) { id } else { none }
 }
@@ -91,7 +124,11 @@ pub inline fn RootTable.find_in_first_slot(self, pair: Pair) -> u32? {
 }
 
 // Returns the pair's id, and gives it the next one if it's new.
-pub inline fn RootTable.intern(edit self, pair: Pair) -> u32 fails Full {
+internal inline fn RootTable.intern(edit self, pair: Pair) -> u32 fails Full {
+  proved require @is_valid()
+  claim @is_valid() and @capacity == old @capacity
+  claim if succeeds and result == (old self).size() { not (old self).has(pair) }
+  claim fails == ((old self).size() == @capacity and not (old self).has(pair))
   claim if succeeds { result < @size() and @pair(result) == pair }
   claim @size() == (old self).size() + Int(succeeds and result == (old self).size())
   claim @extends(old self)
@@ -104,12 +141,16 @@ pub inline fn RootTable.intern(edit self, pair: Pair) -> u32 fails Full {
 }
 
 // Whether all of these pairs could be interned.
-pub inline fn RootTable.has_room_for(self, wanted: [Pair]) -> Bool {
+internal inline fn RootTable.has_room_for(self, wanted: [Pair]) -> Bool {
+  proved require @is_valid()
+
   room = @capacity - @size()
   wanted.size <= room or @count_new(wanted) <= room
 }
 
 fn RootTable.count_new(self, pairs: [Pair]) -> Size {
+  proved require @is_valid()
+
   Set.of(pairs.filter(pair => @find(pair) is none)).size
 }
 
@@ -132,20 +173,75 @@ inline fn RootTable.id_in_slot(self, at: u32, hash: u32) -> u32 {
 }
 
 inline fn RootTable.probe(self, pair: Pair, hash: u32) -> Probe {
+  proved require @is_valid() and hash == @hash(pair)
+  claim match result {
+    :found(id) => id < @size() and @pair(id) == pair
+    :vacant(at) => not @has(pair) and @probed().ends_at(hash & @mask, at)
+  }
+
   var at = hash & @mask
+  proof probing.leads_to_itself(@probed(), at)
   while @slots[at] != 0 {
+    invariant at <= @mask and @probed().leads(hash & @mask, at)
+    invariant @finds_pair_from(at, pair)
+
+    proof search_goes_on(self, at, pair)
+    proof probing.leads_further(@probed(), hash & @mask, at)
     id = @id_in_slot(at, hash)
     if id < @size() and @pair(id) == pair { return :found(id) }
     at = (at +% @stride) & @mask
     @slots.prefetch(Int(at) + slots_ahead)
   }
 
+  proof search_goes_on(self, at, pair)
   :vacant(at)
+}
+
+// Whether a search for this pair that has got to `at` is still to meet it, if it's in the table.
+spec fn RootTable.finds_pair_from(self, at: u32, pair: Pair) -> Bool {
+  require @size() <= @mask
+
+  every id in 0..@size() {
+    if @pair(id) == pair {
+      @probed().finds(at, filled_slot(u32(id), @hash(pair), @mask))
+    }
+  }
+}
+
+proof fn search_goes_on(roots: RootTable, at: u32, pair: Pair) {
+  require roots.has_slots(), at <= roots.mask, roots.finds_pair_from(at, pair)
+
+  spec here = roots.id_in_slot(at, roots.hash(pair))
+  claim if roots.slots[at] == 0 { not roots.has(pair) }
+  claim (here < roots.size() and roots.pair(here) == pair)
+    or roots.finds_pair_from(roots.probed().next(at), pair)
+
+  prove every id in 0..roots.size() {
+    if roots.pair(id) == pair {
+      roots.slots[at] != 0
+        and (here == id
+          or roots.probed()
+            .finds(roots.probed().next(at), filled_slot(u32(id), roots.hash(pair), roots.mask)))
+    }
+  } by {
+    probing.finds_here_or_later(
+      roots.probed(),
+      at,
+      filled_slot(u32(id), roots.hash(pair), roots.mask),
+    )
+    pairs.slot_gives_id(u32(id), roots.hash(pair), roots.mask)
+  }
 }
 
 // A search mostly meets recent states again, so the new pair takes its first slot. The one that it
 // displaces is still found, since every slot from there to `vacant` is full.
 inline fn RootTable.insert(edit self, pair: Pair, hash: u32, vacant: u32) -> u32 fails Full {
+  proved require @is_valid() and hash == @hash(pair) and @probed().ends_at(hash & @mask, vacant)
+  claim @is_valid() and @capacity == old @capacity and @extends(old self)
+  claim fails == ((old self).size() == @capacity)
+  claim @size() == (old self).size() + Int(succeeds)
+  claim if succeeds { result == (old self).size() and @pair(result) == pair }
+
   if @size() >= @capacity { fail Full {} }
 
   id = u32(@size())
@@ -159,11 +255,28 @@ inline fn RootTable.insert(edit self, pair: Pair, hash: u32, vacant: u32) -> u32
 
   @slots[vacant] = @slots[hash & @mask]
   @slots[hash & @mask] = filled_slot(id, hash, @mask)
+  proof pairs.slot_gives_id(id, hash, @mask)
+  proof probing.displacing_keeps_entries(
+    (old self).probed(),
+    @probed(),
+    hash & @mask,
+    vacant,
+    filled_slot(id, hash, @mask),
+  )
+  prove @extends(old self) and @size() == id + 1 and @pair(id) == pair
+  prove @finds_from(0)
   if @size() > max_load(@slots.size) { @grow() }
   id
 }
 
 fn RootTable.grow(edit self) {
+  proved require @has_slots() and @slots.size < 1 << 32
+  claim @has_slots() and @slots.size == 2 * old @slots.size and @finds_from(0)
+  claim @short_pairs == old @short_pairs
+    and @long_pairs == old @long_pairs
+    and @capacity == old @capacity
+
+  proof pairs.slot_count_doubles(@slots.size)
   slot_count = 2 * @slots.size
   if slot_count > max_untiled_slots {
     tiling = @best_tiling()
@@ -177,11 +290,23 @@ fn RootTable.grow(edit self) {
 
   // The newest pairs go in first, so that they get their first slots.
   for id in reverse 0..@size() {
+    invariant @slots.size == slot_count and @finds_from(id)
+
     if id >= prefetch_distance { @prefetch(@pair(id - prefetch_distance)) }
     hash = @hash(@pair(id))
     var at = hash & @mask
-    while @slots[at] != 0 { at = (at +% @stride) & @mask }
+    spec before = @probed()
+    proof probing.leads_to_itself(before, at)
+    while @slots[at] != 0 {
+      invariant at <= @mask and before.leads(hash & @mask, at)
+
+      proof probing.leads_further(before, hash & @mask, at)
+      at = (at +% @stride) & @mask
+    }
+
     @slots[at] = filled_slot(u32(id), hash, @mask)
+    proof pairs.slot_gives_id(u32(id), hash, @mask)
+    proof probing.fill_keeps_entries(before, @probed(), hash & @mask, at, @slots[at])
   }
 }
 

@@ -62,6 +62,8 @@ pub type Store {
   sorted_changes: List<Change> = [],
   batch_roots: List<Pair> = [],
 }
+  claim @roots.is_valid()
+
   // No state has a later one as its parent, so a path can't go around in a circle.
   claim @parents.size() == @roots.size()
   claim every index in 0..@parents.size() { @parents.at(index) <= index }
