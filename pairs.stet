@@ -39,6 +39,10 @@ pub inline fn Pair.new(left: u32, right: u32) -> Pair {
 pub inline fn Pair.left(self) -> u32 { u32.wrap(@bits) }
 pub inline fn Pair.right(self) -> u32 { u32(@bits >> 32) }
 
+pub proof fn sides_decide(a: Pair, b: Pair) {
+  claim (a == b) == (a.left() == b.left() and a.right() == b.right())
+}
+
 // It's a rotation so that it needs no branch.
 pub inline fn Pair.swapped_if(self, should_swap: Bool) -> Pair {
   Pair { bits: @bits.rotate_left(32 * Int(should_swap)) }

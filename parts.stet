@@ -5,6 +5,8 @@
 // its halves' numbers. A part's place in the tree says which kind it is, so the two can't be
 // confused.
 
+part proofs/parts
+
 import ./pairs { Capacity, Full, Pair, PairTable }
 
 // The number of values in a state. The limit lets a u32 number the parts of one state.
@@ -12,33 +14,120 @@ pub type Width = Int where 1 <= it <= 1 << 30
 
 // levels[0] has the halves of states, levels[1] the quarters, and so on. The lower levels seldom
 // have many pairs, and a table of their own keeps those together in the cache.
-pub type Parts { levels: List<PairTable> }
+pub type Parts { pub readonly levels: List<PairTable> }
+
+pub spec fn left_half(values: [u32]) -> [u32] { values[..values.size - values.size / 2] }
+pub spec fn right_half(values: [u32]) -> [u32] { values[values.size - values.size / 2..] }
+
+// Whether `number` stands for these values, as a part at this level.
+pub spec fn Parts.is_part(self, number: u32, values: [u32], level: Int) -> Bool {
+  decreases values.size
+
+  if values.size <= 1 { return number == (values.first() else 0) }
+  halves = @stored_halves(number, level) else return false
+  @is_part(halves.left(), left_half(values), level + 1)
+    and @is_part(halves.right(), right_half(values), level + 1)
+}
+
+// Whether this is the pair of the numbers of these values' halves.
+pub spec fn Parts.are_halves(self, halves: Pair, values: [u32], level: Int) -> Bool {
+  @is_part(halves.left(), left_half(values), level)
+    and @is_part(halves.right(), right_half(values), level)
+}
+
+pub spec fn Parts.stored_halves(self, number: u32, level: Int) -> Pair? {
+  (try @levels.get(level)).pairs.get(number)
+}
+
+// The values that a number stands for, in a part of this size.
+pub spec fn Parts.part_values(self, number: u32, size: Int, level: Int) -> [u32] {
+  decreases size
+  claim result.size == max(size, 0)
+
+  if size <= 1 {
+    return if size == 1 { [number] } else { [] }
+  }
+
+  halves = @stored_halves(number, level) else Pair(0, 0)
+  @part_values(halves.left(), size - size / 2, level + 1)
+    + @part_values(halves.right(), size / 2, level + 1)
+}
+
+pub spec fn Parts.joined_values(self, halves: Pair, size: Int, level: Int) -> [u32] {
+  @part_values(halves.left(), size - size / 2, level)
+    + @part_values(halves.right(), size / 2, level)
+}
+
+// Whether this is the root of this state, all of whose parts are then stored.
+pub spec fn Parts.is_root(self, root: Pair, state: [u32]) -> Bool { @are_halves(root, state, 0) }
+
+// Whether there are enough levels, from this one down, for the halves of this many values.
+pub spec fn Parts.has_levels(self, size: Int, level: Int) -> Bool {
+  0 <= level <= @levels.size <= 29 and size <= 2 << (@levels.size - level)
+}
+
+// Whether every pair of `earlier` has the same id here.
+pub spec fn Parts.extends(self, earlier: Parts) -> Bool {
+  @levels.size == earlier.levels.size and every level, known in earlier.levels {
+    known.pairs.is_prefix_of(@levels[level].pairs) and known.capacity == @levels[level].capacity
+  }
+}
+
+pub spec fn Parts.has_capacity(self, capacity: Int) -> Bool {
+  every level in @levels { level.capacity == capacity }
+}
+
+// Whether some level has no room for another pair.
+pub spec fn Parts.is_full(self) -> Bool {
+  any level in @levels { level.pairs.size == level.capacity }
+}
 
 pub fn Parts.new(width: Width, capacity: Capacity) -> Parts {
+  claim result.levels.size == level_count(width) and result.has_capacity(capacity)
+
   Parts { levels: List.filled(level_count(width), PairTable.new(capacity)) }
 }
 
 // The number of times that a state has to be halved to leave nothing longer than a pair.
-pub fn level_count(width: Width) -> Size { max((width - 1).bit_width() - 1, 0) }
+pub fn level_count(width: Width) -> Size {
+  claim result <= 29 and width <= 2 << result
+
+  max((width - 1).bit_width() - 1, 0)
+}
 
 // The size of a part's left half, which gets the odd value.
 pub fn left_size(size: Size) -> Size { size - size / 2 }
 
 // Returns the number of the part that has these halves, and stores it if it's new.
-pub inline fn Parts.intern_halves(edit self, level: Int, halves: Pair) -> u32 fails Full {
+internal inline fn Parts.intern_halves(edit self, level: Int, halves: Pair) -> u32 fails Full {
+  proved require 0 <= level < @levels.size
+  claim never panics
+  claim @extends(old self)
+  claim if succeeds { @stored_halves(result, level) == halves } else { @is_full() }
+
   @levels[level].intern(halves)
 }
 
 pub inline fn Parts.halves(self, level: Int, part: u32) -> Pair { @levels[level].pairs[part] }
 
 // Stores any of the halves of `values` that are new, and returns the pair of their numbers.
-pub fn Parts.intern(edit self, values: [u32], level: Size = 0) -> Pair fails Full {
+internal fn Parts.intern(edit self, values: [u32], level: Size = 0) -> Pair fails Full {
+  proved require @has_levels(values.size, level)
+  claim never panics except ["deep recursion"]
+  claim @extends(old self)
+  claim if succeeds { @are_halves(result, values, level) } else { @is_full() }
+
   middle = left_size(values.size)
   left = @intern_part(values[..middle], level)
   Pair(left, @intern_part(values[middle..], level))
 }
 
 fn Parts.intern_part(edit self, values: [u32], level: Size) -> u32 fails Full {
+  proved require values.size <= 1 or @has_levels(values.size, level + 1)
+  claim never panics except ["deep recursion"]
+  claim @extends(old self)
+  claim if succeeds { @is_part(result, values, level) } else { @is_full() }
+
   match values {
     [] => 0  // This is the right half of a state with one value.
     [value] => value
@@ -51,12 +140,20 @@ fn Parts.intern_part(edit self, values: [u32], level: Size) -> u32 fails Full {
 }
 
 // Like `intern`, but returns none instead of storing a new part.
-pub fn Parts.find(self, values: [u32], level: Size = 0) -> Pair? {
+internal fn Parts.find(self, values: [u32], level: Size = 0) -> Pair? {
+  proved require @has_levels(values.size, level)
+  claim never panics except ["deep recursion"]
+  claim every root: Pair { (result == root) == @are_halves(root, values, level) }
+
   middle = left_size(values.size)
   Pair(try @find_part(values[..middle], level), try @find_part(values[middle..], level))
 }
 
 fn Parts.find_part(self, values: [u32], level: Size) -> u32? {
+  proved require values.size <= 1 or @has_levels(values.size, level + 1)
+  claim never panics except ["deep recursion"]
+  claim every number: u32 { (result == number) == @is_part(number, values, level) }
+
   match values {
     [] => 0
     [value] => value
@@ -66,7 +163,12 @@ fn Parts.find_part(self, values: [u32], level: Size) -> u32? {
 }
 
 // Writes out the values that `intern` turned into this pair.
-pub fn Parts.expand(self, halves: Pair, edit values: [u32], level: Size = 0) {
+internal fn Parts.expand(self, halves: Pair, edit values: [u32], level: Size = 0) {
+  proved require @are_halves(halves, @joined_values(halves, values.size, level), level)
+    and level <= @levels.size
+  claim never panics except ["deep recursion"]
+  claim values == @joined_values(halves, values.size, level)
+
   middle = left_size(values.size)
 
   // allow(may-not-terminate): each level halves the state, so there are at most 30.
@@ -75,6 +177,11 @@ pub fn Parts.expand(self, halves: Pair, edit values: [u32], level: Size = 0) {
 }
 
 fn Parts.expand_part(self, part: u32, edit values: [u32], level: Size) {
+  proved require @is_part(part, @part_values(part, values.size, level), level)
+    and level <= @levels.size
+  claim never panics except ["deep recursion"]
+  claim values == @part_values(part, values.size, level)
+
   match values.size {
     0 => {}
     1 => values[0] = part
