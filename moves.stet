@@ -4,7 +4,7 @@
 // from the same halves. This holds nothing that the tree doesn't, so it's free not to learn a move,
 // and whenever it has no answer the store works one out.
 
-import ./differences { Change, each_difference }
+import ./differences { Change, Differences }
 import ./pairs { Pair, no_id }
 
 // Up to four changes, spelled out in 16 bits each: the position + 1, and then the value.
@@ -31,14 +31,13 @@ pub inline fn Move.of(changes: [Change]) -> Move {
 pub inline fn Move.between(before: [u32], after: [u32]) -> Move {
   require before.size == after.size
 
-  var move = no_changes
-  fits = each_difference(before, after, change => {
-    if move.bits >> (64 - change_bits) != 0 { return false }
-    move = move.followed_by(change) else return false
-    true
-  })
+  var move = no_changes, differences = Differences.new()
+  while differences.next(before, after) is some(change) {
+    if move.bits >> (64 - change_bits) != 0 { return large_move }
+    move = move.followed_by(change) else return large_move
+  }
 
-  if fits { move } else { large_move }
+  move
 }
 
 // The move has to have room for another change.

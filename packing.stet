@@ -4,7 +4,7 @@
 // which it differs from the first state's value at that position, in a field that's just wide
 // enough for the values seen so far. A position that has never changed takes no bits at all.
 
-import ./differences { Change, each_difference }
+import ./differences { Change, Differences }
 import ./parts { left_size }
 
 // The packed values of one half of a state.
@@ -120,7 +120,12 @@ pub inline fn Packing.apply_differences(
 ) -> Bool {
   require before.size == after.size
 
-  each_difference(before, after, change => @set(edit packed, change.position, change.value))
+  var differences = Differences.new()
+  while differences.next(before, after) is some(change) {
+    if not @set(edit packed, change.position, change.value) { return false }
+  }
+
+  true
 }
 
 inline fn Packing.set(self, edit packed: Packed, position: Int, value: u32) -> Bool {

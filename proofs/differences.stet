@@ -1,0 +1,32 @@
+part of differences
+
+proof fn lowest_bit(bits: u32) {
+  require bits != 0
+
+  spec lowest = bits.trailing_zeros()
+  claim has_bit32(bits, lowest)
+  claim every lane in 0..32 {
+    if lane < lowest { not has_bit32(bits, lane) }
+  }
+
+  claim every lane in 0..32 {
+    has_bit32(bits & (bits - 1), lane) == (has_bit32(bits, lane) and lane != lowest)
+  }
+}
+
+proof fn last_value_by_filter(changes: [Change], position: Int) {
+  claim last_value(changes, position)
+    == changes.filter(change => change.position == position).last()?.value
+}
+
+proof fn sorting_keeps_effect(sorted: [Change], given: [Change]) {
+  require is_in_order(sorted), keeps_ties(sorted, given, (a, b) => a.position < b.position)
+  claim have_same_effect(sorted, given)
+
+  prove every position: Size { last_value(sorted, position) == last_value(given, position) } by {
+    last_value_by_filter(sorted, position)
+    last_value_by_filter(given, position)
+    prove sorted.filter(change => change.position == position)
+      == given.filter(change => change.position == position)
+  }
+}
