@@ -4,7 +4,9 @@
 // Each place in a state's tree is a node. Node 1 is the whole state, and the halves of node n are
 // nodes 2n and 2n + 1. A leaf is a node with a single value.
 
-import ./differences { Change }
+part proofs/open_state
+
+import ./differences { Change, are_inside, changed, is_in_order }
 import ./pairs { Full, Pair, no_id }
 import ./parts { Parts, Width, left_size }
 
@@ -21,13 +23,57 @@ pub type OpenState {
   leaves: List<u32>,   // The leaf of each position.
   queue: List<u32>,    // Scratch space for `move_to`, with room for every node.
 }
+  claim 1 <= @values.size <= 1 << 30 and is_tree(@values.size, @spans, @leaves)
+  claim @numbers.size == @spans.size and @queue.size == @spans.size
+
+// Whether every node that has been set has the halves that are stored for its number.
+pub spec fn OpenState.agrees_with(self, stored: Parts) -> Bool {
+  opaque
+  stored.levels.size == parts.level_count(@values.size)
+    and every node in 2..@numbers.size { @is_settled(stored, node) }
+}
+
+// Whether this holds a stored state.
+pub spec fn OpenState.is_open(self, stored: Parts) -> Bool {
+  @agrees_with(stored) and stored.is_root(Pair(@numbers[2], @numbers[3]), @values)
+}
 
 // The result isn't a state yet, so call `move_to` first.
 pub fn OpenState.new(width: Width) -> OpenState {
+  claim result.values.size == width
+  claim every stored: Parts {
+    if stored.levels.size == parts.level_count(width) { result.agrees_with(stored) }
+  }
+
   node_count = 4 << parts.level_count(width)
   var spans = List.filled(node_count, Span {}), leaves = List.filled(width, u32(0))
   spans[1] = Span { start: 0, end: u32(width) }
+  proof only_halves_have_values(width, 1)
+  prove every position in 0..width {
+    is_leaf_of(width, leaf_under(width, 1, position), position)
+  } by {
+    descent_ends_at_leaf(width, 1, position)
+  }
+
   for node in 1..node_count {
+    invariant spans.size == node_count and leaves.size == width
+    invariant every other in 1..node_count {
+      spans[other] == if other < 2 * node { span_of(width, other) } else { Span {} }
+    }
+
+    invariant every position, leaf in leaves {
+      leaf == leaf_under(width, 1, position) or leaf_under(width, 1, position) >= node
+    }
+
+    proof {
+      if has_halves(width, node) { step_down(width, node) }
+      only_halves_have_values(width, 2 * node)
+      only_halves_have_values(width, 2 * node + 1)
+      if span_of(width, node).size() == 1 {
+        position_has_one_leaf(width, node, span_of(width, node).start)
+      }
+    }
+
     span = spans[node]
     if node == 1 or span.size() > 1 {
       middle = span.start + u32(left_size(span.size()))
@@ -51,18 +97,76 @@ pub fn OpenState.new(width: Width) -> OpenState {
 inline fn level_of(node: Int) -> Int { node.bit_width() - 2 }
 
 // Opens the state that has this root. It only descends into parts that differ from those held now.
-pub inline fn OpenState.move_to(edit self, stored: Parts, root: Pair) {
+internal inline fn OpenState.move_to(edit self, stored: Parts, root: Pair) {
+  spec state = stored.joined_values(root, old @values.size, 0)
+  proved require @agrees_with(stored) and stored.is_root(root, state)
+  claim never panics
+  claim terminates
+  claim @is_open(stored) and @values == state
+
+  spec width = state.size
+  spec var last = 1
+  proof step_down(width, 1)
+  proof number_has_halves(stored, root, state, 1)
+  prove values_at(state, 1) == state
   var head = 0, tail = @set_halves(1, root, 0)
   while head < tail {
+    decreases @numbers.size - last
+    invariant @values.size == width
+      and 0 <= head <= tail <= 2 * last
+      and tail <= @queue.size
+      and 1 <= last < @numbers.size
+    invariant @numbers[2] == root.left() and @numbers[3] == root.right()
+
+    // Nodes are queued in order, so the queue has room for them.
+    invariant every at in head..tail { last < @queue[at] <= 2 * last + 1 }
+    invariant every later in head..tail {
+      every at in head..later { @queue[at] < @queue[later] }
+    }
+
+    // A queued node has its new number, and any other is settled.
+    invariant every at in head..tail { @is_pending(stored, state, @queue[at]) }
+    invariant every node in 2..@numbers.size {
+      @is_settled(stored, node) or any at in head..tail { @queue[at] == node }
+    }
+
     node = Int(@queue[head])
+    prove @is_pending(stored, state, node)
+    spec before = self
+    spec last = node
     head += 1
     span = @spans[node]
     if span.size() == 1 {
       @values[span.start] = @numbers[node]
+      prove every other in 2..@numbers.size {
+        if other == node or before.is_settled(stored, other) { @is_settled(stored, other) }
+      } by {
+        position_has_one_leaf(width, node, span.start)
+        if covers(width, other, span.start) { position_has_one_leaf(width, other, span.start) }
+      }
     } else {
+      proof step_down(width, node)
+      proof number_has_halves(
+        stored,
+        stored.stored_halves(@numbers[node], level_of(node)) else never,
+        state,
+        node,
+      )
+      spec start = tail
       tail = @set_halves(node, stored.halves(level_of(node), @numbers[node]), tail)
+      prove every other in 2..@numbers.size {
+        if other == node or before.is_settled(stored, other) {
+          @is_settled(stored, other) or any at in start..tail { @queue[at] == other }
+        }
+      }
     }
   }
+
+  prove @agrees_with(stored)
+  proof number_decides_values(self, stored, state, 2)
+  proof number_decides_values(self, stored, state, 3)
+  prove @values == values_at(@values, 2) + values_at(@values, 3)
+  prove state == values_at(state, 2) + values_at(state, 3)
 }
 
 // Sets a node's halves, queues those that changed, and returns the queue's new tail. Which of them

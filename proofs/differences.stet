@@ -30,3 +30,26 @@ proof fn sorting_keeps_effect(sorted: [Change], given: [Change]) {
       == given.filter(change => change.position == position)
   }
 }
+
+pub proof fn last_change_wins(changes: [Change], at: Int) {
+  require 0 <= at < changes.size
+  require every later in at + 1..changes.size { changes[later].position != changes[at].position }
+  claim last_value(changes, changes[at].position) == changes[at].value
+}
+
+pub proof fn unnamed_position_has_no_value(changes: [Change], position: Int) {
+  claim (last_value(changes, position) is none)
+    == every change in changes { change.position != position }
+}
+
+// Nothing changes between the positions of two neighbors in a sorted list, or beyond its ends.
+pub proof fn gap_is_unchanged(state: [u32], sorted: [Change], next: Int, from: Int, to: Int) {
+  require is_in_order(sorted), 0 <= next <= sorted.size, 0 <= from, to <= state.size
+  require next == 0 or sorted[next - 1].position < from
+  require next == sorted.size or to <= sorted[next].position
+  claim every position in from..to { changed(state, sorted)[position] == state[position] }
+
+  prove every position in from..to { last_value(sorted, position) is none } by {
+    unnamed_position_has_no_value(sorted, position)
+  }
+}
