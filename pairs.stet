@@ -45,6 +45,8 @@ pub proof fn sides_decide(a: Pair, b: Pair) {
 
 // It's a rotation so that it needs no branch.
 pub inline fn Pair.swapped_if(self, should_swap: Bool) -> Pair {
+  claim result == if should_swap { Pair(@right(), @left()) } else { self }
+
   Pair { bits: @bits.rotate_left(32 * Int(should_swap)) }
 }
 
