@@ -4,7 +4,9 @@
 // which it differs from the first state's value at that position, in a field that's just wide
 // enough for the values seen so far. A position that has never changed takes no bits at all.
 
-import ./differences { Change, Differences }
+part proofs/packing
+
+import ./differences { Change, Differences, are_inside, changed }
 import ./parts { left_size }
 
 // The packed values of one half of a state.
@@ -23,6 +25,9 @@ pub inline fn Packed.new(left: Key, right: Key) -> Packed {
 
 pub inline fn Packed.left(self) -> Key { Key { low: @words[0], high: @words[1] } }
 pub inline fn Packed.right(self) -> Key { Key { low: @words[2], high: @words[3] } }
+
+pub spec fn Key.is_valid(self) -> Bool { @high < no_key.high }
+pub spec fn Packed.is_valid(self) -> Bool { @left().is_valid() and @right().is_valid() }
 
 type WordIndex = u8 where it < 4
 
@@ -46,8 +51,38 @@ data Block {
 // The last block ends at the last position, so it may overlap the one before.
 pub type Packing { fields: List<Field>, blocks: List<Block> = [] }
 
+// Whether the fields don't overlap, each is in its half's key, and the blocks say the same.
+pub spec fn Packing.is_valid(self) -> Bool {
+  opaque
+  @has_fields() and @has_blocks()
+}
+
+pub spec fn Packing.width(self) -> Int { @fields.size }
+
+// The state that these words stand for.
+pub spec fn Packing.values(self, packed: Packed) -> [u32] {
+  opaque
+
+  claim result.size == @fields.size
+  claim every position, field in @fields {
+    result[position] == field.value_in(packed.words[field.word])
+  }
+
+  @fields.map(field => field.value_in(packed.words[field.word]))
+}
+
+pub spec fn Packing.left_values(self, key: Key) -> [u32] {
+  parts.left_half(@values(Packed(key, Key {})))
+}
+
+pub spec fn Packing.right_values(self, key: Key) -> [u32] {
+  parts.right_half(@values(Packed(Key {}, key)))
+}
+
 // Only `first` itself fits the result.
 pub fn Packing.new(first: [u32]) -> Packing {
+  claim result.is_valid() and result.width() == first.size
+
   var packing = Packing { fields: first.map(value => Field { first: value }) }
   packing.fill_blocks()
   packing
@@ -55,9 +90,20 @@ pub fn Packing.new(first: [u32]) -> Packing {
 
 // Widens fields until these changes fit, which makes all earlier keys useless. Returns false if a
 // half no longer fits in a key, and then the packing can't be used.
-pub fn Packing.widen(edit self, changes: [Change]) -> Bool {
+internal fn Packing.widen(edit self, changes: [Change]) -> Bool {
+  proved require @is_valid() and are_inside(changes, @width())
+  claim never panics
+  claim if result { @is_valid() and @width() == (old self).width() }
+
+  prove every position in 0..@fields.size { @fields[position].can_be_placed() } by {
+    field_is_in_its_key(self, position)
+  }
+
   for change in changes {
+    invariant @fields.size == old @fields.size and every field in @fields { field.can_be_placed() }
+
     edit field = @fields[change.position]
+    proof widening_keeps_mask(field.limit, (change.value ^ field.first).bit_width())
     field.limit |= u32((1 << (change.value ^ field.first).bit_width()) - 1)
   }
 
@@ -69,16 +115,27 @@ pub fn Packing.widen(edit self, changes: [Change]) -> Bool {
 
 // Gives each of a half's fields a place in its key, and returns whether they all fit.
 fn place(edit fields: [Field], first_word: Int) -> Bool {
+  proved require 0 <= first_word <= 2 and every field in fields { field.can_be_placed() }
+  claim if result {
+    are_placed(fields, 64 * first_word, 64 * first_word + key_bits)
+  }
+
   var used = 0
-  for edit field in fields {
+  for at, edit field in fields {
+    invariant 0 <= used <= key_bits
+      and are_placed(fields[..at], 64 * first_word, 64 * first_word + used)
+    invariant every later in at..fields.size { fields[later].can_be_placed() }
+
     bits = field.limit.bit_width()
     if bits == 0 { continue }
     if used % 32 + bits > 32 { used = used.round_up(32) }
     if used + bits > key_bits { return false }
 
+    proof scaling_shifts(field.limit, used % 64)
     field.word = u8(first_word + used / 64)
     field.scale = u64(1) << (used % 64)
     field.others = ~(u64(field.limit) * field.scale)
+    prove field.is_placed() and field.start() == 64 * first_word + used
     used += bits
   }
 
@@ -86,10 +143,19 @@ fn place(edit fields: [Field], first_word: Int) -> Bool {
 }
 
 fn Packing.fill_blocks(edit self) {
+  claim @has_blocks() and @fields == old @fields
+
   @blocks.clear()
   for start in 0..@fields.size by 8 {
+    invariant 8 * @blocks.size == start
+      and every index, block in @blocks { @has_block(index, block) }
+
     var block = Block {}
     for at, field in @fields.first_items(start + 8).last_items(8) {
+      invariant every done in 0..at {
+        block.has_field(done, @fields[block_start(@blocks.size, @fields.size) + done])
+      }
+
       shift = field.scale.trailing_zeros() % 64
       block.first[at] = field.first
       block.limit[at] = field.limit
@@ -103,8 +169,16 @@ fn Packing.fill_blocks(edit self) {
 
 // Makes the changes in order. Returns false, with only some of them made, if a value doesn't fit
 // or a position is outside the state.
-pub inline fn Packing.apply(self, edit packed: Packed, changes: [Change]) -> Bool {
-  for change in changes {
+internal inline fn Packing.apply(self, edit packed: Packed, changes: [Change]) -> Bool {
+  proved require @is_valid() and packed.is_valid()
+  claim never panics
+  claim if result {
+    packed.is_valid() and @values(packed) == changed(@values(old packed), changes)
+  }
+
+  for at, change in changes {
+    invariant packed.is_valid() and @values(packed) == changed(@values(old packed), changes[..at])
+
     if not @set(edit packed, change.position, change.value) { return false }
   }
 
@@ -112,16 +186,22 @@ pub inline fn Packing.apply(self, edit packed: Packed, changes: [Change]) -> Boo
 }
 
 // The same, for the changes that turn `before` into `after`.
-pub inline fn Packing.apply_differences(
+internal inline fn Packing.apply_differences(
   self,
   edit packed: Packed,
   before: [u32],
   after: [u32],
 ) -> Bool {
   require before.size == after.size
+  proved require @is_valid() and packed.is_valid() and @values(packed) == before
+  claim never panics
+  claim if result { packed.is_valid() and @values(packed) == after }
 
   var differences = Differences.new()
   while differences.next(before, after) is some(change) {
+    invariant differences.is_between(before, after)
+    invariant packed.is_valid() and @values(packed) == differences.so_far(before, after)
+
     if not @set(edit packed, change.position, change.value) { return false }
   }
 
@@ -129,17 +209,49 @@ pub inline fn Packing.apply_differences(
 }
 
 inline fn Packing.set(self, edit packed: Packed, position: Int, value: u32) -> Bool {
+  proved require @is_valid() and packed.is_valid()
+  claim if result {
+    0 <= position < @width()
+      and packed.is_valid()
+      and @values(packed) == @values(old packed).with_item_at(position, value)
+  }
+
   field = @fields.get(position) else return false
   bits = value ^ field.first
   if bits > field.limit { return false }
 
+  spec word = packed.words[field.word]
+  proof field_is_in_its_key(self, position)
+  proof written_value_reads_back(field, word, bits)
   packed.words[field.word] = (packed.words[field.word] & field.others) | (u64(bits) * field.scale)
+  prove every at, other in @fields {
+    if at != position and other.word == field.word {
+      other.value_in(field.written(word, bits)) == other.value_in(word)
+    }
+  } by {
+    field_is_in_its_key(self, at)
+    fields_are_in_order(self, min(at, position), max(at, position))
+    other_value_is_kept(field, other, word, bits)
+  }
+
+  prove packed.words[field.word] == field.written(word, bits) and field.first ^ bits == value
+  prove every at in 0..4 {
+    packed.words[at] >> 63 == (old packed).words[at] >> 63 or at % 2 == 0
+  }
+
+  prove every at in 0..@fields.size {
+    @values(packed)[at] == if at == position { value } else { @values(old packed)[at] }
+  }
+
   true
 }
 
 // Writes out a packed state's values. It's only fast inside a `simd fn`.
-pub inline fn Packing.unpack(self, packed: Packed, edit values: [u32]) {
+internal inline fn Packing.unpack(self, packed: Packed, edit values: [u32]) {
   require values.size == @fields.size
+  proved require @is_valid() and values.size > 0
+  claim never panics
+  claim values == @values(packed)
 
   var lanes = [u32(0); 8]
   for at in 0..4 {
@@ -147,21 +259,28 @@ pub inline fn Packing.unpack(self, packed: Packed, edit values: [u32]) {
     lanes[2 * at + 1] = u32(packed.words[at] >> 32)
   }
 
+  prove are_lanes(lanes, packed) and @has_blocks()
   if values.size < 8 {
+    proof block_gives_values(self, packed, lanes, 0)
     return values.copy_from(@blocks[0].values(lanes)[..values.size])
   }
 
   for index, block in @blocks[..values.size / 8] {
+    invariant every position in 0..8 * index { values[position] == @values(packed)[position] }
+
+    proof block_gives_values(self, packed, lanes, index)
     block.write(lanes, edit values[8 * index..][..8])
   }
 
   if values.size % 8 > 0 {
+    proof block_gives_values(self, packed, lanes, values.size / 8)
     @blocks[values.size / 8].write(lanes, edit values[values.size - 8..])
   }
 }
 
 inline fn Block.write(self, lanes: [u32; 8], edit values: [u32]) {
   require values.size == 8
+  claim every at in 0..8 { values[at] == @value(lanes, at) }
 
   row = @values(lanes)
   for at in 0..8 { values[at] = row[at] }
@@ -169,6 +288,8 @@ inline fn Block.write(self, lanes: [u32; 8], edit values: [u32]) {
 
 // Each lane and shift is already in range. The masks tell the compiler so.
 inline fn Block.values(self, lanes: [u32; 8]) -> [u32; 8] {
+  claim every at in 0..8 { result[at] == @value(lanes, at) }
+
   var values = [u32(0); 8]
   for at in 0..8 {
     values[at] = @first[at] ^ ((lanes[Int(@lane[at] & 7)] >> Int(@shift[at] & 31)) & @limit[at])
