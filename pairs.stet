@@ -39,6 +39,9 @@ pub inline fn Pair.new(left: u32, right: u32) -> Pair {
 pub inline fn Pair.left(self) -> u32 { u32.wrap(@bits) }
 pub inline fn Pair.right(self) -> u32 { u32(@bits >> 32) }
 
+// Whether both sides could be the ids of pairs.
+pub spec fn Pair.has_ids(self) -> Bool { @left() != no_id and @right() != no_id }
+
 pub proof fn sides_decide(a: Pair, b: Pair) {
   claim (a == b) == (a.left() == b.left() and a.right() == b.right())
 }

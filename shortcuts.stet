@@ -4,9 +4,12 @@
 // already stored. This remembers each half's number by its packed values. It holds nothing that the
 // tree doesn't, so it can forget everything, and whenever it has no answer the store climbs.
 
-import ./differences { Change }
+part proofs/shortcuts
+
+import ./differences { Change, are_inside, changed }
 import ./packing { Key, Packed, Packing, no_key }
 import ./pairs { Pair, no_id }
+import ./parts { Parts }
 
 const min_slots = 64
 
@@ -17,13 +20,20 @@ type Halves {
   slots: List<u32> = List.filled(min_slots, no_id),
   count: Size = 0,
 }
+  claim @slots.size >= min_slots and @keys.size <= no_id
+
+spec fn Halves.is_sparse(self) -> Bool { 8 * @count <= @slots.size }
 
 inline fn Halves.first_slot(self, key: Key) -> Int {
+  claim 0 <= result < @slots.size
+
   hash = (key.low *% 0x9e37_79b9_7f4a_7c15) +% (key.high *% 0xc2b2_ae3d_27d4_eb4f)
   Int(hash.mul_high(u64(@slots.size)))
 }
 
 inline fn Halves.find(self, key: Key) -> u32? {
+  claim if result is some(half) { @keys.get(half) == key }
+
   var at = @first_slot(key)
   loop {
     half = @slots[at]
@@ -38,6 +48,13 @@ inline fn Halves.key_of(self, half: u32) -> Key? {
 }
 
 fn Halves.add(edit self, half: u32, key: Key) {
+  proved require half != no_id and @is_sparse()
+  claim never panics
+  claim @is_sparse()
+  claim every other: u32 {
+    @key_of(other) == (old self).key_of(other) or (other == half and @key_of(other) == key)
+  }
+
   if @key_of(half) is not none { return }
   if half >= @keys.size { @keys.grow_to(half + 1, no_key) }
   @keys[half] = key
@@ -51,6 +68,9 @@ fn Halves.add(edit self, half: u32, key: Key) {
 }
 
 fn Halves.fill_slot(edit self, half: u32) {
+  proved require half < @keys.size
+  claim @keys == old @keys and @count == old @count and @slots.size == old @slots.size
+
   var at = @first_slot(@keys[half])
   while @slots[at] != no_id { at = (at + 1) & (@slots.size - 1) }
   @slots[at] = half
@@ -66,18 +86,63 @@ pub type Shortcuts {
   right: Halves = Halves {},
 
   // The open state. If its keys were kept as a `Packed`, each lookup would copy this whole record.
-  open_id: u32 = no_id,
+  pub readonly open_id: u32 = no_id,
   left_key: Key = Key {},
   right_key: Key = Key {},
   pub readonly values: List<u32> = [],
 }
+  claim @packing.is_valid() and @values.size == @packing.width()
+  claim @left.is_sparse() and @right.is_sparse()
+  claim if @is_on { @values.size >= 4 } else { @left.keys.is_empty() and @open_id == no_id }
+  claim @left_key.is_valid() and @right_key.is_valid()
+  claim every half: u32 {
+    if @left.key_of(half) is some(key) { key.is_valid() }
+  }
+  claim every half: u32 {
+    if @right.key_of(half) is some(key) { key.is_valid() }
+  }
+  claim @open_id == no_id or @values == @packing.values(Packed(@left_key, @right_key))
+
+// Whether each known half's number stands for the values of its key.
+pub spec fn Shortcuts.agrees_with(self, stored: Parts) -> Bool {
+  opaque
+  (every half: u32 {
+    if @left.key_of(half) is some(key) { stored.is_part(half, @packing.left_values(key), 0) }
+  })
+    and every half: u32 {
+      if @right.key_of(half) is some(key) { stored.is_part(half, @packing.right_values(key), 0) }
+    }
+}
+
+// Whether both of this root's halves are known, and their keys spell this state.
+pub spec fn Shortcuts.knows(self, root: Pair, state: [u32]) -> Bool {
+  opaque
+  @left.key_of(root.left()) is some(left)
+    and @right.key_of(root.right()) is some(right)
+    and state == @packing.values(Packed(left, right))
+}
+
+// Whether a call left this right for any tree that it was right for, and that has this state.
+pub spec fn Shortcuts.has_learned(self, before: Shortcuts, root: Pair, state: [u32]) -> Bool {
+  (not @is_on or (before.is_on and @values == before.values))
+    and (@open_id == before.open_id or @open_id == no_id)
+    and every stored: Parts {
+      if before.agrees_with(stored) and stored.is_root(root, state) { @agrees_with(stored) }
+    }
+}
 
 // These never open a state.
-pub fn Shortcuts.off() -> Shortcuts { Shortcuts {} }
+pub fn Shortcuts.off() -> Shortcuts {
+  claim not result.is_on and every stored: Parts { result.agrees_with(stored) }
+
+  Shortcuts {}
+}
 
 // Each half has to have two values or more, so that its number is an id and not a value.
 pub fn Shortcuts.new(first_state: [u32]) -> Shortcuts {
   require first_state.size >= 4
+  claim result.values == first_state and result.open_id == no_id
+  claim every stored: Parts { result.agrees_with(stored) }
 
   Shortcuts { is_on: true, packing: Packing.new(first_state), values: first_state }
 }
@@ -86,6 +151,18 @@ pub inline fn Shortcuts.is_open(self, id: u32) -> Bool { @open_id == id }
 
 // Opens the state that has this id and root, if both of its halves are known.
 pub simd fn Shortcuts.open(edit self, id: u32, root: Pair) -> Bool {
+  claim never panics
+  claim if result {
+    @open_id == id and (old self).knows(root, @values)
+  } else {
+    identical(self, old self)
+  }
+
+  claim @is_on == old @is_on and @values.size == old @values.size and (@is_on or not result)
+  claim every stored: Parts {
+    if (old self).agrees_with(stored) { @agrees_with(stored) }
+  }
+
   left = @left.key_of(root.left()) else return false
   right = @right.key_of(root.right()) else return false
   @open_id = id
@@ -95,7 +172,11 @@ pub simd fn Shortcuts.open(edit self, id: u32, root: Pair) -> Bool {
 }
 
 // Writes out the state that has this root, if both of its halves are known.
-pub simd fn Shortcuts.expand(self, root: Pair, edit values: [u32]) -> Bool {
+internal simd fn Shortcuts.expand(self, root: Pair, edit values: [u32]) -> Bool {
+  proved require not @is_on or values.size == @values.size
+  claim never panics
+  claim if result { @knows(root, values) }
+
   left = @left.key_of(root.left()) else return false
   right = @right.key_of(root.right()) else return false
   @packing.unpack(Packed(left, right), edit values)
@@ -103,13 +184,21 @@ pub simd fn Shortcuts.expand(self, root: Pair, edit values: [u32]) -> Bool {
 }
 
 // Returns the root of the open state with these changes, which can be in any order.
-pub inline fn Shortcuts.root_after(self, changes: [Change]) -> Pair? {
+internal inline fn Shortcuts.root_after(self, changes: [Change]) -> Pair? {
+  proved require @open_id != no_id
+  claim never panics
+  claim if result is some(root) { @knows(root, changed(@values, changes)) }
+
   var packed = @open_keys()
   if @packing.apply(edit packed, changes) { @root_of(packed) } else { none }
 }
 
 // Returns the root of a state that differs little from the open one.
-pub simd fn Shortcuts.root_of_successor(self, state: [u32]) -> Pair? {
+internal simd fn Shortcuts.root_of_successor(self, state: [u32]) -> Pair? {
+  proved require @open_id != no_id and state.size == @values.size
+  claim never panics
+  claim if result is some(root) { @knows(root, state) }
+
   var packed = @open_keys()
   if @packing.apply_differences(edit packed, @values, state) { @root_of(packed) } else { none }
 }
@@ -117,23 +206,46 @@ pub simd fn Shortcuts.root_of_successor(self, state: [u32]) -> Pair? {
 inline fn Shortcuts.open_keys(self) -> Packed { Packed(@left_key, @right_key) }
 
 inline fn Shortcuts.root_of(self, packed: Packed) -> Pair? {
+  proved require packed.is_valid()
+  claim if result is some(root) { @knows(root, @packing.values(packed)) }
+
   Pair(try @left.find(packed.left()), try @right.find(packed.right()))
 }
 
 // Remembers the halves of a state.
-pub fn Shortcuts.learn_state(edit self, root: Pair, values: [u32]) {
+internal fn Shortcuts.learn_state(edit self, root: Pair, values: [u32]) {
   require @is_on
+  proved require @is_on and values.size == @values.size and root.has_ids()
+  claim never panics
+  claim @has_learned(old self, root, values)
 
   changes = List.filled_by(values.size, position => Change { position, value: values[position] })
+  prove every position in 0..values.size {
+    differences.last_value(changes, position) == values[position]
+  } by {
+    differences.last_change_wins(changes, position)
+  }
+
+  prove every state: List<u32> {
+    if state.size == values.size { changed(state, changes) == values }
+  }
+
   if not @learn(root, changes) and @is_on { _ = @learn(root, changes) }
 }
 
 // Remembers the halves of the open state with these changes. If a value is too large for its
 // field, this instead widens the field, forgets every half, closes the state and returns false. It
 // turns the shortcuts off for good if there's no room to widen.
-pub fn Shortcuts.learn(edit self, root: Pair, changes: [Change]) -> ignorable Bool {
+internal fn Shortcuts.learn(edit self, root: Pair, changes: [Change]) -> ignorable Bool {
+  spec state = changed((old @packing).values(Packed(old @left_key, old @right_key)), changes)
+  proved require @is_on and are_inside(changes, @values.size) and root.has_ids()
+  claim never panics
+  claim @has_learned(old self, root, state)
+  claim if old @open_id != no_id { @has_learned(old self, root, changed(old @values, changes)) }
+
   var packed = @open_keys()
   if @packing.apply(edit packed, changes) {
+    proof packing.keys_spell_halves(@packing, packed)
     @left.add(root.left(), packed.left())
     @right.add(root.right(), packed.right())
     return true
