@@ -4,7 +4,9 @@
 // from the same halves. This holds nothing that the tree doesn't, so it's free not to learn a move,
 // and whenever it has no answer the store works one out.
 
-import ./differences { Change, Differences }
+part proofs/spelling
+
+import ./differences { Change, Differences, last_value }
 import ./pairs { Pair, no_id }
 
 // Up to four changes, spelled out in 16 bits each: the position + 1, and then the value.
@@ -20,19 +22,67 @@ const no_changes = Move { bits: 0 }
 // Stands for every move that can't be spelled. It has a value with no position.
 pub const large_move = Move { bits: 1 }
 
+// The value that this move leaves at a position, if it sets one there.
+pub spec fn Move.value_at(self, position: Int) -> u32? {
+  opaque
+  value_set_by(@bits, position)
+    else value_set_by(@bits >> 16, position)
+    else value_set_by(@bits >> 32, position)
+    else value_set_by(@bits >> 48, position)
+}
+
+// Whether this does the same as these changes, or else is `large_move`.
+pub spec fn Move.spells(self, changes: [Change]) -> Bool {
+  self == large_move
+    or every position: Size { @value_at(position) == last_value(changes, position) }
+}
+
+// What this move makes of the values of a state from the position `start` on.
+pub spec fn Move.made_to(self, values: [u32], start: Int) -> [u32] {
+  opaque
+
+  claim result.size == values.size
+  claim every at in 0..values.size { result[at] == (@value_at(start + at) else values[at]) }
+
+  range_list(0, values.size).map(at => @value_at(start + at) else values[at])
+}
+
+// Whether this turns one state into the other, or else is `large_move`.
+pub spec fn Move.turns(self, before: [u32], after: [u32]) -> Bool {
+  self == large_move or @made_to(before, 0) == after
+}
+
 pub inline fn Move.of(changes: [Change]) -> Move {
+  claim never panics
+  claim result.spells(changes)
+
   if changes.size > max_changes { return large_move }
   var move = no_changes
-  for change in changes { move = move.followed_by(change) else return large_move }
+  proof no_changes_set_nothing()
+  for at, change in changes {
+    invariant move.has_room(max_changes - at)
+    invariant every position: Size {
+      move.value_at(position) == last_value(changes[..at], position)
+    }
+
+    move = move.followed_by(change) else return large_move
+  }
+
   move
 }
 
 // The move that turns `before` into `after`. It's only fast inside a `simd fn`.
 pub inline fn Move.between(before: [u32], after: [u32]) -> Move {
   require before.size == after.size
+  claim never panics
+  claim result.turns(before, after)
 
   var move = no_changes, differences = Differences.new()
+  proof no_changes_set_nothing()
   while differences.next(before, after) is some(change) {
+    invariant differences.is_between(before, after)
+    invariant move.made_to(before, 0) == differences.so_far(before, after)
+
     if move.bits >> (64 - change_bits) != 0 { return large_move }
     move = move.followed_by(change) else return large_move
   }
@@ -40,17 +90,42 @@ pub inline fn Move.between(before: [u32], after: [u32]) -> Move {
   move
 }
 
-// The move has to have room for another change.
 inline fn Move.followed_by(self, change: Change) -> Move? {
+  proved require @has_room(1)
+  claim if result is some(longer) {
+    longer.bits / 0x1_0000 == @bits and every position: Size {
+      longer.value_at(position)
+        == if position == change.position { change.value } else { @value_at(position) }
+    }
+  }
+
   if change.position > max_position or change.value >= 1 << value_bits { return none }
+  proof last_change_comes_first(self, u16((change.position + 1) * 128 + change.value))
   Move { bits: (@bits << change_bits) + (u64(change.position + 1) << value_bits) + change.value }
 }
 
 // Returns the changes that come before the position `middle`, and the rest.
 fn Move.split(self, middle: Size) -> (Move, Move) {
+  claim never panics
+  claim terminates
+  claim @is_split_into(result.0, result.1, middle)
+  claim if self == no_changes { result == (no_changes, no_changes) }
+
   var left = no_changes, right = no_changes
+  proof no_changes_set_nothing()
   for index in reverse 0..max_changes {
+    invariant left.has_room(index) and right.has_room(index)
+    invariant @without_last(index).is_split_into(left, right, middle)
+    invariant if self == no_changes { left == no_changes and right == no_changes }
+
     change = u16.wrap(@bits >> (index * change_bits))
+    proof {
+      changes_come_off_in_order(self, index)
+      last_change_comes_first(@without_last(index + 1), change)
+      last_change_comes_first(left, change)
+      last_change_comes_first(right, change)
+    }
+
     if change == 0 { continue }
     edit side = if change >> value_bits <= middle { left } else { right }
     side.bits = (side.bits << change_bits) + change
