@@ -4,10 +4,11 @@
 // from the same halves. This holds nothing that the tree doesn't, so it's free not to learn a move,
 // and whenever it has no answer the store works one out.
 
-part proofs/spelling
+part proofs/spelling, proofs/moves
 
 import ./differences { Change, Differences, last_value }
-import ./pairs { Pair, no_id }
+import ./pairs { Pair, max_pairs, no_id }
+import ./parts { Parts, Width }
 
 // Up to four changes, spelled out in 16 bits each: the position + 1, and then the value.
 pub type Move { bits: u64 }
@@ -163,26 +164,101 @@ pub type Moves {
   outcomes: List<u16> = [],
 
   // The open state.
-  open_id: u32 = no_id,
+  pub readonly open_id: u32 = no_id,
   left_row: u16 = 0,
   right_row: u16 = 0,
 }
 
+// Whether every outcome in the grid is what the tree gives, for states of this width.
+pub spec fn Moves.agrees_with(self, stored: Parts, width: Width) -> Bool {
+  opaque
+  @middle == width - width / 2 and every changes: Move {
+    every half: u32 {
+      if @outcome(changes, half) != unknown {
+        is_outcome(stored, width, changes, half, @outcome(changes, half))
+      }
+    }
+  }
+}
+
+// Whether the grid says that this move turns the root `from` into `to`.
+pub spec fn Moves.knows(self, from: Pair, move: Move, to: Pair) -> Bool {
+  opaque
+  (left, right) = move.split(@middle)
+  to.left() == @outcome(left, from.left())
+    and to.left() != unknown
+    and to.right() == @outcome(right, from.right())
+    and to.right() != unknown
+}
+
+// Whether the grid says nothing new, except perhaps that this move turns `from` into `to`.
+pub spec fn Moves.has_learned(self, before: Moves, from: Pair, move: Move, to: Pair) -> Bool {
+  opaque
+  (left, right) = move.split(@middle)
+  @middle == before.middle and every changes: Move {
+    every half: u32 {
+      outcome = @outcome(changes, half)
+      outcome == before.outcome(changes, half)
+        or (changes == no_changes and outcome == half)
+        or (move != large_move and changes == left and half == from.left() and outcome == to.left())
+        or (move != large_move
+          and changes == right
+          and half == from.right()
+          and outcome == to.right())
+    }
+  }
+}
+
+pub spec fn Moves.open_root(self) -> Pair { Pair(@left_row, @right_row) }
+
 // `middle` is the position at which a state's right half starts.
-pub fn Moves.new(middle: Size) -> Moves { Moves { middle } }
+pub fn Moves.new(middle: Size) -> Moves {
+  claim result.is_valid() and result.open_id == no_id
+  claim every stored: Parts {
+    every width: Width {
+      if middle == width - width / 2 { result.agrees_with(stored, width) }
+    }
+  }
+
+  Moves { middle }
+}
 
 pub inline fn Moves.is_open(self, id: u32) -> Bool { @open_id == id }
 
 // Opens the state that has this id and root, if both of its halves have rows.
-pub inline fn Moves.open(edit self, id: u32, root: Pair) {
+internal inline fn Moves.open(edit self, id: u32, root: Pair) {
+  proved require @is_valid()
+  claim @is_valid()
+  claim (@open_id == id and @open_root() == root) or identical(self, old self)
+  claim every stored: Parts {
+    every width: Width {
+      if (old self).agrees_with(stored, width) { @agrees_with(stored, width) }
+    }
+  }
+
   if max(root.left(), root.right()) < @row_count {
     (@open_id, @left_row, @right_row) = (id, u16(root.left()), u16(root.right()))
+    prove every changes: Move {
+      every half: u32 { @outcome(changes, half) == (old self).outcome(changes, half) }
+    }
+
+    prove every slot in @slots { @is_slot(slot) == (old self).is_slot(slot) }
   }
 }
 
 // Returns the root of the open state after this move.
-pub inline fn Moves.root_after(self, move: Move) -> Pair? {
+internal inline fn Moves.root_after(self, move: Move) -> Pair? {
+  proved require @is_valid() and @open_id != no_id
+  claim never panics
+  claim if result is some(root) { move != large_move and @knows(@open_root(), move, root) }
+
   slot = @slots[try @find(move)]
+  proof {
+    prove @is_slot(slot)
+    column_is_in_grid(self, move.split(@middle).0)
+    column_is_in_grid(self, move.split(@middle).1)
+  }
+
   left = @outcomes[Int(slot.left) + @left_row]
   right = @outcomes[Int(slot.right) + @right_row]
   if left == unknown or right == unknown { none } else { Pair(left, right) }
@@ -194,6 +270,9 @@ inline fn Moves.first_slot(self, move: Move) -> Int {
 }
 
 inline fn Moves.find(self, move: Move) -> Int? {
+  proved require @slots.size > 0
+  claim if result is some(at) { 0 <= at < @slots.size and @slots[at].move == move }
+
   var at = @first_slot(move)
   while @slots[at].move != move {
     if @slots[at].move == no_changes { return none }
@@ -205,7 +284,12 @@ inline fn Moves.find(self, move: Move) -> Int? {
 
 // Remembers that this move turns the root `from` into `to`, if there's room. A store with more
 // states allows more room.
-pub fn Moves.learn(edit self, from: Pair, move: Move, to: Pair, state_count: Size) {
+internal fn Moves.learn(edit self, from: Pair, move: Move, to: Pair, state_count: Size) {
+  proved require @is_valid() and state_count <= max_pairs
+  claim never panics
+  claim @is_valid() and @has_learned(old self, from, move, to)
+  claim @open_id == old @open_id and @open_root() == (old self).open_root()
+
   highest = max(max(from.left(), from.right()), max(to.left(), to.right()))
   if move == large_move or highest >= unknown { return }
 
@@ -218,50 +302,157 @@ pub fn Moves.learn(edit self, from: Pair, move: Move, to: Pair, state_count: Siz
   if @find(move) is none and @move_count < max_moves { @add_move(move) }
 
   slot = @slots[@find(move) else return]
+  spec (left, right) = move.split(@middle)
+  spec before = self
+  prove @is_slot(slot) and @knows_no_more_than(old self)
+  proof {
+    column_is_in_grid(self, left)
+    column_is_in_grid(self, right)
+  }
+
   @outcomes[Int(slot.left) + from.left()] = u16(to.left())
+  spec between = self
   @outcomes[Int(slot.right) + from.right()] = u16(to.right())
+  proof one_outcome_changes(before, between, left, slot.left, from.left(), u16(to.left()))
+  proof one_outcome_changes(between, self, right, slot.right, from.right(), u16(to.right()))
+  prove every other in @slots { @is_slot(other) == before.is_slot(other) }
 }
 
 fn Moves.column_count(self) -> Int { 1 + @columns.size }
 
 // Moves the columns apart in place, starting with the last.
 fn Moves.add_rows(edit self, row_count: Size) {
+  proved require @is_valid()
+    and @row_count < row_count <= unknown
+    and @column_count() * row_count <= 1 << 32
+  claim never panics
+  claim @is_valid() and @knows_no_more_than(old self) and @has_same_open_state(old self)
+  claim @row_count == row_count and @columns.size == old @columns.size
+
   @outcomes.grow_to(@column_count() * row_count, unknown)
+  spec count = @column_count()
   for column in reverse 0..@column_count() {
+    invariant @outcomes.size == count * row_count
+    invariant are_moved(@outcomes, old @outcomes, row_count, @row_count, column, count)
+
+    spec before = @outcomes
+    proof {
+      columns_are_apart(column, count, row_count)
+      columns_are_apart(column, count, @row_count)
+    }
+
+    prove column * @row_count <= column * row_count
     @outcomes.copy_items(column * @row_count, column * row_count, @row_count)
     @outcomes[column * row_count..][@row_count..row_count].fill(unknown)
+    prove is_moved(@outcomes, old @outcomes, row_count, @row_count, column) by {
+      unfold is_moved(@outcomes, old @outcomes, row_count, @row_count, column)
+    }
+
+    prove every later in column + 1..count {
+      is_moved(@outcomes, old @outcomes, row_count, @row_count, later)
+    } by {
+      columns_are_apart(column, later, row_count)
+      stays_moved(before, @outcomes, old @outcomes, row_count, @row_count, later)
+    }
   }
 
-  for row in 0..row_count { @outcomes[row] = u16(row) }
-  for edit slot in @slots {
+  spec moved = @outcomes
+  proof columns_are_apart(0, count, row_count)
+  for row in 0..row_count {
+    invariant @outcomes.size == moved.size
+    invariant every at, outcome in @outcomes {
+      outcome == if at < row { u16(at) } else { moved[at] }
+    }
+
+    @outcomes[row] = u16(row)
+  }
+
+  spec taller = Moves { ..old self, row_count }
+  for at, edit slot in @slots {
+    invariant @slots.size == old @slots.size
+    invariant every done in 0..at { taller.is_slot(@slots[done]) }
+    invariant every later in at..@slots.size { @slots[later] == (old @slots)[later] }
+
+    proof slot_moves_with_columns(old self, taller, slot)
     if slot.move == no_changes { continue }
     slot.left = u32(slot.left / @row_count * row_count)
     slot.right = u32(slot.right / @row_count * row_count)
   }
 
   @row_count = row_count
+  proof rows_keep_outcomes(old self, self, moved)
+  prove every slot in @slots { @is_slot(slot) == taller.is_slot(slot) }
 }
 
 fn Moves.add_move(edit self, move: Move) {
+  proved require @is_valid() and move != large_move and @move_count < max_moves
+  proved require @row_count > 0 and (@column_count() + 2) * @row_count <= 1 << 32
+  claim never panics
+  claim @is_valid() and @knows_no_more_than(old self) and @has_same_open_state(old self)
+  claim @row_count == old @row_count
+
   (left, right) = move.split(@middle)
   @fill_slot(Slot { move, left: @column_start(left), right: @column_start(right) })
+  spec grid = self
+  prove grid.knows_no_more_than(old self)
   @move_count += 1
   if 16 * @move_count <= @slots.size { return }
 
   for slot in replace(edit @slots, List.filled(2 * @slots.size, Slot {})) {
+    invariant identical(self, Moves { ..grid, slots: @slots, move_count: grid.move_count + 1 })
+      and @has_slots()
+
     if slot.move != no_changes { @fill_slot(slot) }
   }
 }
 
 // Returns where the column for these changes starts, and adds it if it's new.
 fn Moves.column_start(edit self, changes: Move) -> u32 {
+  proved require @has_grid()
+    and @has_slots()
+    and @row_count > 0
+    and (@column_count() + 1) * @row_count <= 1 << 32
+  proved require @columns.size < 2 * max_moves
+  claim never panics
+  claim @has_grid()
+    and @has_slots()
+    and @starts_at(changes, result)
+    and @columns.size <= old @columns.size + 1
+  claim identical(self, Moves { ..old self, columns: @columns, outcomes: @outcomes })
+  claim every other: Move {
+    every start: u32 {
+      if (old self).starts_at(other, start) { @starts_at(other, start) }
+    }
+  }
+
+  claim every other: Move {
+    every half: u32 { @outcome(other, half) == (old self).outcome(other, half) }
+  }
+
   if changes == no_changes { return 0 }
   column = @columns.get_or_insert(changes.bits, @column_count())
   @outcomes.grow_to(@column_count() * @row_count, unknown)
+  prove @has_grid()
+  proof column_is_in_grid(self, changes)
+  prove every other: Move {
+    every half: u32 { @outcome(other, half) == (old self).outcome(other, half) }
+  } by {
+    unfold @outcome(other, half)
+    unfold (old self).outcome(other, half)
+    column_is_in_grid(old self, other)
+  }
+
   u32(column * @row_count)
 }
 
 fn Moves.fill_slot(edit self, slot: Slot) {
+  proved require @has_slots() and @is_slot(slot)
+  claim never panics
+  claim @has_slots() and identical(self, Moves { ..old self, slots: @slots })
+  claim every changes: Move {
+    every half: u32 { @outcome(changes, half) == (old self).outcome(changes, half) }
+  }
+
   var at = @first_slot(slot.move)
   while @slots[at].move != no_changes { at = (at + 1) & (@slots.size - 1) }
   @slots[at] = slot
