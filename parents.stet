@@ -16,6 +16,7 @@ pub type Parents {
   newest: List<u32> = [],  // The parents that aren't in a block yet.
 }
   claim @offsets.size == block_size * @blocks.size and @newest.size <= block_size
+  claim @far_parents.size <= @offsets.size
   claim every block in @blocks {
     if block is :far(start) { start + block_size <= @far_parents.size }
   }
@@ -40,7 +41,9 @@ pub spec fn Parents.extends(self, earlier: Parents) -> Bool {
   @size() >= earlier.size() and every index in 0..earlier.size() { @at(index) == earlier.at(index) }
 }
 
-pub inline fn Parents.push(edit self, parent: u32) {
+internal inline fn Parents.push(edit self, parent: u32) {
+  proved require @size() < 1 << 32
+  claim never panics
   claim @size() == (old self).size() + 1 and @at(@size() - 1) == parent
   claim @extends(old self)
 
@@ -50,6 +53,7 @@ pub inline fn Parents.push(edit self, parent: u32) {
 
 fn Parents.close_block(edit self) {
   require @newest.size == block_size
+  proved require @size() < 1 << 32
   claim @size() == (old self).size() and @extends(old self) and @newest.is_empty()
 
   var lowest = u32.max_value(), highest: u32 = 0

@@ -143,15 +143,43 @@ internal inline fn RootTable.intern(edit self, pair: Pair) -> u32 fails Full {
 // Whether all of these pairs could be interned.
 internal inline fn RootTable.has_room_for(self, wanted: [Pair]) -> Bool {
   proved require @is_valid()
+  claim result == (@size() + @count_new(wanted) <= @capacity)
 
   room = @capacity - @size()
-  wanted.size <= room or @count_new(wanted) <= room
+  wanted.size <= room or @are_few_new(wanted, room)
 }
 
-fn RootTable.count_new(self, pairs: [Pair]) -> Size {
-  proved require @is_valid()
+fn RootTable.are_few_new(self, wanted: [Pair], limit: Int) -> Bool {
+  proved require @is_valid() and 0 <= limit <= pairs.max_pairs
+  claim result == (@count_new(wanted) <= limit)
 
-  Set.of(pairs.filter(pair => @find(pair) is none)).size
+  var new = Set<Pair>()
+  for at, pair in wanted {
+    invariant new.size == @count_new(wanted[..at]) <= limit
+    invariant every other: Pair {
+      new.has(other) == (wanted[..at].has(other) and not @has(other))
+    }
+
+    if @find(pair) is none { new.add(pair) }
+    proof count_of_start(self, wanted, at + 1)
+    if new.size > limit { return false }
+  }
+
+  true
+}
+
+// The number of distinct pairs among these that aren't in the table.
+pub spec fn RootTable.count_new(self, wanted: [Pair]) -> Int {
+  claim 0 <= result <= wanted.size
+
+  last = wanted.last() else return 0
+  earlier = wanted[..wanted.size - 1]
+  @count_new(earlier) + Int(not @has(last) and not earlier.has(last))
+}
+
+pub proof fn count_of_start(roots: RootTable, wanted: [Pair], size: Int) {
+  require 0 <= size <= wanted.size
+  claim roots.count_new(wanted[..size]) <= roots.count_new(wanted)
 }
 
 // Starts loading the slot that a search for this pair will read first.
