@@ -94,7 +94,12 @@ pub fn OpenState.new(width: Width) -> OpenState {
 }
 
 // The level of `Parts` that a node's part is in.
-inline fn level_of(node: Int) -> Int { node.bit_width() - 2 }
+inline fn level_of(node: Int) -> Int {
+  require node >= 0
+  claim never panics
+
+  node.bit_width() - 2
+}
 
 // Opens the state that has this root. It only descends into parts that differ from those held now.
 internal inline fn OpenState.move_to(edit self, stored: Parts, root: Pair) {
@@ -191,13 +196,10 @@ inline fn OpenState.set_halves(edit self, node: Int, halves: Pair, tail: Int) ->
 // share is interned once, and no pair is stored for a half-changed state.
 internal inline fn OpenState.successor_root(self, edit stored: Parts, sorted: [Change]) -> Pair
     fails Full {
-  proved require @is_open(stored) and is_in_order(sorted)
-  claim never panics except [outside_the_state]
-  claim are_inside(sorted, @values.size) and stored.extends(old stored)
+  proved require @is_open(stored) and is_in_order(sorted) and are_inside(sorted, @values.size)
+  claim never panics
+  claim stored.extends(old stored)
   claim if succeeds { stored.is_root(result, changed(@values, sorted)) } else { stored.is_full() }
-
-  // The climb would take such a position for the end of the changes, and ignore it.
-  if sorted.last() is some(last) and last.position >= @values.size { outside_the_state() }
 
   var waiting = [u32(0); 32], waiting_levels = 0
   spec width = @values.size
@@ -287,5 +289,3 @@ internal inline fn OpenState.successor_root(self, edit stored: Parts, sorted: [C
   // The last change always climbs to the root, so there were none.
   Pair(@numbers[2], @numbers[3])
 }
-
-pub fn outside_the_state() -> never { panic("a change's position is outside the state") }

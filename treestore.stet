@@ -3,11 +3,15 @@
 
 pub module
 
+part proofs/treestore
+
 import ./batch as batches
-import ./differences { append_differences, append_sorted }
+import ./differences {
+  append_differences, append_sorted, are_inside, changed, have_same_effect, is_in_order, last_value,
+}
 import ./moves { Move, Moves, large_move }
 import ./open_state { OpenState }
-import ./pairs { Capacity, Pair }
+import ./pairs { Capacity, Pair, no_id }
 import ./parents { Parents }
 import ./parts { Parts }
 import ./roots { RootTable }
@@ -44,6 +48,9 @@ const spare_halves = 1 << 16
 pub type Store {
   pub readonly width: Width,
 
+  // What the store stands for: a plain list of its states, by their handles. Only proofs have this.
+  pub readonly states: ProofOnly<List<List<u32>>> = proof_only([]),
+
   // Only whole states are here, and a state's id is its handle. If parts shared this table, a state
   // could be mistaken for a visited one because the same pair had been a part of another.
   roots: RootTable,
@@ -62,21 +69,51 @@ pub type Store {
   sorted_changes: List<Change> = [],
   batch_roots: List<Pair> = [],
 }
-  claim @roots.is_valid()
+  // No state has two handles.
+  claim @states.size == @roots.size() <= @roots.capacity
+    and every state in @states { state.size == @width }
+  claim every later in 0..@states.size {
+    every earlier in 0..later { @states[earlier] != @states[later] }
+  }
+
+  // The tables hold those states.
+  claim @roots.is_valid() and are_stored(@states, @width, @roots, @parts)
+  claim @parts.levels.size == parts.level_count(@width) and @parts.has_capacity(@roots.capacity)
+
+  // Each way of finding a successor agrees with the tables, and about which state it has open.
+  claim @open.values.size == @width and @open.agrees_with(@parts)
+  claim @moves.is_valid() and @moves.agrees_with(@parts, @width)
+  claim @moves.open_id == no_id
+    or (@moves.open_id < @roots.size() and @moves.open_root() == @roots.pair(@moves.open_id))
+  claim @shortcuts.agrees_with(@parts)
+    and (not @shortcuts.is_on or @shortcuts.values.size == @width)
+  claim @shortcuts.open_id == no_id or @states.get(@shortcuts.open_id) == @shortcuts.values
 
   // No state has a later one as its parent, so a path can't go around in a circle.
   claim @parents.size() == @roots.size()
   claim every index in 0..@parents.size() { @parents.at(index) <= index }
 
-  // Nothing changes a state's root, or where it was first reached from.
+  // Nothing changes a handle's state, its root, or where it was first reached from.
+  claim every pub method {
+    (old @states).is_prefix_of(@states)
+      and @width == old @width
+      and @capacity() == (old self).capacity()
+  }
   claim every pub method {
     @roots.extends(old @roots) and @parents.extends(old @parents)
   }
 
-pub fn Store.new(width: Width) -> Store { Store.with_capacity(width, pairs.max_pairs) }
+pub fn Store.new(width: Width) -> Store {
+  claim never panics
+  claim result.width == width and result.states == [] and result.capacity() == 3 << 30
+
+  Store.with_capacity(width, pairs.max_pairs)
+}
 
 // Tests use this to reach the limit of a table.
 fn Store.with_capacity(width: Width, capacity: Capacity) -> Store {
+  claim result.width == width and result.states == [] and result.capacity() == capacity
+
   Store {
     width,
     roots: RootTable.new(capacity),
@@ -87,12 +124,18 @@ fn Store.with_capacity(width: Width, capacity: Capacity) -> Store {
 }
 
 // The number of distinct states.
-pub fn Store.size(self) -> Size { @roots.size() }
+pub fn Store.size(self) -> Size {
+  claim result == @states.size
+
+  @roots.size()
+}
 
 // Returns the handle of the state that was added after `index` others. Counting up until `size()`
 // visits the states breadth first, with no need for a queue.
 pub fn Store.handle_at(self, index: Int) -> Handle {
   require 0 <= index < @size()
+  claim never panics
+  claim result.index == index
 
   Handle { index: u32(index) }
 }
@@ -100,24 +143,26 @@ pub fn Store.handle_at(self, index: Int) -> Handle {
 // Adds an initial state, which is one that a path can start at.
 pub fn Store.add(edit self, state: [u32]) -> Added fails Full {
   require state.size == @width
-  claim if succeeds { @has_recorded(old self, result, none) } else { @size() == (old self).size() }
+  claim never panics except ["deep recursion"]
+  claim if succeeds { @has_added(old self, state, none, result) } else { @has_refused(old self, 1) }
 
   root = @parts.intern(state)
   if @size() == 0 and 4 <= @width <= max_shortcut_width { @shortcuts = Shortcuts.new(state) }
-  @add_root(root, none)
+  @add_root(root, proof_only(state), none)
 }
 
 // Adds a state that was reached from `parent`. It compares the two, and then only revisits the
 // branches that changed.
 pub simd fn Store.add_successor(edit self, parent: Handle, state: [u32]) -> Added fails Full {
   require parent.index < @size(), state.size == @width
+  claim never panics
   claim if succeeds {
-    @has_recorded(old self, result, parent)
+    @has_added(old self, state, parent, result)
   } else {
-    @size() == (old self).size()
+    @has_refused(old self, 1)
   }
 
-  @add_root(@root_of_successor(parent, state), parent)
+  @add_root(@root_of_successor(parent, state), proof_only(state), parent)
 }
 
 // Adds the successor of `parent` that these changes make, without reading the rest of the state.
@@ -125,52 +170,97 @@ pub simd fn Store.add_successor(edit self, parent: Handle, state: [u32]) -> Adde
 // position is outside the state.
 pub inline fn Store.add_changes(edit self, parent: Handle, changes: [Change]) -> Added fails Full {
   require parent.index < @size()
+  spec state = (old self).successor(parent, changes)
+  claim never panics except [outside_the_state]
   claim if succeeds {
-    @has_recorded(old self, result, parent)
+    @has_added(old self, state, parent, result)
   } else {
-    @size() == (old self).size()
+    @has_refused(old self, 1)
   }
 
-  @add_root(@root_after(parent, Move.of(changes), changes), parent)
+  @add_root(@root_after(parent, Move.of(changes), changes), proof_only(state), parent)
 }
 
 // Adds the batch's successors of `parent`, and returns what adding them one by one would have.
 // Their lookups wait for memory at the same time.
 pub simd fn Store.add_batch(edit self, parent: Handle, batch: Batch) -> List<Added> fails Full {
   require parent.index < @size()
-  claim if succeeds { result.size == batch.size() }
-  claim every index in (old self).size()..@size() { @parents.at(index) == parent.index }
+  spec states = (old self).successors(parent, batch)
+  claim never panics except [outside_the_state]
+  claim if succeeds {
+    @has_added_all(old self, states, parent, result)
+  } else {
+    @has_refused(old self, batch.size())
+  }
 
   @batch_roots.clear()
-  if @moves.is_open(parent.index) { queue_remembered(@moves, @roots, batch, edit @batch_roots) }
+  if @moves.is_open(parent.index) {
+    queue_remembered(@moves, @roots, batch, edit @batch_roots)
+    prove every index, root in @batch_roots { @is_root(root, states[index]) } by {
+      handle_has_root(self, parent.index)
+      move_makes_changes(batch.move_of(index), batch.changes_of(index), @states[parent.index])
+      moves.remembered_root_is_right(
+        @moves,
+        @parts,
+        @width,
+        @states[parent.index],
+        @moves.open_root(),
+        batch.move_of(index),
+        root,
+      )
+    }
+  }
+
   for index in @batch_roots.size..batch.size() {
+    invariant @has_same_states(old self)
+      and @batch_roots.size == index
+      and @are_roots(@batch_roots, states)
+
     root = @root_after(parent, batch.move_of(index), batch.changes_of(index))
     @queue_root(root)
   }
 
-  @add_batch_roots(parent)
+  @add_batch_roots(proof_only(states), parent)
 }
 
 // Like `add_batch`, for successors that are given in full.
 pub simd fn Store.add_successors(edit self, parent: Handle, states: [List<u32>]) -> List<Added>
     fails Full {
   require parent.index < @size()
-  claim if succeeds { result.size == states.size }
-  claim every index in (old self).size()..@size() { @parents.at(index) == parent.index }
+  claim never panics except [wrong_width]
+  claim if succeeds {
+    @has_added_all(old self, states, parent, result)
+  } else {
+    @has_refused(old self, states.size)
+  }
 
   @batch_roots.clear()
-  for state in states {
-    if state.size != @width { panic("a successor doesn't have the store's width") }
+  for index, state in states {
+    invariant @has_same_states(old self)
+      and @batch_roots.size == index
+      and @are_roots(@batch_roots, states)
+
+    if state.size != @width { wrong_width() }
     root = @root_of_successor(parent, state)
     @queue_root(root)
   }
 
-  @add_batch_roots(parent)
+  @add_batch_roots(proof_only(states), parent)
 }
+
+fn wrong_width() -> never { panic("a successor doesn't have the store's width") }
+fn outside_the_state() -> never { panic("a change's position is outside the state") }
 
 // Queues the roots of the batch's successors of the open state, up to the first whose move isn't
 // known. With nothing else to do, this loop keeps its values in registers.
 fn queue_remembered(known: Moves, root_table: RootTable, batch: Batch, edit queue: List<Pair>) {
+  proved require known.is_valid() and known.open_id != no_id and queue.is_empty()
+  claim never panics
+  claim queue.size <= batch.size() and every index, root in queue {
+    batch.move_of(index) != large_move
+      and known.knows(known.open_root(), batch.move_of(index), root)
+  }
+
   for index in 0..batch.size() {
     root = known.root_after(batch.move_of(index)) else return
     root_table.prefetch(root)
@@ -184,26 +274,83 @@ inline fn Store.queue_root(edit self, root: Pair) {
   @batch_roots.push(root)
 }
 
-inline fn Store.add_batch_roots(edit self, parent: Handle) -> List<Added> fails Full {
+inline fn Store.add_batch_roots(
+  edit self,
+  states: ProofOnly<List<List<u32>>>,
+  parent: Handle,
+) -> List<Added> fails Full {
   proved require parent.index < @size()
+    and @batch_roots.size == states.size
+    and @are_roots(@batch_roots, states)
+  claim never panics
+  claim @only_adds_states(old self)
+  claim if succeeds {
+    @has_added_all(old self, states, parent, result)
+  } else {
+    @has_refused(old self, states.size)
+  }
 
   // Failing partway would mark states as visited that the caller was never told were new.
   if not @roots.has_room_for(@batch_roots) { fail Full {} }
 
-  // Since this closure can't fail, the list is allocated at its full size.
-  List.filled_by(@batch_roots.size, index => {
-    @add_root(@batch_roots[index], parent) catch _ { panic("the roots have room") }
-  })
+  var answers = List.filled(@batch_roots.size, Added { handle: parent, is_new: false })
+  for index in 0..answers.size {
+    invariant answers.size == states.size and @only_adds_states(old self)
+    invariant @has_added_all(old self, states[..index], parent, answers[..index])
+    invariant @size() <= (old self).size() + (old @roots).count_new(@batch_roots[..index])
+    invariant every done in 0..index {
+      answers[done].handle.index < @size()
+        and @roots.pair(answers[done].handle.index) == @batch_roots[done]
+    }
+
+    spec before = self
+    spec earlier = answers[..index]
+    proof roots.count_of_start(old @roots, @batch_roots, index + 1)
+    prove @roots.has(@batch_roots[index])
+      or (old @roots).count_new(@batch_roots[..index + 1])
+        == (old @roots).count_new(@batch_roots[..index]) + 1
+    answers[index] = @add_root(@batch_roots[index], proof_only(states[index]), parent) catch _ {
+      panic("the roots have room")
+    }
+
+    proof one_more_is_added(
+      old self,
+      before,
+      self,
+      states[..index],
+      states[index],
+      parent,
+      earlier,
+      answers[index],
+    )
+    prove states[..index + 1] == states[..index] + [states[index]]
+      and answers[..index + 1] == earlier + [answers[index]]
+  }
+
+  answers
 }
 
-// Returns the root of a successor, and stores its parts that are new. `move` spells `changes`.
+// Returns the root of a successor, and stores its parts that are new.
 inline fn Store.root_after(edit self, parent: Handle, move: Move, changes: [Change]) -> Pair
     fails Full {
+  proved require parent.index < @size() and move.spells(changes)
+  claim @only_stores_parts(old self)
+  claim if succeeds {
+    @is_root(result, (old self).successor(parent, changes))
+  } else {
+    @parts.is_full()
+  }
+
+  proof move_makes_changes(move, changes, @states[parent.index])
   @remembered_root(parent, move) else @work_out_changes(parent, move, changes)
 }
 
 // The same, for a successor that's given in full. It's only fast inside a `simd fn`.
 inline fn Store.root_of_successor(edit self, parent: Handle, state: [u32]) -> Pair fails Full {
+  proved require parent.index < @size() and state.size == @width
+  claim @only_stores_parts(old self)
+  claim if succeeds { @is_root(result, state) } else { @parts.is_full() }
+
   move = if @has_shortcuts_from(parent) {
     Move.between(@shortcuts.values, state)
   } else {
@@ -214,71 +361,185 @@ inline fn Store.root_of_successor(edit self, parent: Handle, state: [u32]) -> Pa
 }
 
 inline fn Store.remembered_root(self, parent: Handle, move: Move) -> Pair? {
-  if @moves.is_open(parent.index) { @moves.root_after(move) } else { none }
+  proved require parent.index < @size()
+  claim if result is some(root) {
+    move != large_move and @is_root(root, move.made_to(@states[parent.index], 0))
+  }
+
+  if not @moves.is_open(parent.index) { return none }
+  root = try @moves.root_after(move)
+  proof handle_has_root(self, parent.index)
+  proof moves.remembered_root_is_right(
+    @moves,
+    @parts,
+    @width,
+    @states[parent.index],
+    @moves.open_root(),
+    move,
+    root,
+  )
+  root
 }
 
 fn Store.work_out_changes(edit self, parent: Handle, move: Move, changes: [Change]) -> Pair
     fails Full {
-  from = @roots.pair(parent.index)
-  @moves.open(parent.index, from)
+  proved require parent.index < @size()
+    and move.turns(@states[parent.index], @successor(parent, changes))
+  claim never panics except [outside_the_state]
+  claim @only_stores_parts(old self)
+  claim if succeeds {
+    @is_root(result, (old self).successor(parent, changes))
+  } else {
+    @parts.is_full()
+  }
+
+  @moves.open(parent.index, @roots.pair(parent.index))
   if @remembered_root(parent, move) is some(root) { return root }
 
   shortcut = if @has_shortcuts_from(parent) { @shortcuts.root_after(changes) } else { none }
   root = shortcut else @climb_changes(parent, changes)
-  @moves.learn(from, move, root, @size())
+  @learn_move(parent, move, root)
   root
 }
 
 fn Store.work_out_state(edit self, parent: Handle, move: Move, state: [u32]) -> Pair fails Full {
-  from = @roots.pair(parent.index)
-  @moves.open(parent.index, from)
+  proved require parent.index < @size()
+    and state.size == @width
+    and move.turns(@states[parent.index], state)
+  claim never panics
+  claim @only_stores_parts(old self)
+  claim if succeeds { @is_root(result, state) } else { @parts.is_full() }
+
+  @moves.open(parent.index, @roots.pair(parent.index))
   if @remembered_root(parent, move) is some(root) { return root }
 
   shortcut = if @has_shortcuts_from(parent) { @shortcuts.root_of_successor(state) } else { none }
   root = shortcut else @climb_differences(parent, state)
-  @moves.learn(from, move, root, @size())
+  @learn_move(parent, move, root)
   root
+}
+
+inline fn Store.learn_move(edit self, parent: Handle, move: Move, root: Pair) {
+  proved require parent.index < @size()
+  proved require move == large_move or @is_root(root, move.made_to(@states[parent.index], 0))
+  claim @only_stores_parts(old self) and identical(@parts, old @parts)
+
+  from = @roots.pair(parent.index)
+  proof handle_has_root(self, parent.index)
+  @moves.learn(from, move, root, @size())
+  proof moves.lesson_is_right(
+    old @moves,
+    @moves,
+    @parts,
+    @width,
+    @states[parent.index],
+    from,
+    move,
+    root,
+  )
 }
 
 // Opens `parent` in the shortcuts, unless they're off.
 inline fn Store.has_shortcuts_from(edit self, parent: Handle) -> Bool {
+  proved require parent.index < @size()
+  claim @only_stores_parts(old self)
+  claim if result { @shortcuts.is_open(parent.index) }
+
   @shortcuts.is_open(parent.index) or (@shortcuts.is_on and @open_shortcuts(parent))
 }
 
 fn Store.open_shortcuts(edit self, parent: Handle) -> Bool {
+  proved require parent.index < @size()
+  claim never panics
+  claim @only_stores_parts(old self)
+  claim if result { @shortcuts.is_open(parent.index) }
+
   root = @roots.pair(parent.index)
-  if @shortcuts.open(parent.index, root) { return true }
+  if @open_known_halves(parent) { return true }
 
   @open_state(parent)
   @drop_unhelpful_shortcuts()
+  proof handle_has_root(self, parent.index)
+  proof wide_root_has_ids(@parts, root, @open.values)
   if @shortcuts.is_on { @shortcuts.learn_state(root, @open.values) }
-  @shortcuts.open(parent.index, root)
+  @open_known_halves(parent)
+}
+
+inline fn Store.open_known_halves(edit self, parent: Handle) -> Bool {
+  proved require parent.index < @size()
+  claim @only_stores_parts(old self)
+  claim if result { @shortcuts.is_open(parent.index) }
+
+  root = @roots.pair(parent.index)
+  proof handle_has_root(self, parent.index)
+  is_open = @shortcuts.open(parent.index, root)
+  proof if is_open { parts.root_has_its_values(@parts, root, @shortcuts.values) }
+  is_open
 }
 
 fn Store.drop_unhelpful_shortcuts(edit self) {
+  claim identical(self, Store { ..old self, shortcuts: @shortcuts })
+
   if @parts.half_count() > @size() / 8 + spare_halves { @shortcuts = Shortcuts.off() }
 }
 
-fn Store.open_state(edit self, handle: Handle) { @open.move_to(@parts, @roots.pair(handle.index)) }
+fn Store.open_state(edit self, handle: Handle) {
+  proved require handle.index < @size()
+  claim never panics
+  claim identical(self, Store { ..old self, open: @open })
+  claim @open.is_open(@parts) and @open.values == @states[handle.index]
+
+  proof handle_has_root(self, handle.index)
+  @open.move_to(@parts, @roots.pair(handle.index))
+}
 
 fn Store.climb_changes(edit self, parent: Handle, changes: [Change]) -> Pair fails Full {
+  proved require parent.index < @size()
+  claim never panics except [outside_the_state]
+  claim @only_stores_parts(old self)
+  claim if succeeds {
+    @is_root(result, (old self).successor(parent, changes))
+  } else {
+    @parts.is_full()
+  }
+
   @open_state(parent)
   @sorted_changes.clear()
   append_sorted(edit @sorted_changes, changes)
+  prove @sorted_changes[0..] == @sorted_changes
+  proof same_effect_gives_same_state(@sorted_changes, changes, @open.values)
+  if @sorted_changes.last() is some(last) and last.position >= @width { outside_the_state() }
   @climb_sorted_changes(parent)
 }
 
 fn Store.climb_differences(edit self, parent: Handle, state: [u32]) -> Pair fails Full {
+  proved require parent.index < @size() and state.size == @width
+  claim never panics
+  claim @only_stores_parts(old self)
+  claim if succeeds { @is_root(result, state) } else { @parts.is_full() }
+
   @open_state(parent)
   @sorted_changes.clear()
   append_differences(edit @sorted_changes, @open.values, state)
   @climb_sorted_changes(parent)
 }
 
-// `parent` has to be the open state.
 fn Store.climb_sorted_changes(edit self, parent: Handle) -> Pair fails Full {
+  proved require parent.index < @size()
+    and @open.is_open(@parts)
+    and @open.values == @states[parent.index]
+  proved require is_in_order(@sorted_changes) and are_inside(@sorted_changes, @width)
+  claim never panics
+  claim @only_stores_parts(old self)
+  claim if succeeds {
+    @is_root(result, (old self).successor(parent, old @sorted_changes))
+  } else {
+    @parts.is_full()
+  }
+
   root = @open.successor_root(edit @parts, @sorted_changes)
   if @shortcuts.is_open(parent.index) {
+    proof wide_root_has_ids(@parts, root, changed(@open.values, @sorted_changes))
     @shortcuts.learn(root, @sorted_changes)
     @drop_unhelpful_shortcuts()
   }
@@ -286,40 +547,84 @@ fn Store.climb_sorted_changes(edit self, parent: Handle) -> Pair fails Full {
   root
 }
 
-inline fn Store.add_root(edit self, root: Pair, parent: Handle?) -> Added fails Full {
+inline fn Store.add_root(
+  edit self,
+  root: Pair,
+  state: ProofOnly<List<u32>>,
+  parent: Handle?,
+) -> Added fails Full {
   proved require if parent is some(known) { known.index < @size() }
+  proved require @is_root(root, state)
+  claim @only_adds_states(old self)
+  claim if succeeds {
+    @has_added(old self, state, parent, result)
+      and @roots.pair(result.handle.index) == root
+      and result.is_new == not (old @roots).has(root)
+  } else {
+    @has_refused(old self, 1) and @size() == @capacity() and not (old @roots).has(root)
+  }
 
+  proof root_decides_state(self, root, state)
   if @roots.find_in_first_slot(root) is some(index) {
     return Added { handle: Handle { index }, is_new: false }
   }
 
-  @intern_root(root, parent)
+  @intern_root(root, state, parent)
 }
 
-fn Store.intern_root(edit self, root: Pair, parent: Handle?) -> Added fails Full {
+fn Store.intern_root(edit self, root: Pair, state: ProofOnly<List<u32>>, parent: Handle?) -> Added
+    fails Full {
   proved require if parent is some(known) { known.index < @size() }
+  proved require @is_root(root, state)
+  claim never panics
+  claim @only_adds_states(old self)
+  claim if succeeds {
+    @has_added(old self, state, parent, result)
+      and @roots.pair(result.handle.index) == root
+      and result.is_new == not (old @roots).has(root)
+  } else {
+    @has_refused(old self, 1) and @size() == @capacity() and not (old @roots).has(root)
+  }
 
+  proof root_decides_state(self, root, state)
   next_index = @size()
   handle = Handle { index: @roots.intern(root) }
   is_new = handle.index == next_index
-  if is_new { @parents.push((parent else handle).index) }
+  if is_new {
+    @parents.push((parent else handle).index)
+    @states = proof_only(@states + [state])
+  }
+
   Added { handle, is_new }
 }
 
 // Returns a state's handle if it has been added.
 pub fn Store.find(self, state: [u32]) -> Handle? {
   require state.size == @width
+  claim never panics except ["deep recursion"]
+  claim every index, known in @states { (result?.index == index) == (known == state) }
+  claim if result is some(handle) { handle.index < @size() }
 
-  Handle { index: try @roots.find(try @parts.find(state)) }
+  prove every index in 0..@size() { @parts.is_root(@roots.pair(index), @states[index]) } by {
+    handle_has_root(self, index)
+  }
+
+  root = try @parts.find(state)
+  proof root_decides_state(self, root, state)
+  Handle { index: try @roots.find(root) }
 }
 
 // Returns the state that a handle stands for.
 pub fn Store.expand(self, handle: Handle) -> List<u32> {
   require handle.index < @size()
+  claim never panics except ["deep recursion"]
+  claim result == @states[handle.index]
 
   var state = List.filled(@width, u32(0))
   root = @roots.pair(handle.index)
+  proof handle_has_root(self, handle.index)
   if not @shortcuts.expand(root, edit state) { @parts.expand(root, edit state) }
+  proof parts.root_has_its_values(@parts, root, state)
   state
 }
 
@@ -327,10 +632,17 @@ pub fn Store.expand(self, handle: Handle) -> List<u32> {
 // walk the state's tree.
 pub fn Store.expand_into(edit self, handle: Handle, edit state: [u32]) {
   require handle.index < @size(), state.size == @width
+  claim never panics
+  claim @states == old @states and state == @states[handle.index]
 
   root = @roots.pair(handle.index)
   @moves.open(handle.index, root)
-  if @shortcuts.expand(root, edit state) { return }
+  if @shortcuts.expand(root, edit state) {
+    proof handle_has_root(self, handle.index)
+    proof parts.root_has_its_values(@parts, root, state)
+    return
+  }
+
   if @has_shortcuts_from(handle) { return state.copy_from(@shortcuts.values) }
   @open_state(handle)
   state.copy_from(@open.values)
@@ -339,6 +651,7 @@ pub fn Store.expand_into(edit self, handle: Handle, edit state: [u32]) {
 // Returns the state that this one was first reached from, or none for an initial state.
 pub fn Store.parent(self, handle: Handle) -> Handle? {
   require handle.index < @size()
+  claim never panics
 
   parent = Handle { index: u32(@parents.at(handle.index)) }
   if parent == handle { none } else { parent }
@@ -347,6 +660,7 @@ pub fn Store.parent(self, handle: Handle) -> Handle? {
 // Returns the path that first reached a state. It starts at an initial state, and ends at `handle`.
 pub fn Store.path(self, handle: Handle) -> List<Handle> {
   require handle.index < @size()
+  claim never panics
   claim terminates
   claim result.size > 0 and @parent(result[0]) is none and result[result.size - 1] == handle
   claim every step in 1..result.size { @parent(result[step]) == result[step - 1] }
@@ -380,14 +694,69 @@ pub fn Store.bytes_used(self) -> Int {
     + @parents.bytes_used()
 }
 
-// Whether a call that returned `added` numbered its state properly. A new state gets a handle that
-// wasn't in use, and `parent` as its parent. Any other gets an old handle, and adds no state.
-spec fn Store.has_recorded(self, before: Store, added: Added, parent: Handle?) -> Bool {
-  if added.is_new {
-    added.handle.index == before.size()
-      and @size() == before.size() + 1
-      and @parent(added.handle) == parent
-  } else {
-    added.handle.index < before.size() and @size() == before.size()
+// The most states, and the most parts at each level, that there's room for.
+pub spec fn Store.capacity(self) -> Int { @roots.capacity }
+
+// The state of `parent`, with these changes made in order.
+pub spec fn Store.successor(self, parent: Handle, changes: [Change]) -> [u32] {
+  require parent.index < @size()
+
+  changed(@states[parent.index], changes)
+}
+
+pub spec fn Store.successors(self, parent: Handle, batch: Batch) -> [List<u32>] {
+  require parent.index < @size()
+  claim result.size == batch.size()
+  claim every index in 0..batch.size() {
+    result[index] == @successor(parent, batch.changes_of(index))
   }
+
+  range_list(0, batch.size()).map(index => @successor(parent, batch.changes_of(index)))
+}
+
+// Whether a call added this state as a plain list would have. Only a state that isn't there is new,
+// and it gets the next handle and this parent. Either way, the answer has the state's handle.
+pub spec fn Store.has_added(
+  self,
+  before: Store,
+  state: [u32],
+  parent: Handle?,
+  added: Added,
+) -> Bool {
+  added.is_new == not before.states.has(state)
+    and @states == (if added.is_new { before.states + [state] } else { before.states })
+    and @states.get(added.handle.index) == state
+    and (not added.is_new
+      or (added.handle.index == before.size() and @parent(added.handle) == parent))
+}
+
+// The same, for a call that added these states one by one.
+pub spec fn Store.has_added_all(
+  self,
+  before: Store,
+  states: [List<u32>],
+  parent: Handle,
+  answers: [Added],
+) -> Bool {
+  @states == with_new(before.states, states)
+    and answers.size == states.size
+    and (every at, added in answers {
+      added.is_new == not (before.states.has(states[at]) or states[..at].has(states[at]))
+        and @states.get(added.handle.index) == states[at]
+    })
+    and every index in before.size()..@size() { @parent(@handle_at(index)) == parent }
+}
+
+// The known states, followed by each of the others the first time that it comes.
+pub spec fn with_new(known: [List<u32>], states: [List<u32>]) -> [List<u32>] {
+  claim known.is_prefix_of(result)
+
+  last = states.last() else return known
+  earlier = with_new(known, states[..states.size - 1])
+  if earlier.has(last) { earlier } else { earlier + [last] }
+}
+
+// Whether a call added no state, and some table had no room for the `count` that it was given.
+pub spec fn Store.has_refused(self, before: Store, count: Int) -> Bool {
+  @states == before.states and (@size() + count > @capacity() or @parts.is_full())
 }
