@@ -1,45 +1,154 @@
-// SPEC.md's three promises, as claims about a whole search. They're tested, and not yet proved.
+// SPEC.md's three promises, as claims about a whole search that makes any calls in any order. They
+// are about what a caller gave and got back, and not about anything inside the store.
 // This file has no "pub module" line, so the package's users can't import it.
-import ./treestore { Added, Store }
+import ./differences { changed }
+import ./treestore { Added, Batch, Change, Store }
 
-// With so few values, states often repeat, and values are often the same as the ids of parts.
-pub type Value = u32 where it <= 2
-pub type SmallWidth = Int where 1 <= it <= 9
-
-// Adds the first values of `values` as a state. It's a successor of the state whose index is
-// `parent` if there is one, and otherwise an initial state.
-pub data Step { parent: Value, values: [Value; 9] }
-
+// A state that the caller meant to add, and the store's answer.
 pub data Visit { state: List<u32>, added: Added, expanded_at_end: List<u32> = [] }
 
-pub fn search(width: SmallWidth, steps: [Step]) -> List<Visit> {
-  tested claim succeeds and result.size == steps.size
+// Each Size is the index of an earlier visit, whose handle the call is given.
+pub type Call =
+  | add(List<u32>)
+  | add_successor(Size, List<u32>)
+  | add_changes(Size, List<Change>)
+  | add_batch(Size, List<List<Change>>)
+  | add_successors(Size, List<List<u32>>)
+  | expand_into(Size)
+
+pub fn search(edit store: Store, calls: [Call]) -> List<Visit> {
+  require store.size() == 0
 
   // Two states get the same handle exactly when all their values agree.
-  tested claim succeeds and every a in result {
-    every b in result { (a.added.handle == b.added.handle) == (a.state == b.state) }
+  claim if succeeds {
+    every a in result {
+      every b in result { (a.added.handle == b.added.handle) == (a.state == b.state) }
+    }
   }
 
-  // Every handle expands to its original state.
-  tested claim succeeds and every visit in result { visit.expanded_at_end == visit.state }
+  // Every handle expands to its original state, whatever was added later.
+  claim if succeeds {
+    every visit in result { visit.expanded_at_end == visit.state }
+  }
 
   // A state is only taken for a visited one if that whole state was added before.
-  tested claim succeeds and every at, visit in result {
-    visit.added.is_new == result[..at].all(earlier => earlier.state != visit.state)
-  }
-
-  var store = Store.new(width), visits = List<Visit>()
-  for step in steps {
-    state = step.values[..width].map(value => u32(value))
-    added = if step.parent < store.size() {
-      store.add_successor(store.handle_at(step.parent), state)
-    } else {
-      store.add(state)
+  claim if succeeds {
+    every at, visit in result {
+      visit.added.is_new == every earlier in 0..at { result[earlier].state != visit.state }
     }
-
-    visits.push(Visit { state, added })
   }
 
-  for edit visit in visits { visit.expanded_at_end = store.expand(visit.added.handle) }
-  visits
+  var visits = List<Visit>()
+  for call in calls {
+    invariant is_history(visits, store.states)
+
+    spec known = store.states
+    (states, answers) = make(edit store, call, visits)
+    spec earlier = visits
+    visits += List.filled_by(states.size, at => Visit { state: states[at], added: answers[at] })
+    proof history_goes_on(earlier, visits, known, store.states, states, answers)
+  }
+
+  visits.map(visit => Visit { ..visit, expanded_at_end: store.expand(visit.added.handle) })
+}
+
+// Makes one call, and returns the states that it was meant to add, and its answers.
+fn make(edit store: Store, call: Call, visits: [Visit]) -> (List<List<u32>>, List<Added>) {
+  proved require is_history(visits, store.states)
+  claim if succeeds {
+    are_answers(old store.states, store.states, result.0, result.1)
+  }
+
+  match call {
+    :add(state) => ([state], [store.add(state)])
+    :add_successor(from, state) =>
+      ([state], [store.add_successor(visits[from].added.handle, state)])
+    :add_changes(from, changes) => (
+      [with_changes(visits[from].state, changes)],
+      [store.add_changes(visits[from].added.handle, changes)],
+    )
+    :add_batch(from, successors) => {
+      var batch = Batch.new(), states = List<List<u32>>()
+      for at, changes in successors {
+        invariant batch.size() == at and states.size == at
+        invariant every done in 0..at {
+          states[done] == changed(visits[from].state, batch.changes_of(done))
+        }
+
+        batch.push(changes)
+        states.push(with_changes(visits[from].state, changes))
+      }
+
+      handle = visits[from].added.handle
+      prove states == store.successors(handle, batch)
+      (states, store.add_batch(handle, batch))
+    }
+    :add_successors(from, states) =>
+      (states, store.add_successors(visits[from].added.handle, states))
+    :expand_into(from) => {
+      var state = List.filled(store.width, u32(0))
+      store.expand_into(visits[from].added.handle, edit state)
+      prove state == visits[from].state
+      ([], [])
+    }
+  }
+}
+
+// What a caller means by a list of changes.
+fn with_changes(state: [u32], changes: [Change]) -> List<u32> {
+  claim result == changed(state, changes)
+
+  var successor = copy state
+  for at, change in changes {
+    invariant successor == changed(state, changes[..at])
+
+    successor[change.position] = change.value
+  }
+
+  successor
+}
+
+// Whether a store that went from the states `before` to `after` gave the right answers for
+// `states`.
+spec fn are_answers(
+  before: [List<u32>],
+  after: [List<u32>],
+  states: [List<u32>],
+  answers: [Added],
+) -> Bool {
+  before.is_prefix_of(after)
+    and (every state in after { before.has(state) or states.has(state) })
+    and answers.size == states.size
+    and every at, added in answers {
+      added.is_new == not (before.has(states[at]) or states[..at].has(states[at]))
+        and after.get(added.handle.index) == states[at]
+    }
+}
+
+// Whether a store that has these states has had just these visits, and answered each one rightly.
+spec fn is_history(visits: [Visit], states: [List<u32>]) -> Bool {
+  (every state in states {
+    any visit in visits { visit.state == state }
+  })
+    and every at, visit in visits {
+      states.get(visit.added.handle.index) == visit.state
+        and visit.added.is_new == every earlier in 0..at { visits[earlier].state != visit.state }
+    }
+}
+
+proof fn history_goes_on(
+  earlier: [Visit],
+  visits: [Visit],
+  before: [List<u32>],
+  after: [List<u32>],
+  states: [List<u32>],
+  answers: [Added],
+) {
+  require is_history(earlier, before), are_answers(before, after, states, answers)
+  require earlier.is_prefix_of(visits), visits.size == earlier.size + states.size
+  require every at in 0..states.size {
+    visits[earlier.size + at].state == states[at] and visits[earlier.size + at].added == answers[at]
+  }
+
+  claim is_history(visits, after)
 }

@@ -750,6 +750,7 @@ pub spec fn Store.has_added_all(
 // The known states, followed by each of the others the first time that it comes.
 pub spec fn with_new(known: [List<u32>], states: [List<u32>]) -> [List<u32>] {
   claim known.is_prefix_of(result)
+    and every state in result { known.has(state) or states.has(state) }
 
   last = states.last() else return known
   earlier = with_new(known, states[..states.size - 1])
