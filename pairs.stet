@@ -1,7 +1,7 @@
 // A flat hash table that stores each distinct pair of 32-bit numbers once, and numbers the pairs in
 // the order that they arrive.
 
-import ./probing { Slots }
+import ./probing { Slots, is_power_of_two }
 
 // A slot holds a 32-bit id, so there are at most 2^32 slots, and a quarter of them stay empty.
 pub const max_pairs = 3 << 30
@@ -92,6 +92,7 @@ pub fn PairTable.new(capacity: Capacity) -> PairTable {
 // Returns the pair's id, if it has one.
 pub fn PairTable.find(self, pair: Pair) -> u32? {
   claim never panics
+  claim terminates
   claim if result is some(id) {
     id < @pairs.size and @pairs[id] == pair
   } else {
@@ -104,6 +105,7 @@ pub fn PairTable.find(self, pair: Pair) -> u32? {
 // Returns the pair's id, and gives it the next one if it's new.
 pub inline fn PairTable.intern(edit self, pair: Pair) -> u32 fails Full {
   claim never panics
+  claim terminates
   claim if succeeds { result < @pairs.size and @pairs[result] == pair }
   claim fails == (old @pairs.size == @capacity and not (old @pairs).has(pair))
   claim @pairs
@@ -132,6 +134,7 @@ inline fn PairTable.probe(self, pair: Pair) -> Probe {
   var at = hash & mask
   proof probing.leads_to_itself(linear(@slots), at)
   loop {
+    decreases linear(@slots).distance(at)
     invariant at <= mask and linear(@slots).leads(hash & mask, at)
     invariant every known, stored in @pairs {
       if stored == pair {
@@ -148,7 +151,7 @@ inline fn PairTable.probe(self, pair: Pair) -> Probe {
     id = (@slots[at] ^ tag) -% 1
     if id < @pairs.size and @pairs[id] == pair { return :found(id) }
     if @slots[at] == 0 { return :vacant(at) }
-    proof probing.leads_further(linear(@slots), hash & mask, at)
+    proof probing.step_goes_on(linear(@slots), hash & mask, at)
     at = (at +% 1) & mask
   }
 }
@@ -193,7 +196,7 @@ fn grow(edit slots: List<u32>, pairs: [Pair]) {
   claim slots.size == 2 * old slots.size and is_slot_count(slots.size) and finds_all(slots, pairs)
 
   slot_count = 2 * slots.size
-  proof slot_count_doubles(slots.size)
+  proof probing.power_of_two_doubles(slots.size)
 
   // The old slots aren't needed, and freeing them first lowers the peak memory.
   slots = []
@@ -208,9 +211,10 @@ fn grow(edit slots: List<u32>, pairs: [Pair]) {
     spec before = linear(slots)
     proof probing.leads_to_itself(before, at)
     while slots[at] != 0 {
+      decreases before.distance(at)
       invariant at <= mask and before.leads(hash & mask, at)
 
-      proof probing.leads_further(before, hash & mask, at)
+      proof probing.step_goes_on(before, hash & mask, at)
       at = (at +% 1) & mask
     }
 
@@ -222,10 +226,8 @@ fn grow(edit slots: List<u32>, pairs: [Pair]) {
 
 // Whether this is a power of two that a 32-bit hash can cover.
 pub spec fn is_slot_count(count: Int) -> Bool {
-  min_slots <= count <= 1 << 32 and is_mask(u32(count - 1))
+  min_slots <= count <= 1 << 32 and is_power_of_two(count)
 }
-
-spec fn is_mask(mask: u32) -> Bool { mask & (mask +% 1) == 0 }
 
 spec fn linear(slots: [u32]) -> Slots {
   Slots { entries: slots, mask: u32.wrap(slots.size - 1), stride: 1 }
@@ -234,19 +236,14 @@ spec fn linear(slots: [u32]) -> Slots {
 // Whether a search for each pair meets the slot that has its id.
 spec fn finds_all(slots: [u32], pairs: [Pair]) -> Bool {
   mask = linear(slots).mask
-  pairs.size <= mask and every id, pair in pairs {
+  linear(slots).filled_count() == pairs.size <= mask and every id, pair in pairs {
     linear(slots).finds(pair.hash() & mask, filled_slot(u32(id), pair.hash(), mask))
   }
 }
 
-pub proof fn slot_count_doubles(count: Int) {
-  require is_slot_count(count), count < 1 << 32
-  claim is_slot_count(2 * count)
-}
-
 // A filled slot isn't taken for an empty one, and a search with the same hash reads its id back.
 pub proof fn slot_gives_id(id: u32, hash: u32, mask: u32) {
-  require is_mask(mask), id < mask
+  require is_power_of_two(mask + 1), id < mask
   claim filled_slot(id, hash, mask) != 0
     and (filled_slot(id, hash, mask) ^ (hash & ~mask)) -% 1 == id
 }

@@ -104,7 +104,7 @@ proof fn still_leads(before: Slots, after: Slots, from: u32, to: u32) {
   leads_on(before, after, from, to, to)
 }
 
-pub proof fn leads_further(slots: Slots, from: u32, at: u32) {
+proof fn leads_further(slots: Slots, from: u32, at: u32) {
   require slots.leads(from, at), slots.is_filled(at)
   claim slots.leads(from, slots.next(at))
 
@@ -146,7 +146,7 @@ pub proof fn fill_keeps_entries(before: Slots, after: Slots, first: u32, vacant:
   require before.ends_at(first, vacant)
   require entry != 0,
     after == Slots { ..before, entries: before.entries.with_item_at(vacant, entry) }
-  claim after.finds(first, entry)
+  claim after.finds(first, entry) and after.filled_count() == before.filled_count() + 1
   claim every from: u32 {
     every other: u32 {
       if before.finds(from, other) { after.finds(from, other) }
@@ -178,7 +178,7 @@ pub proof fn displacing_keeps_entries(
     entries: before.entries.with_item_at(vacant, before.entries[first]).with_item_at(first, entry),
   }
 
-  claim after.finds(first, entry)
+  claim after.finds(first, entry) and after.filled_count() == before.filled_count() + 1
   claim every from: u32 {
     every other: u32 {
       if before.finds(from, other) { after.finds(from, other) }
@@ -202,4 +202,125 @@ pub proof fn displacing_keeps_entries(
   } by {
     leads_on(before, after, from, first, vacant)
   }
+}
+
+// The rest shows that every search ends, if the number of slots is a power of two, the stride is
+// odd, and some slot is empty.
+
+pub spec fn is_power_of_two(n: Int) -> Bool { 1 <= n < 1 << 62 and n & (n - 1) == 0 }
+
+pub spec fn Slots.filled_count(self) -> Int { @entries.count(entry => entry != 0) }
+
+pub spec fn Slots.has_way_out(self) -> Bool {
+  @entries.size == @mask + 1
+    and is_power_of_two(@entries.size)
+    and @stride % 2 == 1
+    and @filled_count() < @entries.size
+}
+
+// The number of steps from this slot to an empty one.
+pub spec fn Slots.distance(self, at: u32) -> Int {
+  opaque
+
+  claim result >= 0
+
+  @steps_to_empty(at, @entries.size)
+}
+
+spec fn Slots.steps_to_empty(self, at: u32, limit: Int) -> Int {
+  decreases limit
+  claim result >= 0
+
+  if limit > 0 and @is_filled(at) { 1 + @steps_to_empty(@next(at), limit - 1) } else { 0 }
+}
+
+// A step past a filled slot is part of the same search, and brings it closer to its end.
+pub proof fn step_goes_on(slots: Slots, first: u32, at: u32) {
+  require slots.has_way_out(), slots.leads(first, at), slots.is_filled(at)
+  claim slots.leads(first, slots.next(at))
+  claim slots.distance(slots.next(at)) < slots.distance(at)
+
+  leads_further(slots, first, at)
+  size = slots.entries.size
+  vacant = slots.entries.find_where(entry => entry == 0) else never
+  steps = steps_across(vacant - at, slots.stride, size)
+  search_reaches(slots, at, vacant, steps, size)
+  limit_is_spare(slots, slots.next(at), size - 1)
+  unfold slots.distance(at)
+  unfold slots.distance(slots.next(at))
+}
+
+proof fn limit_is_spare(slots: Slots, at: u32, limit: Int) {
+  require slots.steps_to_empty(at, limit) < limit
+  decreases limit
+  claim slots.steps_to_empty(at, limit + 1) == slots.steps_to_empty(at, limit)
+
+  if slots.is_filled(at) { limit_is_spare(slots, slots.next(at), limit - 1) }
+}
+
+// How many odd strides it takes to cross a gap, going around `size` slots as often as it needs to.
+spec fn steps_across(gap: Int, stride: Int, size: Int) -> Int {
+  require is_power_of_two(size), stride >= 0, stride % 2 == 1
+  decreases size
+  claim 0 <= result < size and (result * stride - gap) % size == 0
+
+  if size == 1 { return 0 }
+  half = size / 2
+  prove is_power_of_two(half) and size == 2 * half
+  steps = steps_across(gap, stride, half)
+  laps = (steps * stride - gap) / half
+  prove steps * stride - gap == laps * half
+  if laps % 2 == 0 {
+    proof multiple_divides(steps * stride - gap, laps / 2, size)
+    return steps
+  }
+
+  proof multiple_divides((steps + half) * stride - gap, (laps + stride) / 2, size)
+  steps + half
+}
+
+proof fn multiple_divides(n: Int, times: Int, size: Int) {
+  require size > 0, n == times * size
+  claim n % size == 0
+}
+
+proof fn search_reaches(slots: Slots, at: u32, vacant: Int, steps: Int, limit: Int) {
+  spec size = slots.entries.size
+
+  require slots.has_way_out(), at < size, 0 <= vacant < size, slots.entries[vacant] == 0
+  require steps >= 0, (steps * slots.stride - (vacant - at)) % size == 0
+  decreases steps
+
+  claim slots.steps_to_empty(at, limit) <= steps
+
+  if steps > 0 {
+    step_wraps(at, slots.stride, slots.mask)
+    laps = (steps * slots.stride - (vacant - at)) / size - (Int(at) + slots.stride) / size
+    multiple_divides((steps - 1) * slots.stride - (vacant - slots.next(at)), laps, size)
+    search_reaches(slots, slots.next(at), vacant, steps - 1, limit - 1)
+  }
+}
+
+proof fn step_wraps(at: u32, stride: u32, mask: u32) {
+  require is_power_of_two(mask + 1)
+  claim (at +% stride) & mask == (Int(at) + stride) % (mask + 1)
+
+  exponent = mask.bit_width()
+  prove mask + 1 == 1 << exponent
+  prove (at +% stride) & mask == (Int(at) + stride) % (mask + 1) by { cases exponent }
+}
+
+// The same for the quick ways' tables, which step by one: the steps from `at` on to `vacant`.
+pub spec fn steps_between(at: Int, vacant: Int, size: Int) -> Int {
+  if vacant >= at { vacant - at } else { vacant + size - at }
+}
+
+pub proof fn single_step_wraps(at: Int, size: Int) {
+  require is_power_of_two(size), 0 <= at < size
+  claim (at + 1) & (size - 1) == if at + 1 == size { 0 } else { at + 1 }
+}
+
+pub proof fn power_of_two_doubles(size: Int) {
+  require is_power_of_two(size), size < 1 << 61
+  claim is_power_of_two(2 * size)
 }

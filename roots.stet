@@ -88,7 +88,7 @@ pub spec fn RootTable.is_valid(self) -> Bool {
 }
 
 spec fn RootTable.has_slots(self) -> Bool {
-  is_slot_count(@slots.size) and @mask == @slots.size - 1 and @size() <= @mask
+  is_slot_count(@slots.size) and @mask == @slots.size - 1 and @size() <= @mask and @stride % 2 == 1
 }
 
 spec fn RootTable.probed(self) -> Slots { Slots { entries: @slots, mask: @mask, stride: @stride } }
@@ -97,7 +97,7 @@ spec fn RootTable.probed(self) -> Slots { Slots { entries: @slots, mask: @mask, 
 spec fn RootTable.finds_from(self, first_id: Int) -> Bool {
   require 0 <= first_id and @size() <= @mask
 
-  every id in first_id..@size() {
+  @probed().filled_count() == @size() - first_id and every id in first_id..@size() {
     hash = @hash(@pair(id))
     @probed().finds(hash & @mask, filled_slot(u32(id), hash, @mask))
   }
@@ -106,6 +106,7 @@ spec fn RootTable.finds_from(self, first_id: Int) -> Bool {
 // Returns the pair's id, if it has one.
 internal fn RootTable.find(self, pair: Pair) -> u32? {
   proved require @is_valid()
+  claim terminates
   claim if result is some(id) { id < @size() and @pair(id) == pair } else { not @has(pair) }
 
   if @probe(pair, @hash(pair)) is :found(id) { id } else { none }
@@ -126,6 +127,7 @@ pub inline fn RootTable.find_in_first_slot(self, pair: Pair) -> u32? {
 // Returns the pair's id, and gives it the next one if it's new.
 internal inline fn RootTable.intern(edit self, pair: Pair) -> u32 fails Full {
   proved require @is_valid()
+  claim terminates
   claim @is_valid() and @capacity == old @capacity
   claim if succeeds and result == (old self).size() { not (old self).has(pair) }
   claim fails == ((old self).size() == @capacity and not (old self).has(pair))
@@ -210,11 +212,12 @@ inline fn RootTable.probe(self, pair: Pair, hash: u32) -> Probe {
   var at = hash & @mask
   proof probing.leads_to_itself(@probed(), at)
   while @slots[at] != 0 {
+    decreases @probed().distance(at)
     invariant at <= @mask and @probed().leads(hash & @mask, at)
     invariant @finds_pair_from(at, pair)
 
     proof search_goes_on(self, at, pair)
-    proof probing.leads_further(@probed(), hash & @mask, at)
+    proof probing.step_goes_on(@probed(), hash & @mask, at)
     id = @id_in_slot(at, hash)
     if id < @size() and @pair(id) == pair { return :found(id) }
     at = (at +% @stride) & @mask
@@ -304,7 +307,7 @@ fn RootTable.grow(edit self) {
     and @long_pairs == old @long_pairs
     and @capacity == old @capacity
 
-  proof pairs.slot_count_doubles(@slots.size)
+  proof probing.power_of_two_doubles(@slots.size)
   slot_count = 2 * @slots.size
   if slot_count > max_untiled_slots {
     tiling = @best_tiling()
@@ -326,9 +329,10 @@ fn RootTable.grow(edit self) {
     spec before = @probed()
     proof probing.leads_to_itself(before, at)
     while @slots[at] != 0 {
+      decreases before.distance(at)
       invariant at <= @mask and before.leads(hash & @mask, at)
 
-      proof probing.leads_further(before, hash & @mask, at)
+      proof probing.step_goes_on(before, hash & @mask, at)
       at = (at +% @stride) & @mask
     }
 
