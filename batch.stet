@@ -39,6 +39,7 @@ pub fn Batch.clear(edit self) {
 // several, the last one wins.
 pub inline fn Batch.push(edit self, changes: [Change]) {
   claim never panics
+  claim terminates
   claim @size() == (old self).size() + 1 and have_same_effect(@changes_of(@size() - 1), changes)
   claim every index in 0..(old self).size() { @changes_of(index) == (old self).changes_of(index) }
 

@@ -9,6 +9,7 @@ part proofs/spelling, proofs/moves
 import ./differences { Change, Differences, last_value }
 import ./pairs { Pair, max_pairs, no_id }
 import ./parts { Parts, Width }
+import ./probing { is_power_of_two, steps_between }
 
 // Up to four changes, spelled out in 16 bits each: the position + 1, and then the value.
 pub type Move { bits: u64 }
@@ -270,11 +271,15 @@ inline fn Moves.first_slot(self, move: Move) -> Int {
 }
 
 inline fn Moves.find(self, move: Move) -> Int? {
-  proved require @slots.size > 0
+  proved require is_power_of_two(@slots.size) and filled_count(@slots) < @slots.size
   claim if result is some(at) { 0 <= at < @slots.size and @slots[at].move == move }
 
   var at = @first_slot(move)
   while @slots[at].move != move {
+    decreases @steps_to_empty(at)
+    invariant 0 <= at < @slots.size
+
+    proof probing.single_step_wraps(at, @slots.size)
     if @slots[at].move == no_changes { return none }
     at = (at + 1) & (@slots.size - 1)
   }
@@ -369,7 +374,7 @@ fn Moves.add_rows(edit self, row_count: Size) {
 
   spec taller = Moves { ..old self, row_count }
   for at, edit slot in @slots {
-    invariant @slots.size == old @slots.size
+    invariant @slots.size == old @slots.size and filled_count(@slots) == filled_count(old @slots)
     invariant every done in 0..at { taller.is_slot(@slots[done]) }
     invariant every later in at..@slots.size { @slots[later] == (old @slots)[later] }
 
@@ -398,7 +403,10 @@ fn Moves.add_move(edit self, move: Move) {
   @move_count += 1
   if 16 * @move_count <= @slots.size { return }
 
-  for slot in replace(edit @slots, List.filled(2 * @slots.size, Slot {})) {
+  proof probing.power_of_two_doubles(@slots.size)
+  for at, slot in replace(edit @slots, List.filled(2 * @slots.size, Slot {})) {
+    invariant @slots.size == 2 * grid.slots.size
+      and filled_count(@slots) <= filled_count(grid.slots[..at])
     invariant identical(self, Moves { ..grid, slots: @slots, move_count: grid.move_count + 1 })
       and @has_slots()
 
@@ -446,15 +454,23 @@ fn Moves.column_start(edit self, changes: Move) -> u32 {
 }
 
 fn Moves.fill_slot(edit self, slot: Slot) {
-  proved require @has_slots() and @is_slot(slot)
+  proved require @has_slots() and @is_slot(slot) and filled_count(@slots) < @slots.size
   claim never panics
+  claim filled_count(@slots) <= filled_count(old @slots) + 1 and @slots.size == old @slots.size
   claim @has_slots() and identical(self, Moves { ..old self, slots: @slots })
   claim every changes: Move {
     every half: u32 { @outcome(changes, half) == (old self).outcome(changes, half) }
   }
 
   var at = @first_slot(slot.move)
-  while @slots[at].move != no_changes { at = (at + 1) & (@slots.size - 1) }
+  while @slots[at].move != no_changes {
+    decreases @steps_to_empty(at)
+    invariant 0 <= at < @slots.size
+
+    proof probing.single_step_wraps(at, @slots.size)
+    at = (at + 1) & (@slots.size - 1)
+  }
+
   @slots[at] = slot
 }
 

@@ -113,17 +113,21 @@ pub inline fn Parts.halves(self, level: Int, part: u32) -> Pair { @levels[level]
 // Stores any of the halves of `values` that are new, and returns the pair of their numbers.
 internal fn Parts.intern(edit self, values: [u32], level: Size = 0) -> Pair fails Full {
   proved require @has_levels(values.size, level)
+  decreases max(2 * values.size, 4)
   claim never panics except ["deep recursion"]
   claim @extends(old self)
   claim if succeeds { @are_halves(result, values, level) } else { @is_full() }
 
   middle = left_size(values.size)
+
+  // allow(deep-input): each level halves the state, so there are at most 30.
   left = @intern_part(values[..middle], level)
   Pair(left, @intern_part(values[middle..], level))
 }
 
 fn Parts.intern_part(edit self, values: [u32], level: Size) -> u32 fails Full {
   proved require values.size <= 1 or @has_levels(values.size, level + 1)
+  decreases 2 * values.size + 1
   claim never panics except ["deep recursion"]
   claim @extends(old self)
   claim if succeeds { @is_part(result, values, level) } else { @is_full() }
@@ -132,7 +136,6 @@ fn Parts.intern_part(edit self, values: [u32], level: Size) -> u32 fails Full {
     [] => 0  // This is the right half of a state with one value.
     [value] => value
     else => {
-      // allow(may-not-terminate): each level halves the state, so there are at most 30.
       halves = @intern(values, level + 1)
       @intern_halves(level, halves)
     }
@@ -142,22 +145,25 @@ fn Parts.intern_part(edit self, values: [u32], level: Size) -> u32 fails Full {
 // Like `intern`, but returns none instead of storing a new part.
 internal fn Parts.find(self, values: [u32], level: Size = 0) -> Pair? {
   proved require @has_levels(values.size, level)
+  decreases max(2 * values.size, 4)
   claim never panics except ["deep recursion"]
   claim every root: Pair { (result == root) == @are_halves(root, values, level) }
 
   middle = left_size(values.size)
+
+  // allow(deep-input): each level halves the state, so there are at most 30.
   Pair(try @find_part(values[..middle], level), try @find_part(values[middle..], level))
 }
 
 fn Parts.find_part(self, values: [u32], level: Size) -> u32? {
   proved require values.size <= 1 or @has_levels(values.size, level + 1)
+  decreases 2 * values.size + 1
   claim never panics except ["deep recursion"]
   claim every number: u32 { (result == number) == @is_part(number, values, level) }
 
   match values {
     [] => 0
     [value] => value
-    // allow(may-not-terminate): each level halves the state, so there are at most 30.
     else => @levels[level].find(try @find(values, level + 1))
   }
 }
@@ -166,12 +172,13 @@ fn Parts.find_part(self, values: [u32], level: Size) -> u32? {
 internal fn Parts.expand(self, halves: Pair, edit values: [u32], level: Size = 0) {
   proved require @are_halves(halves, @joined_values(halves, values.size, level), level)
     and level <= @levels.size
+  decreases max(2 * values.size, 4)
   claim never panics except ["deep recursion"]
   claim values == @joined_values(halves, values.size, level)
 
   middle = left_size(values.size)
 
-  // allow(may-not-terminate): each level halves the state, so there are at most 30.
+  // allow(deep-input): each level halves the state, so there are at most 30.
   @expand_part(halves.left(), edit values[..middle], level)
   @expand_part(halves.right(), edit values[middle..], level)
 }
@@ -179,6 +186,7 @@ internal fn Parts.expand(self, halves: Pair, edit values: [u32], level: Size = 0
 fn Parts.expand_part(self, part: u32, edit values: [u32], level: Size) {
   proved require @is_part(part, @part_values(part, values.size, level), level)
     and level <= @levels.size
+  decreases 2 * values.size + 1
   claim never panics except ["deep recursion"]
   claim values == @part_values(part, values.size, level)
 

@@ -10,6 +10,7 @@ import ./differences { Change, are_inside, changed }
 import ./packing { Key, Packed, Packing, no_key }
 import ./pairs { Pair, no_id }
 import ./parts { Parts }
+import ./probing { is_power_of_two, steps_between }
 
 const min_slots = 64
 
@@ -20,9 +21,20 @@ type Halves {
   slots: List<u32> = List.filled(min_slots, no_id),
   count: Size = 0,
 }
-  claim @slots.size >= min_slots and @keys.size <= no_id
+  claim @slots.size >= min_slots and is_power_of_two(@slots.size) and @keys.size <= no_id
 
-spec fn Halves.is_sparse(self) -> Bool { 8 * @count <= @slots.size }
+spec fn Halves.filled_count(self) -> Int { @slots.count(half => half != no_id) }
+
+// Most slots are empty, so a search always ends.
+spec fn Halves.is_sparse(self) -> Bool {
+  8 * @count <= @slots.size
+    and @filled_count() <= @count
+    and @keys.count(key => key != no_key) <= @count
+}
+
+spec fn Halves.steps_to_empty(self, at: Int) -> Int {
+  steps_between(at, @slots.find(no_id) else 0, @slots.size)
+}
 
 inline fn Halves.first_slot(self, key: Key) -> Int {
   claim 0 <= result < @slots.size
@@ -32,10 +44,15 @@ inline fn Halves.first_slot(self, key: Key) -> Int {
 }
 
 inline fn Halves.find(self, key: Key) -> u32? {
+  proved require @is_sparse()
   claim if result is some(half) { @keys.get(half) == key }
 
   var at = @first_slot(key)
   loop {
+    decreases @steps_to_empty(at)
+    invariant 0 <= at < @slots.size
+
+    proof probing.single_step_wraps(at, @slots.size)
     half = @slots[at]
     if (try @keys.get(half)) == key { return half }
     at = (at + 1) & (@slots.size - 1)
@@ -61,18 +78,29 @@ fn Halves.add(edit self, half: u32, key: Key) {
   @count += 1
   if 8 * @count <= @slots.size { return @fill_slot(half) }
 
+  proof probing.power_of_two_doubles(@slots.size)
   @slots = List.filled(2 * @slots.size, no_id)
   for known in 0..@keys.size {
+    invariant @filled_count() <= @keys[..known].count(known_key => known_key != no_key)
+
     if @keys[known] != no_key { @fill_slot(u32(known)) }
   }
 }
 
 fn Halves.fill_slot(edit self, half: u32) {
-  proved require half < @keys.size
+  proved require half < @keys.size and @filled_count() < @slots.size
+  claim @filled_count() == (old self).filled_count() + 1
   claim @keys == old @keys and @count == old @count and @slots.size == old @slots.size
 
   var at = @first_slot(@keys[half])
-  while @slots[at] != no_id { at = (at + 1) & (@slots.size - 1) }
+  while @slots[at] != no_id {
+    decreases @steps_to_empty(at)
+    invariant 0 <= at < @slots.size
+
+    proof probing.single_step_wraps(at, @slots.size)
+    at = (at + 1) & (@slots.size - 1)
+  }
+
   @slots[at] = half
 }
 

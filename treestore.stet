@@ -105,6 +105,7 @@ pub type Store {
 
 pub fn Store.new(width: Width) -> Store {
   claim never panics
+  claim terminates
   claim result.width == width and result.states == [] and result.capacity() == 3 << 30
 
   Store.with_capacity(width, pairs.max_pairs)
@@ -135,6 +136,7 @@ pub fn Store.size(self) -> Size {
 pub fn Store.handle_at(self, index: Int) -> Handle {
   require 0 <= index < @size()
   claim never panics
+  claim terminates
   claim result.index == index
 
   Handle { index: u32(index) }
@@ -144,6 +146,7 @@ pub fn Store.handle_at(self, index: Int) -> Handle {
 pub fn Store.add(edit self, state: [u32]) -> Added fails Full {
   require state.size == @width
   claim never panics except ["deep recursion"]
+  claim terminates
   claim if succeeds { @has_added(old self, state, none, result) } else { @has_refused(old self, 1) }
 
   root = @parts.intern(state)
@@ -156,6 +159,7 @@ pub fn Store.add(edit self, state: [u32]) -> Added fails Full {
 pub simd fn Store.add_successor(edit self, parent: Handle, state: [u32]) -> Added fails Full {
   require parent.index < @size(), state.size == @width
   claim never panics
+  claim terminates
   claim if succeeds {
     @has_added(old self, state, parent, result)
   } else {
@@ -172,6 +176,7 @@ pub inline fn Store.add_changes(edit self, parent: Handle, changes: [Change]) ->
   require parent.index < @size()
   spec state = (old self).successor(parent, changes)
   claim never panics except [outside_the_state]
+  claim terminates
   claim if succeeds {
     @has_added(old self, state, parent, result)
   } else {
@@ -187,6 +192,7 @@ pub simd fn Store.add_batch(edit self, parent: Handle, batch: Batch) -> List<Add
   require parent.index < @size()
   spec states = (old self).successors(parent, batch)
   claim never panics except [outside_the_state]
+  claim terminates
   claim if succeeds {
     @has_added_all(old self, states, parent, result)
   } else {
@@ -228,6 +234,7 @@ pub simd fn Store.add_successors(edit self, parent: Handle, states: [List<u32>])
     fails Full {
   require parent.index < @size()
   claim never panics except [wrong_width]
+  claim terminates
   claim if succeeds {
     @has_added_all(old self, states, parent, result)
   } else {
@@ -602,6 +609,7 @@ fn Store.intern_root(edit self, root: Pair, state: ProofOnly<List<u32>>, parent:
 pub fn Store.find(self, state: [u32]) -> Handle? {
   require state.size == @width
   claim never panics except ["deep recursion"]
+  claim terminates
   claim every index, known in @states { (result?.index == index) == (known == state) }
   claim if result is some(handle) { handle.index < @size() }
 
@@ -618,6 +626,7 @@ pub fn Store.find(self, state: [u32]) -> Handle? {
 pub fn Store.expand(self, handle: Handle) -> List<u32> {
   require handle.index < @size()
   claim never panics except ["deep recursion"]
+  claim terminates
   claim result == @states[handle.index]
 
   var state = List.filled(@width, u32(0))
@@ -633,6 +642,7 @@ pub fn Store.expand(self, handle: Handle) -> List<u32> {
 pub fn Store.expand_into(edit self, handle: Handle, edit state: [u32]) {
   require handle.index < @size(), state.size == @width
   claim never panics
+  claim terminates
   claim @states == old @states and state == @states[handle.index]
 
   root = @roots.pair(handle.index)
@@ -652,6 +662,7 @@ pub fn Store.expand_into(edit self, handle: Handle, edit state: [u32]) {
 pub fn Store.parent(self, handle: Handle) -> Handle? {
   require handle.index < @size()
   claim never panics
+  claim terminates
 
   parent = Handle { index: u32(@parents.at(handle.index)) }
   if parent == handle { none } else { parent }

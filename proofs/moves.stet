@@ -35,14 +35,22 @@ spec fn Moves.is_slot(self, slot: Slot) -> Bool {
 }
 
 spec fn Moves.has_slots(self) -> Bool {
-  @slots.size >= min_slots and every slot in @slots { @is_slot(slot) }
+  @slots.size >= min_slots
+    and is_power_of_two(@slots.size)
+    and every slot in @slots { @is_slot(slot) }
+}
+
+spec fn filled_count(slots: [Slot]) -> Int { slots.count(slot => slot.move != no_changes) }
+
+spec fn Moves.steps_to_empty(self, at: Int) -> Int {
+  steps_between(at, @slots.find_where(slot => slot.move == no_changes) else 0, @slots.size)
 }
 
 pub spec fn Moves.is_valid(self) -> Bool {
   opaque
   @has_grid()
     and @has_slots()
-    and @move_count <= max_moves
+    and filled_count(@slots) <= @move_count <= min(max_moves, @slots.size / 16)
     and @columns.size <= 2 * @move_count
     and (@open_id == no_id or max(@left_row, @right_row) < @row_count)
 }
