@@ -176,6 +176,7 @@ pub inline fn Store.add_changes(edit self, parent: Handle, changes: [Change]) ->
   require parent.index < @size()
   spec state = (old self).successor(parent, changes)
   claim never panics except [outside_the_state]
+  claim before outside_the_state() { not are_inside(changes, old @width) }
   claim terminates
   claim if succeeds {
     @has_added(old self, state, parent, result)
@@ -192,6 +193,10 @@ pub simd fn Store.add_batch(edit self, parent: Handle, batch: Batch) -> List<Add
   require parent.index < @size()
   spec states = (old self).successors(parent, batch)
   claim never panics except [outside_the_state]
+  claim before outside_the_state() {
+    any index in 0..batch.size() { not are_inside(batch.changes_of(index), old @width) }
+  }
+
   claim terminates
   claim if succeeds {
     @has_added_all(old self, states, parent, result)
@@ -234,6 +239,10 @@ pub simd fn Store.add_successors(edit self, parent: Handle, states: [List<u32>])
     fails Full {
   require parent.index < @size()
   claim never panics except [wrong_width]
+  claim before wrong_width() {
+    any state in states { state.size != old @width }
+  }
+
   claim terminates
   claim if succeeds {
     @has_added_all(old self, states, parent, result)
@@ -393,6 +402,7 @@ fn Store.work_out_changes(edit self, parent: Handle, move: Move, changes: [Chang
   proved require parent.index < @size()
     and move.turns(@states[parent.index], @successor(parent, changes))
   claim never panics except [outside_the_state]
+  claim before outside_the_state() { not are_inside(changes, old @width) }
   claim @only_stores_parts(old self)
   claim if succeeds {
     @is_root(result, (old self).successor(parent, changes))
@@ -503,6 +513,7 @@ fn Store.open_state(edit self, handle: Handle) {
 fn Store.climb_changes(edit self, parent: Handle, changes: [Change]) -> Pair fails Full {
   proved require parent.index < @size()
   claim never panics except [outside_the_state]
+  claim before outside_the_state() { not are_inside(changes, old @width) }
   claim @only_stores_parts(old self)
   claim if succeeds {
     @is_root(result, (old self).successor(parent, changes))

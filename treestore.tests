@@ -406,3 +406,27 @@ test "a store that fills up between two successors still answers for the states 
   expect store.find(with_changes([0, 0, 0, 0], refused)) is none
   store.check_moves(way, [0, 0, 0, 0], known)
 }
+
+// That a bad call is refused isn't proved, and a quick way could answer it without looking.
+test "a bad successor still panics once the quick ways know its parent" {
+  way = each(Way.all)
+  position = each(6, 7, 510, 511, 1 << 40)
+  sim.allow_panics(1)
+  var store = Store.new(6), state = List.filled(6, u32(0))
+  start = store.add(state).handle
+  store.check_moves(way, state, [[set(0, 1)], [set(5, 1)], []])
+  store.expand_into(start, edit state)
+  expect store.shortcuts.is_open(0) or store.remembered_root(start, Move.of([])) is not none
+
+  changes = [set(0, 1), set(position, 0)]
+  misfit = List.filled(if position == 6 { 5 } else { 7 }, u32(0))
+  expect tasks.isolated(() => {
+    var warm = copy store
+    match way {
+      :changes => warm.add_changes(start, changes)
+      :whole_states => warm.add_successor(start, misfit)
+      :batch_of_changes => warm.add_batch(start, batch_of([[set(5, 1)], copy changes[..]]))[0]
+      :batch_of_states => warm.add_successors(start, [state, misfit])[0]
+    }
+  }) fails tasks.StopReport { .. }
+}
