@@ -184,6 +184,32 @@ pub inline fn Store.add_changes(edit self, parent: Handle, changes: [Change]) ->
     @has_refused(old self, 1)
   }
 
+  // This is inlined into importers. If it called an editing method that has a `proved require`,
+  // Store's claims would only be proved for the programs in this package.
+  move = Move.of(changes)
+  proof move_makes_changes(move, changes, @states[parent.index])
+  if @remembered_root(parent, move) is some(root)
+      and @roots.find_in_first_slot(root) is some(index) {
+    proof root_decides_state(self, root, state)
+    return Added { handle: Handle { index }, is_new: false }
+  }
+
+  @add_any_changes(parent, changes)
+}
+
+// The rest of `add_changes`, for a successor that isn't both remembered and quickly found.
+fn Store.add_any_changes(edit self, parent: Handle, changes: [Change]) -> Added fails Full {
+  require parent.index < @size()
+  spec state = (old self).successor(parent, changes)
+  claim never panics except [outside_the_state]
+  claim before outside_the_state() { not are_inside(changes, old @width) }
+  claim @roots.extends(old @roots) and @parents.extends(old @parents)
+  claim if succeeds {
+    @has_added(old self, state, parent, result)
+  } else {
+    @has_refused(old self, 1)
+  }
+
   @add_root(@root_after(parent, Move.of(changes), changes), proof_only(state), parent)
 }
 
