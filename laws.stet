@@ -16,8 +16,18 @@ pub type Call =
   | add_successors(Size, List<List<u32>>)
   | expand_into(Size)
 
+pub spec fn Call.state_count(self) -> Int {
+  match self {
+    :add(_) | :add_successor(_, _) | :add_changes(_, _) => 1
+    :add_batch(_, successors) => successors.size
+    :add_successors(_, states) => states.size
+    :expand_into(_) => 0
+  }
+}
+
 pub fn search(edit store: Store, calls: [Call]) -> List<Visit> {
   require store.size() == 0
+  claim if succeeds { result.size == calls.sum(call => call.state_count()) }
 
   // Two states get the same handle exactly when all their values agree.
   claim if succeeds {
@@ -39,7 +49,8 @@ pub fn search(edit store: Store, calls: [Call]) -> List<Visit> {
   }
 
   var visits = List<Visit>()
-  for call in calls {
+  for done, call in calls {
+    invariant visits.size == calls[..done].sum(made => made.state_count())
     invariant is_history(visits, store.states)
 
     spec known = store.states
@@ -55,6 +66,7 @@ pub fn search(edit store: Store, calls: [Call]) -> List<Visit> {
 // Makes one call, and returns the states that it was meant to add, and its answers.
 fn make(edit store: Store, call: Call, visits: [Visit]) -> (List<List<u32>>, List<Added>) {
   proved require is_history(visits, store.states)
+  claim if succeeds { result.0.size == call.state_count() }
   claim if succeeds {
     are_answers(old store.states, store.states, result.0, result.1)
   }
