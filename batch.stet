@@ -45,10 +45,6 @@ pub inline fn Batch.push(edit self, changes: [Change]) {
 
   append_sorted(edit @changes, changes)
   @successors.push(Successor { move: Move.of(changes), end: @changes.size })
-  prove every index, successor in old @successors {
-    start = start_of(old @successors, index)
-    @changes[start..successor.end] == (old @changes)[start..successor.end]
-  }
 }
 
 // The changes of one successor, in order of position.

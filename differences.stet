@@ -52,7 +52,6 @@ pub inline fn append_sorted(edit out: List<Change>, changes: [Change]) {
   start = out.size
   var is_sorted = true, previous: Size = 0
   for at, change in changes {
-    invariant out == old out + changes[..at]
     invariant if is_sorted {
       is_in_order(changes[..at]) and every done in changes[..at] { done.position <= previous }
     }
@@ -62,7 +61,6 @@ pub inline fn append_sorted(edit out: List<Change>, changes: [Change]) {
     previous = change.position
   }
 
-  prove out[start..] == changes
   if not is_sorted { sort(edit out[start..]) }
 }
 
@@ -82,7 +80,6 @@ internal simd fn append_differences(edit out: List<Change>, before: [u32], after
 
   var differences = Differences.new()
   while differences.next(before, after) is some(change) {
-    invariant differences.is_between(before, after)
     invariant is_in_order(out) and are_inside(out, differences.done)
     invariant changed(before, out) == differences.so_far(before, after)
 
@@ -142,10 +139,6 @@ internal inline fn Differences.next(edit self, before: [u32], after: [u32]) -> C
   while @bits == 0 {
     invariant @is_between(before, after) and @done == old @done
 
-    prove every position in @done..@end { not differs(before, after, position) } by {
-      prove not has_bit32(@bits, position - (@end - 32))
-    }
-
     if @end >= after.size { return none }
     @bits = if @end + 32 <= after.size {
       differing<32>(before, after, @end)
@@ -159,9 +152,7 @@ internal inline fn Differences.next(edit self, before: [u32], after: [u32]) -> C
   lane = @bits.trailing_zeros()
   position = @end - 32 + lane
   proof lowest_bit(@bits)
-  prove every earlier in @done..position { not differs(before, after, earlier) } by {
-    prove not has_bit32(@bits, earlier - (@end - 32))
-  }
+  prove every earlier in @done..position { not differs(before, after, earlier) }
 
   @bits &= @bits - 1
   @done = proof_only(position + 1)
@@ -182,8 +173,6 @@ inline fn differing<n>(before: [u32], after: [u32], start: Size) -> u32 {
 
   var bits: u32 = 0
   for lane in 0..n {
-    invariant marks(bits, before, after, start, lane)
-
     bits |= if before[start + lane] != after[start + lane] { u32(1) << lane } else { 0 }
   }
 

@@ -51,6 +51,8 @@ pub fn search(edit store: Store, calls: [Call]) -> List<Visit> {
   var visits = List<Visit>()
   for done, call in calls {
     invariant visits.size == calls[..done].sum(made => made.state_count())
+
+    // The store has just the states that were visited, and every answer so far was right.
     invariant is_history(visits, store.states)
 
     spec known = store.states
@@ -100,6 +102,8 @@ fn make(edit store: Store, call: Call, visits: [Visit]) -> (List<List<u32>>, Lis
     :expand_into(from) => {
       var state = List.filled(store.width, u32(0))
       store.expand_into(visits[from].added.handle, edit state)
+
+      // The quick way of expanding gives the original state too.
       prove state == visits[from].state
       ([], [])
     }
@@ -111,11 +115,7 @@ fn with_changes(state: [u32], changes: [Change]) -> List<u32> {
   claim result == changed(state, changes)
 
   var successor = copy state
-  for at, change in changes {
-    invariant successor == changed(state, changes[..at])
-
-    successor[change.position] = change.value
-  }
+  for change in changes { successor[change.position] = change.value }
 
   successor
 }

@@ -60,7 +60,6 @@ pub inline fn Move.of(changes: [Change]) -> Move {
 
   if changes.size > max_changes { return large_move }
   var move = no_changes
-  proof no_changes_set_nothing()
   for at, change in changes {
     invariant move.has_room(max_changes - at)
     invariant every position: Size {
@@ -80,9 +79,7 @@ pub inline fn Move.between(before: [u32], after: [u32]) -> Move {
   claim result.turns(before, after)
 
   var move = no_changes, differences = Differences.new()
-  proof no_changes_set_nothing()
   while differences.next(before, after) is some(change) {
-    invariant differences.is_between(before, after)
     invariant move.made_to(before, 0) == differences.so_far(before, after)
 
     if move.bits >> (64 - change_bits) != 0 { return large_move }
@@ -102,7 +99,6 @@ inline fn Move.followed_by(self, change: Change) -> Move? {
   }
 
   if change.position > max_position or change.value >= 1 << value_bits { return none }
-  proof last_change_comes_first(self, u16((change.position + 1) * 128 + change.value))
   Move { bits: (@bits << change_bits) + (u64(change.position + 1) << value_bits) + change.value }
 }
 
@@ -114,18 +110,15 @@ fn Move.split(self, middle: Size) -> (Move, Move) {
   claim if self == no_changes { result == (no_changes, no_changes) }
 
   var left = no_changes, right = no_changes
-  proof no_changes_set_nothing()
   for index in reverse 0..max_changes {
     invariant left.has_room(index) and right.has_room(index)
     invariant @without_last(index).is_split_into(left, right, middle)
-    invariant if self == no_changes { left == no_changes and right == no_changes }
 
     change = u16.wrap(@bits >> (index * change_bits))
     proof {
       changes_come_off_in_order(self, index)
       last_change_comes_first(@without_last(index + 1), change)
       last_change_comes_first(left, change)
-      last_change_comes_first(right, change)
     }
 
     if change == 0 { continue }
@@ -239,11 +232,6 @@ internal inline fn Moves.open(edit self, id: u32, root: Pair) {
 
   if max(root.left(), root.right()) < @row_count {
     (@open_id, @left_row, @right_row) = (id, u16(root.left()), u16(root.right()))
-    prove every changes: Move {
-      every half: u32 { @outcome(changes, half) == (old self).outcome(changes, half) }
-    }
-
-    prove every slot in @slots { @is_slot(slot) == (old self).is_slot(slot) }
   }
 }
 
@@ -254,12 +242,7 @@ internal inline fn Moves.root_after(self, move: Move) -> Pair? {
   claim if result is some(root) { move != large_move and @knows(@open_root(), move, root) }
 
   slot = @slots[try @find(move)]
-  proof {
-    prove @is_slot(slot)
-    column_is_in_grid(self, move.split(@middle).0)
-    column_is_in_grid(self, move.split(@middle).1)
-  }
-
+  prove @is_slot(slot)
   left = @outcomes[Int(slot.left) + @left_row]
   right = @outcomes[Int(slot.right) + @right_row]
   if left == unknown or right == unknown { none } else { Pair(left, right) }
@@ -277,7 +260,6 @@ inline fn Moves.find(self, move: Move) -> Int? {
   var at = @first_slot(move)
   while @slots[at].move != move {
     decreases @steps_to_empty(at)
-    invariant 0 <= at < @slots.size
 
     proof probing.single_step_wraps(at, @slots.size)
     if @slots[at].move == no_changes { return none }
@@ -310,11 +292,7 @@ internal fn Moves.learn(edit self, from: Pair, move: Move, to: Pair, state_count
   spec (left, right) = move.split(@middle)
   spec before = self
   prove @is_slot(slot) and @knows_no_more_than(old self)
-  proof {
-    column_is_in_grid(self, left)
-    column_is_in_grid(self, right)
-  }
-
+  proof column_is_in_grid(self, left)
   @outcomes[Int(slot.left) + from.left()] = u16(to.left())
   spec between = self
   @outcomes[Int(slot.right) + from.right()] = u16(to.right())
@@ -340,43 +318,17 @@ fn Moves.add_rows(edit self, row_count: Size) {
     invariant @outcomes.size == count * row_count
     invariant are_moved(@outcomes, old @outcomes, row_count, @row_count, column, count)
 
-    spec before = @outcomes
-    proof {
-      columns_are_apart(column, count, row_count)
-      columns_are_apart(column, count, @row_count)
-    }
-
-    prove column * @row_count <= column * row_count
     @outcomes.copy_items(column * @row_count, column * row_count, @row_count)
     @outcomes[column * row_count..][@row_count..row_count].fill(unknown)
-    prove is_moved(@outcomes, old @outcomes, row_count, @row_count, column) by {
-      unfold is_moved(@outcomes, old @outcomes, row_count, @row_count, column)
-    }
-
-    prove every later in column + 1..count {
-      is_moved(@outcomes, old @outcomes, row_count, @row_count, later)
-    } by {
-      columns_are_apart(column, later, row_count)
-      stays_moved(before, @outcomes, old @outcomes, row_count, @row_count, later)
-    }
+    prove is_moved(@outcomes, old @outcomes, row_count, @row_count, column)
   }
 
   spec moved = @outcomes
-  proof columns_are_apart(0, count, row_count)
-  for row in 0..row_count {
-    invariant @outcomes.size == moved.size
-    invariant every at, outcome in @outcomes {
-      outcome == if at < row { u16(at) } else { moved[at] }
-    }
-
-    @outcomes[row] = u16(row)
-  }
+  for row in 0..row_count { @outcomes[row] = u16(row) }
 
   spec taller = Moves { ..old self, row_count }
   for at, edit slot in @slots {
-    invariant @slots.size == old @slots.size and filled_count(@slots) == filled_count(old @slots)
     invariant every done in 0..at { taller.is_slot(@slots[done]) }
-    invariant every later in at..@slots.size { @slots[later] == (old @slots)[later] }
 
     proof slot_moves_with_columns(old self, taller, slot)
     if slot.move == no_changes { continue }
@@ -386,7 +338,6 @@ fn Moves.add_rows(edit self, row_count: Size) {
 
   @row_count = row_count
   proof rows_keep_outcomes(old self, self, moved)
-  prove every slot in @slots { @is_slot(slot) == taller.is_slot(slot) }
 }
 
 fn Moves.add_move(edit self, move: Move) {
@@ -403,12 +354,9 @@ fn Moves.add_move(edit self, move: Move) {
   @move_count += 1
   if 16 * @move_count <= @slots.size { return }
 
-  proof probing.power_of_two_doubles(@slots.size)
   for at, slot in replace(edit @slots, List.filled(2 * @slots.size, Slot {})) {
     invariant @slots.size == 2 * grid.slots.size
       and filled_count(@slots) <= filled_count(grid.slots[..at])
-    invariant identical(self, Moves { ..grid, slots: @slots, move_count: grid.move_count + 1 })
-      and @has_slots()
 
     if slot.move != no_changes { @fill_slot(slot) }
   }
@@ -465,7 +413,6 @@ fn Moves.fill_slot(edit self, slot: Slot) {
   var at = @first_slot(slot.move)
   while @slots[at].move != no_changes {
     decreases @steps_to_empty(at)
-    invariant 0 <= at < @slots.size
 
     proof probing.single_step_wraps(at, @slots.size)
     at = (at + 1) & (@slots.size - 1)

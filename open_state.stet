@@ -48,7 +48,6 @@ pub fn OpenState.new(width: Width) -> OpenState {
   node_count = 4 << parts.level_count(width)
   var spans = List.filled(node_count, Span {}), leaves = List.filled(width, u32(0))
   spans[1] = Span { start: 0, end: u32(width) }
-  proof only_halves_have_values(width, 1)
   prove every position in 0..width {
     is_leaf_of(width, leaf_under(width, 1, position), position)
   } by {
@@ -56,7 +55,6 @@ pub fn OpenState.new(width: Width) -> OpenState {
   }
 
   for node in 1..node_count {
-    invariant spans.size == node_count and leaves.size == width
     invariant every other in 1..node_count {
       spans[other] == if other < 2 * node { span_of(width, other) } else { Span {} }
     }
@@ -67,8 +65,6 @@ pub fn OpenState.new(width: Width) -> OpenState {
 
     proof {
       if has_halves(width, node) { step_down(width, node) }
-      only_halves_have_values(width, 2 * node)
-      only_halves_have_values(width, 2 * node + 1)
       if span_of(width, node).size() == 1 {
         position_has_one_leaf(width, node, span_of(width, node).start)
       }
@@ -112,8 +108,6 @@ internal inline fn OpenState.move_to(edit self, stored: Parts, root: Pair) {
   spec width = state.size
   spec var last = 1
   proof step_down(width, 1)
-  proof number_has_halves(stored, root, state, 1)
-  prove values_at(state, 1) == state
   var head = 0, tail = @set_halves(1, root, 0)
   while head < tail {
     decreases @numbers.size - last
@@ -121,7 +115,6 @@ internal inline fn OpenState.move_to(edit self, stored: Parts, root: Pair) {
       and 0 <= head <= tail <= 2 * last
       and tail <= @queue.size
       and 1 <= last < @numbers.size
-    invariant @numbers[2] == root.left() and @numbers[3] == root.right()
 
     // Nodes are queued in order, so the queue has room for them.
     invariant every at in head..tail { last < @queue[at] <= 2 * last + 1 }
@@ -157,21 +150,12 @@ internal inline fn OpenState.move_to(edit self, stored: Parts, root: Pair) {
         state,
         node,
       )
-      spec start = tail
       tail = @set_halves(node, stored.halves(level_of(node), @numbers[node]), tail)
-      prove every other in 2..@numbers.size {
-        if other == node or before.is_settled(stored, other) {
-          @is_settled(stored, other) or any at in start..tail { @queue[at] == other }
-        }
-      }
     }
   }
 
-  prove @agrees_with(stored)
   proof number_decides_values(self, stored, state, 2)
   proof number_decides_values(self, stored, state, 3)
-  prove @values == values_at(@values, 2) + values_at(@values, 3)
-  prove state == values_at(state, 2) + values_at(state, 3)
 }
 
 // Sets a node's halves, queues those that changed, and returns the queue's new tail. Which of them

@@ -95,13 +95,9 @@ internal fn Packing.widen(edit self, changes: [Change]) -> Bool {
   claim never panics
   claim if result { @is_valid() and @width() == (old self).width() }
 
-  prove every position in 0..@fields.size { @fields[position].can_be_placed() } by {
-    field_is_in_its_key(self, position)
-  }
+  prove every position in 0..@fields.size { @fields[position].can_be_placed() }
 
   for change in changes {
-    invariant @fields.size == old @fields.size and every field in @fields { field.can_be_placed() }
-
     edit field = @fields[change.position]
     proof widening_keeps_mask(field.limit, (change.value ^ field.first).bit_width())
     field.limit |= u32((1 << (change.value ^ field.first).bit_width()) - 1)
@@ -176,9 +172,7 @@ internal inline fn Packing.apply(self, edit packed: Packed, changes: [Change]) -
     packed.is_valid() and @values(packed) == changed(@values(old packed), changes)
   }
 
-  for at, change in changes {
-    invariant packed.is_valid() and @values(packed) == changed(@values(old packed), changes[..at])
-
+  for change in changes {
     if not @set(edit packed, change.position, change.value) { return false }
   }
 
@@ -199,7 +193,6 @@ internal inline fn Packing.apply_differences(
 
   var differences = Differences.new()
   while differences.next(before, after) is some(change) {
-    invariant differences.is_between(before, after)
     invariant packed.is_valid() and @values(packed) == differences.so_far(before, after)
 
     if not @set(edit packed, change.position, change.value) { return false }
@@ -229,8 +222,6 @@ inline fn Packing.set(self, edit packed: Packed, position: Int, value: u32) -> B
       other.value_in(field.written(word, bits)) == other.value_in(word)
     }
   } by {
-    field_is_in_its_key(self, at)
-    fields_are_in_order(self, min(at, position), max(at, position))
     other_value_is_kept(field, other, word, bits)
   }
 
@@ -268,12 +259,10 @@ internal inline fn Packing.unpack(self, packed: Packed, edit values: [u32]) {
   for index, block in @blocks[..values.size / 8] {
     invariant every position in 0..8 * index { values[position] == @values(packed)[position] }
 
-    proof block_gives_values(self, packed, lanes, index)
     block.write(lanes, edit values[8 * index..][..8])
   }
 
   if values.size % 8 > 0 {
-    proof block_gives_values(self, packed, lanes, values.size / 8)
     @blocks[values.size / 8].write(lanes, edit values[values.size - 8..])
   }
 }

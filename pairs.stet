@@ -135,6 +135,8 @@ inline fn PairTable.probe(self, pair: Pair) -> Probe {
   proof probing.leads_to_itself(linear(@slots), at)
   loop {
     decreases linear(@slots).distance(at)
+
+    // The search has only passed filled slots, and if the pair is here, it's still ahead.
     invariant at <= mask and linear(@slots).leads(hash & mask, at)
     invariant every known, stored in @pairs {
       if stored == pair {
@@ -172,7 +174,6 @@ fn PairTable.insert(edit self, pair: Pair, at: u32) -> u32 fails Full {
   spec before = linear(@slots)
   @pairs.push(pair)
   @slots[at] = filled_slot(id, pair.hash(), mask)
-  proof slot_gives_id(id, pair.hash(), mask)
   proof probing.fill_keeps_entries(before, linear(@slots), pair.hash() & mask, at, @slots[at])
   if @pairs.size > max_load(@slots.size) { grow(edit @slots, @pairs) }
   id
@@ -219,7 +220,6 @@ fn grow(edit slots: List<u32>, pairs: [Pair]) {
     }
 
     slots[at] = filled_slot(u32(id), hash, mask)
-    proof slot_gives_id(u32(id), hash, mask)
     proof probing.fill_keeps_entries(before, linear(slots), hash & mask, at, slots[at])
   }
 }

@@ -47,11 +47,7 @@ proof fn leads_in_steps(slots: Slots, from: u32, to: u32, steps: Steps) {
   claim slots.leads(from, to)
 }
 
-pub proof fn leads_to_itself(slots: Slots, at: u32) {
-  claim slots.leads(at, at)
-
-  leads_in_steps(slots, at, at, Steps { count: 0 })
-}
+pub proof fn leads_to_itself(slots: Slots, at: u32) { claim slots.leads(at, at) }
 
 proof fn leads_back(slots: Slots, from: u32, to: u32) {
   require slots.is_filled(from), slots.leads(slots.next(from), to)
@@ -100,7 +96,6 @@ proof fn still_leads(before: Slots, after: Slots, from: u32, to: u32) {
   require after.covers(before), before.leads(from, to)
   claim after.leads(from, to)
 
-  leads_to_itself(after, to)
   leads_on(before, after, from, to, to)
 }
 
@@ -108,22 +103,8 @@ proof fn leads_further(slots: Slots, from: u32, at: u32) {
   require slots.leads(from, at), slots.is_filled(at)
   claim slots.leads(from, slots.next(at))
 
-  leads_to_itself(slots, slots.next(at))
   leads_back(slots, at, slots.next(at))
   leads_on(slots, slots, from, at, slots.next(at))
-}
-
-proof fn leads_by_next(slots: Slots, from: u32, to: u32) {
-  require slots.leads(from, to), from != to
-  claim slots.is_filled(from) and slots.leads(slots.next(from), to)
-
-  prove every steps: Steps {
-    if slots.leads_within(from, to, steps.count) {
-      slots.is_filled(from) and slots.leads(slots.next(from), to)
-    }
-  } by {
-    leads_in_steps(slots, slots.next(from), to, Steps { count: steps.count - 1 })
-  }
 }
 
 // An entry that can be found is in this slot, or else the search carries on and can still find it.
@@ -131,14 +112,6 @@ pub proof fn finds_here_or_later(slots: Slots, from: u32, entry: u32) {
   require slots.finds(from, entry)
   claim slots.is_filled(from)
   claim slots.entries[from] == entry or slots.finds(slots.next(from), entry)
-
-  prove every at: u32 {
-    if slots.is_filled(at) and slots.entries[at] == entry and slots.leads(from, at) {
-      slots.is_filled(from) and (from == at or slots.finds(slots.next(from), entry))
-    }
-  } by {
-    if from != at { leads_by_next(slots, from, at) }
-  }
 }
 
 // Putting an entry in the empty slot where its search ended loses nothing, and the entry is found.
@@ -154,13 +127,6 @@ pub proof fn fill_keeps_entries(before: Slots, after: Slots, first: u32, vacant:
   }
 
   still_leads(before, after, first, vacant)
-  prove every from: u32 {
-    every at: u32 {
-      if before.leads(from, at) { after.leads(from, at) }
-    }
-  } by {
-    still_leads(before, after, from, at)
-  }
 }
 
 // The same, if the entry takes its first slot, and what was there moves to the empty one.
@@ -185,17 +151,7 @@ pub proof fn displacing_keeps_entries(
     }
   }
 
-  if first != vacant { leads_by_next(before, first, vacant) }
-  prove after.covers(before)
-  leads_to_itself(after, first)
   still_leads(before, after, first, vacant)
-  prove every from: u32 {
-    every at: u32 {
-      if before.leads(from, at) { after.leads(from, at) }
-    }
-  } by {
-    still_leads(before, after, from, at)
-  }
 
   prove every from: u32 {
     if before.leads(from, first) { after.leads(from, vacant) }
@@ -246,8 +202,6 @@ pub proof fn step_goes_on(slots: Slots, first: u32, at: u32) {
   steps = steps_across(vacant - at, slots.stride, size)
   search_reaches(slots, at, vacant, steps, size)
   limit_is_spare(slots, slots.next(at), size - 1)
-  unfold slots.distance(at)
-  unfold slots.distance(slots.next(at))
 }
 
 proof fn limit_is_spare(slots: Slots, at: u32, limit: Int) {
@@ -295,8 +249,6 @@ proof fn search_reaches(slots: Slots, at: u32, vacant: Int, steps: Int, limit: I
 
   if steps > 0 {
     step_wraps(at, slots.stride, slots.mask)
-    laps = (steps * slots.stride - (vacant - at)) / size - (Int(at) + slots.stride) / size
-    multiple_divides((steps - 1) * slots.stride - (vacant - slots.next(at)), laps, size)
     search_reaches(slots, slots.next(at), vacant, steps - 1, limit - 1)
   }
 }

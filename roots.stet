@@ -213,6 +213,8 @@ inline fn RootTable.probe(self, pair: Pair, hash: u32) -> Probe {
   proof probing.leads_to_itself(@probed(), at)
   while @slots[at] != 0 {
     decreases @probed().distance(at)
+
+    // The search has only passed filled slots, and if the pair is here, it's still ahead.
     invariant at <= @mask and @probed().leads(hash & @mask, at)
     invariant @finds_pair_from(at, pair)
 
@@ -224,7 +226,6 @@ inline fn RootTable.probe(self, pair: Pair, hash: u32) -> Probe {
     @slots.prefetch(Int(at) + slots_ahead)
   }
 
-  proof search_goes_on(self, at, pair)
   :vacant(at)
 }
 
@@ -255,11 +256,6 @@ proof fn search_goes_on(roots: RootTable, at: u32, pair: Pair) {
             .finds(roots.probed().next(at), filled_slot(u32(id), roots.hash(pair), roots.mask)))
     }
   } by {
-    probing.finds_here_or_later(
-      roots.probed(),
-      at,
-      filled_slot(u32(id), roots.hash(pair), roots.mask),
-    )
     pairs.slot_gives_id(u32(id), roots.hash(pair), roots.mask)
   }
 }
@@ -286,7 +282,6 @@ inline fn RootTable.insert(edit self, pair: Pair, hash: u32, vacant: u32) -> u32
 
   @slots[vacant] = @slots[hash & @mask]
   @slots[hash & @mask] = filled_slot(id, hash, @mask)
-  proof pairs.slot_gives_id(id, hash, @mask)
   proof probing.displacing_keeps_entries(
     (old self).probed(),
     @probed(),
@@ -330,7 +325,6 @@ fn RootTable.grow(edit self) {
     proof probing.leads_to_itself(before, at)
     while @slots[at] != 0 {
       decreases before.distance(at)
-      invariant at <= @mask and before.leads(hash & @mask, at)
 
       proof probing.step_goes_on(before, hash & @mask, at)
       at = (at +% @stride) & @mask

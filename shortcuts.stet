@@ -50,7 +50,6 @@ inline fn Halves.find(self, key: Key) -> u32? {
   var at = @first_slot(key)
   loop {
     decreases @steps_to_empty(at)
-    invariant 0 <= at < @slots.size
 
     proof probing.single_step_wraps(at, @slots.size)
     half = @slots[at]
@@ -78,7 +77,6 @@ fn Halves.add(edit self, half: u32, key: Key) {
   @count += 1
   if 8 * @count <= @slots.size { return @fill_slot(half) }
 
-  proof probing.power_of_two_doubles(@slots.size)
   @slots = List.filled(2 * @slots.size, no_id)
   for known in 0..@keys.size {
     invariant @filled_count() <= @keys[..known].count(known_key => known_key != no_key)
@@ -95,7 +93,6 @@ fn Halves.fill_slot(edit self, half: u32) {
   var at = @first_slot(@keys[half])
   while @slots[at] != no_id {
     decreases @steps_to_empty(at)
-    invariant 0 <= at < @slots.size
 
     proof probing.single_step_wraps(at, @slots.size)
     at = (at + 1) & (@slots.size - 1)
@@ -250,8 +247,6 @@ internal fn Shortcuts.learn_state(edit self, root: Pair, values: [u32]) {
   changes = List.filled_by(values.size, position => Change { position, value: values[position] })
   prove every position in 0..values.size {
     differences.last_value(changes, position) == values[position]
-  } by {
-    differences.last_change_wins(changes, position)
   }
 
   prove every state: List<u32> {

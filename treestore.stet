@@ -187,7 +187,6 @@ pub inline fn Store.add_changes(edit self, parent: Handle, changes: [Change]) ->
   // This is inlined into importers. If it called an editing method that has a `proved require`,
   // Store's claims would only be proved for the programs in this package.
   move = Move.of(changes)
-  proof move_makes_changes(move, changes, @states[parent.index])
   if @remembered_root(parent, move) is some(root)
       and @roots.find_in_first_slot(root) is some(index) {
     proof root_decides_state(self, root, state)
@@ -410,7 +409,6 @@ inline fn Store.remembered_root(self, parent: Handle, move: Move) -> Pair? {
 
   if not @moves.is_open(parent.index) { return none }
   root = try @moves.root_after(move)
-  proof handle_has_root(self, parent.index)
   proof moves.remembered_root_is_right(
     @moves,
     @parts,
@@ -468,7 +466,6 @@ inline fn Store.learn_move(edit self, parent: Handle, move: Move, root: Pair) {
   claim @only_stores_parts(old self) and identical(@parts, old @parts)
 
   from = @roots.pair(parent.index)
-  proof handle_has_root(self, parent.index)
   @moves.learn(from, move, root, @size())
   proof moves.lesson_is_right(
     old @moves,
@@ -550,7 +547,6 @@ fn Store.climb_changes(edit self, parent: Handle, changes: [Change]) -> Pair fai
   @open_state(parent)
   @sorted_changes.clear()
   append_sorted(edit @sorted_changes, changes)
-  prove @sorted_changes[0..] == @sorted_changes
   proof same_effect_gives_same_state(@sorted_changes, changes, @open.values)
   if @sorted_changes.last() is some(last) and last.position >= @width { outside_the_state() }
   @climb_sorted_changes(parent)
@@ -583,7 +579,6 @@ fn Store.climb_sorted_changes(edit self, parent: Handle) -> Pair fails Full {
 
   root = @open.successor_root(edit @parts, @sorted_changes)
   if @shortcuts.is_open(parent.index) {
-    proof wide_root_has_ids(@parts, root, changed(@open.values, @sorted_changes))
     @shortcuts.learn(root, @sorted_changes)
     @drop_unhelpful_shortcuts()
   }
@@ -650,10 +645,6 @@ pub fn Store.find(self, state: [u32]) -> Handle? {
   claim every index, known in @states { (result?.index == index) == (known == state) }
   claim if result is some(handle) { handle.index < @size() }
 
-  prove every index in 0..@size() { @parts.is_root(@roots.pair(index), @states[index]) } by {
-    handle_has_root(self, index)
-  }
-
   root = try @parts.find(state)
   proof root_decides_state(self, root, state)
   Handle { index: try @roots.find(root) }
@@ -717,7 +708,6 @@ pub fn Store.path(self, handle: Handle) -> List<Handle> {
   while @parent(earliest) is some(parent) {
     decreases earliest.index
     invariant path.size > 0 and path[0] == handle and path[path.size - 1] == earliest
-    invariant every step in path { step.index < @size() }
 
     // The path is built backward, so each step so far is followed by its parent.
     invariant every step in 1..path.size { @parent(path[step - 1]) == path[step] }

@@ -72,12 +72,7 @@ proof fn stays_ready(
   decreases node
   claim climb.is_ready_above(after, now, node)
 
-  unfold climb.is_ready_above(before, was, node)
-  unfold climb.is_ready_above(after, now, node)
-  if node > 1 {
-    levels_of_halves(node / 2)
-    stays_ready(climb, before, after, was, now, node / 2)
-  }
+  if node > 1 { stays_ready(climb, before, after, was, now, node / 2) }
 }
 
 // The next change can start from its leaf, since it's the first one under this node.
@@ -100,7 +95,6 @@ proof fn ready_down_to_leaf(
   if has_halves(width, node) {
     step_down(width, node)
     half = if position < span_of(width, 2 * node).end { 2 * node } else { 2 * node + 1 }
-    unfold climb.is_ready_above(stored, waiting, half)
     ready_down_to_leaf(climb, stored, waiting, half, position)
   }
 }
@@ -154,8 +148,6 @@ proof fn sibling_is_right(
   )
   claim climb.is_ready_above(stored, waiting, node / 2)
 
-  step_down(width, node / 2)
-  unfold climb.is_ready_above(stored, waiting, node)
   open_node_has_its_number(open, stored, other)
   if not has_level(waiting.levels, level_of(node)) {
     prove climb.is_unchanged(span_of(width, other).start, span_of(width, other).end)
@@ -186,11 +178,7 @@ proof fn next_change_is_ready(
 
   claim climb.is_ready(stored, now, leaf_under(width, 1, next_position))
 
-  step_down(width, node / 2)
-  prove node % 2 == 0
-  unfold climb.is_ready_above(stored, was, node)
   stays_ready(climb, stored, stored, was, now, node / 2)
-  unfold climb.is_ready_above(stored, now, node + 1)
   ready_down_to_leaf(climb, stored, now, node + 1, next_position)
 }
 

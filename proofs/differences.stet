@@ -48,8 +48,4 @@ pub proof fn gap_is_unchanged(state: [u32], sorted: [Change], next: Int, from: I
   require next == 0 or sorted[next - 1].position < from
   require next == sorted.size or to <= sorted[next].position
   claim every position in from..to { changed(state, sorted)[position] == state[position] }
-
-  prove every position in from..to { last_value(sorted, position) is none } by {
-    unnamed_position_has_no_value(sorted, position)
-  }
 }

@@ -2,11 +2,6 @@ part of moves
 
 // The grid's layout.
 
-proof fn columns_are_apart(earlier: Int, later: Int, row_count: Int) {
-  require 0 <= earlier < later, 0 <= row_count
-  claim 0 <= earlier * row_count and earlier * row_count + row_count <= later * row_count
-}
-
 // The column for one side's changes, if they have one.
 spec fn Moves.column_of(self, changes: Move) -> Size? {
   if changes == no_changes { 0 } else { @columns.get(changes.bits) }
@@ -105,24 +100,11 @@ spec fn is_moved(now: [u16], was: [u16], rows: Int, old_rows: Int, column: Int) 
     and every at in column * rows + old_rows..column * rows + rows { now[at] == unknown }
 }
 
-proof fn stays_moved(before: [u16], now: [u16], was: [u16], rows: Int, old_rows: Int, column: Int) {
-  require is_moved(before, was, rows, old_rows, column), now.size == before.size
-  require every at in max(column * rows, 0)..now.size { now[at] == before[at] }
-  claim is_moved(now, was, rows, old_rows, column)
-
-  unfold is_moved(before, was, rows, old_rows, column)
-  unfold is_moved(now, was, rows, old_rows, column)
-}
-
 proof fn column_is_in_grid(known: Moves, changes: Move) {
   require known.has_grid()
   claim if known.column_of(changes) is some(column) {
     0 <= column * known.row_count
       and column * known.row_count + known.row_count <= known.outcomes.size
-  }
-
-  if known.column_of(changes) is some(column) {
-    columns_are_apart(column, 1 + known.columns.size, known.row_count)
   }
 }
 
@@ -138,14 +120,6 @@ proof fn slot_moves_with_columns(before: Moves, after: Moves, slot: Slot) {
     0 <= left < 1 << 32
       and 0 <= right < 1 << 32
       and after.is_slot(Slot { ..slot, left: u32(left), right: u32(right) })
-  }
-
-  if slot.move != no_changes {
-    left = before.column_of(slot.move.split(before.middle).0) else never
-    right = before.column_of(slot.move.split(before.middle).1) else never
-    prove slot.left / before.row_count == left and slot.right / before.row_count == right
-    columns_are_apart(left, 1 + before.columns.size, after.row_count)
-    columns_are_apart(right, 1 + before.columns.size, after.row_count)
   }
 }
 
@@ -174,19 +148,10 @@ proof fn rows_keep_outcomes(before: Moves, after: Moves, moved: [u16]) {
         or (changes == no_changes and after.outcome(changes, half) == half)
     }
   } by {
-    unfold after.outcome(changes, half)
-    unfold before.outcome(changes, half)
     if before.column_of(changes) is some(column)
         and changes != no_changes
         and half < after.row_count {
-      columns_are_apart(0, column, after.row_count)
       prove is_moved(moved, before.outcomes, after.row_count, before.row_count, column)
-      unfold is_moved(moved, before.outcomes, after.row_count, before.row_count, column)
-      (start, old_start) = (column * after.row_count, column * before.row_count)
-      if half < before.row_count {
-        prove moved[start..start + before.row_count][half]
-          == before.outcomes[old_start..old_start + before.row_count][half]
-      }
     }
   }
 }
@@ -210,20 +175,6 @@ proof fn one_outcome_changes(
     every row: u32 {
       after.outcome(other, row)
         == if other == changes and row == half { outcome } else { before.outcome(other, row) }
-    }
-  }
-
-  written = before.column_of(changes) else never
-  prove every other: Move {
-    every row: u32 {
-      after.outcome(other, row)
-        == if other == changes and row == half { outcome } else { before.outcome(other, row) }
-    }
-  } by {
-    unfold after.outcome(other, row)
-    unfold before.outcome(other, row)
-    if before.column_of(other) is some(column) and other != changes {
-      columns_are_apart(min(column, written), max(column, written), before.row_count)
     }
   }
 }
@@ -251,8 +202,6 @@ proof fn outcome_is_kept(
   require after.extends(before), is_outcome(before, width, changes, from, to)
   claim is_outcome(after, width, changes, from, to)
 
-  unfold is_outcome(before, width, changes, from, to)
-  unfold is_outcome(after, width, changes, from, to)
   if changes != no_changes {
     size = if changes.is_left(width - width / 2) { width - width / 2 } else { width / 2 }
     parts.part_has_its_values(after, from, before.part_values(from, size, 0), 0)
@@ -324,10 +273,8 @@ proof fn side_makes_its_half(
   claim stored.is_part(to, changes.made_to(values, start), 0)
     == is_outcome(stored, width, changes, from, to)
 
-  unfold is_outcome(stored, width, changes, from, to)
   parts.part_has_its_values(stored, from, values, 0)
   if changes == no_changes {
-    no_changes_set_nothing()
     prove changes.made_to(values, start) == values
     if stored.is_part(to, values, 0) { parts.part_has_one_number(stored, from, to, values, 0) }
   }
@@ -349,8 +296,6 @@ pub proof fn remembered_root_is_right(
     known.knows(from, move, to)
   claim stored.is_root(to, move.made_to(state, 0))
 
-  unfold known.agrees_with(stored, width)
-  unfold known.knows(from, move, to)
   (left, right) = move.split(known.middle)
   sides_make_the_move(stored, width, state, from, move, left, right, to)
 }
@@ -372,9 +317,6 @@ pub proof fn lesson_is_right(
     move == large_move or stored.is_root(to, move.made_to(state, 0))
   claim after.agrees_with(stored, width)
 
-  unfold before.agrees_with(stored, width)
-  unfold after.has_learned(before, from, move, to)
   (left, right) = move.split(before.middle)
   sides_make_the_move(stored, width, state, from, move, left, right, to)
-  prove every half: u32 { is_outcome(stored, width, no_changes, half, half) }
 }

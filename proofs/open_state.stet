@@ -40,9 +40,6 @@ proof fn halves_divide(width: Width, node: Int) {
   claim span_of(width, 2 * node).start == whole.start and span_of(width, 2 * node).end == middle
   claim span_of(width, 2 * node + 1).start == middle
     and span_of(width, 2 * node + 1).end == whole.end
-
-  unfold span_of(width, 2 * node)
-  unfold span_of(width, 2 * node + 1)
 }
 
 proof fn only_halves_have_values(width: Width, node: Int) {
@@ -52,14 +49,6 @@ proof fn only_halves_have_values(width: Width, node: Int) {
   } else {
     is_half(width, node) or span_of(width, node) == Span {}
   }
-
-  unfold span_of(width, node)
-}
-
-proof fn levels_of_halves(node: Int) {
-  require 1 <= node < 1 << 31
-  claim level_of(2 * node) == level_of(node) + 1 and level_of(2 * node + 1) == level_of(node) + 1
-  claim -1 <= level_of(node) <= 29 and (level_of(node) == -1) == (node == 1)
 }
 
 proof fn level_limits_node(node: Int, levels: Int) {
@@ -79,13 +68,7 @@ proof fn tree_is_shallow(width: Width, node: Int) {
     2 * node + 1 < count_of_nodes(width) and level_of(node) < levels
   }
 
-  only_halves_have_values(width, node)
-  if node > 1 {
-    only_halves_have_values(width, node / 2)
-    tree_is_shallow(width, node / 2)
-    halves_divide(width, node / 2)
-    levels_of_halves(node / 2)
-  }
+  if node > 1 { tree_is_shallow(width, node / 2) }
 
   level_limits_node(node, levels)
 }
@@ -104,10 +87,7 @@ proof fn step_down(width: Width, node: Int) {
     and span_of(width, 2 * node + 1).end == whole.end
   claim if node == 1 { whole.start == 0 and whole.end == width } else { is_half(width, node) }
 
-  only_halves_have_values(width, node)
   tree_is_shallow(width, node)
-  halves_divide(width, node)
-  levels_of_halves(node)
 }
 
 spec fn leaf_under(width: Width, node: Int, position: Int) -> Int {
@@ -135,7 +115,6 @@ proof fn descent_ends_at_leaf(width: Width, node: Int, position: Int) {
   decreases span_of(width, node).size() + Int(node == 1)
   claim is_leaf_of(width, leaf_under(width, node, position), position)
 
-  unfold leaf_under(width, node, position)
   if has_halves(width, node) {
     step_down(width, node)
     descent_ends_at_leaf(
@@ -144,7 +123,6 @@ proof fn descent_ends_at_leaf(width: Width, node: Int, position: Int) {
       position,
     )
   } else {
-    only_halves_have_values(width, node)
     step_down(width, node / 2)
   }
 }
@@ -155,13 +133,7 @@ proof fn position_has_one_leaf(width: Width, node: Int, position: Int) {
   claim leaf_under(width, 1, position) == leaf_under(width, node, position)
   claim has_halves(width, node) or leaf_under(width, 1, position) == node
 
-  unfold leaf_under(width, node, position)
-  if node > 1 {
-    only_halves_have_values(width, node)
-    step_down(width, node / 2)
-    position_has_one_leaf(width, node / 2, position)
-    unfold leaf_under(width, node / 2, position)
-  }
+  if node > 1 { position_has_one_leaf(width, node / 2, position) }
 }
 
 // Whether these are the spans and the leaves of a state's tree.
@@ -196,8 +168,6 @@ proof fn number_has_halves(stored: Parts, halves: Pair, state: [u32], node: Int)
       and is_number(stored, halves.right(), state, 2 * node + 1))
 
   step_down(state.size, node)
-  prove parts.left_half(values_at(state, node)) == values_at(state, 2 * node)
-  prove parts.right_half(values_at(state, node)) == values_at(state, 2 * node + 1)
 }
 
 // Whether a node agrees with its value or its halves. One that has never been set has `no_id`.
@@ -241,9 +211,6 @@ proof fn number_decides_values(open: OpenState, stored: Parts, state: [u32], nod
     number_has_halves(stored, halves, state, node)
     number_decides_values(open, stored, state, 2 * node)
     number_decides_values(open, stored, state, 2 * node + 1)
-    prove values_at(state, node) == values_at(state, 2 * node) + values_at(state, 2 * node + 1)
-    prove values_at(open.values, node)
-      == values_at(open.values, 2 * node) + values_at(open.values, 2 * node + 1)
   }
 }
 
@@ -263,8 +230,6 @@ proof fn open_node_has_its_number(open: OpenState, stored: Parts, node: Int) {
   if whole > 1 {
     open_node_has_its_number(open, stored, whole)
     prove open.is_settled(stored, whole)
-  } else {
-    prove values_at(open.values, 1) == open.values
   }
 }
 
@@ -273,8 +238,4 @@ pub proof fn agreement_is_kept(open: OpenState, before: Parts, after: Parts) {
 
   about after.extends(before), open.agrees_with(before)
   claim open.agrees_with(after)
-
-  prove every node in 2..open.numbers.size { open.is_settled(after, node) } by {
-    prove open.is_settled(before, node)
-  }
 }

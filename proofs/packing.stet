@@ -36,8 +36,6 @@ proof fn scaling_shifts(bits: u32, shift: Int) {
   require 0 <= shift < 64, shift + bits.bit_width() <= 64
   claim (u64(1) << shift).trailing_zeros() == shift
   claim u64(bits) * (u64(1) << shift) == u64(bits) <<% shift
-
-  cases shift
 }
 
 proof fn written_value_reads_back(field: Field, word: u64, bits: u32) {
@@ -49,11 +47,8 @@ proof fn written_value_reads_back(field: Field, word: u64, bits: u32) {
   }
 
   unfold field.is_placed()
-  unfold field.value_in(field.written(word, bits))
-  prove bits.bit_width() <= field.limit.bit_width()
   scaling_shifts(bits, field.shift())
   if field.limit != 0 {
-    fits_its_width(field.limit)
     bits_read_back(word, bits, field.limit, field.shift(), field.limit.bit_width())
   }
 }
@@ -65,8 +60,8 @@ proof fn bits_read_back(word: u64, bits: u32, limit: u32, shift: Int, width: Int
   require limit & (limit +% 1) == 0, u64(limit) >> width == 0, bits <= limit
 
   spec written = (word & ~(u64(limit) <<% shift)) | (u64(bits) <<% shift)
-  claim u32.wrap(written >> shift) & limit == bits by { cases shift }
-  claim if shift + width < 64 { written >> 63 == word >> 63 } by { cases shift }
+  claim u32.wrap(written >> shift) & limit == bits
+  claim if shift + width < 64 { written >> 63 == word >> 63 }
 }
 
 proof fn other_value_is_kept(field: Field, other: Field, word: u64, bits: u32) {
@@ -104,8 +99,6 @@ proof fn masks_apart(low: u32, low_shift: Int, width: Int, high: u32, high_shift
     u64(low) >> width == 0
   claim (u64(low) <<% low_shift) & (u64(high) <<% high_shift) == 0
 
-  prove (u64(low) <<% low_shift) >> high_shift == 0 by { cases low_shift }
-
   low_bits_miss(u64(low) <<% low_shift, u64(high), high_shift)
 }
 
@@ -116,7 +109,7 @@ proof fn low_bits_miss(low: u64, high: u64, shift: Int) {
 
 proof fn bits_stay_in_mask(bits: u32, limit: u32, shift: Int) {
   require 0 <= shift < 64, limit & (limit +% 1) == 0, bits <= limit
-  claim (u64(bits) <<% shift) & ~(u64(limit) <<% shift) == 0 by { cases shift }
+  claim (u64(bits) <<% shift) & ~(u64(limit) <<% shift) == 0
 }
 
 proof fn only_mask_is_read(a: u64, b: u64, limit: u32, shift: Int) {
@@ -129,19 +122,12 @@ proof fn only_mask_is_written(word: u64, bits: u64, mask: u64, other_mask: u64) 
   claim (((word & ~mask) | bits) ^ word) & other_mask == 0
 }
 
-proof fn empty_field_reads_nothing(field: Field, a: u64, b: u64) {
-  claim if field.limit == 0 { field.value_in(a) == field.value_in(b) }
-}
-
 proof fn lane_has_field(field: Field, word: u64) {
   require field.is_placed()
 
   spec lane = if field.shift() < 32 { u32.wrap(word) } else { u32(word >> 32) }
   claim field.first ^ ((lane >> (field.shift() % 32)) & field.limit) == field.value_in(word)
 
-  unfold field.is_placed()
-  unfold field.value_in(word)
-  fits_its_width(field.limit)
   if field.limit != 0 {
     bits_in_lane(word, field.limit, field.shift(), field.limit.bit_width())
   }
@@ -158,7 +144,7 @@ proof fn widening_keeps_mask(limit: u32, width: Int) {
   require limit & (limit +% 1) == 0, 0 <= width <= 32
 
   spec wider = limit | u32((1 << width) - 1)
-  claim wider & (wider +% 1) == 0 and (limit == 0 or wider != 0) by { cases width }
+  claim wider & (wider +% 1) == 0 and (limit == 0 or wider != 0)
 }
 
 // All the fields.
@@ -220,43 +206,11 @@ proof fn field_is_in_its_key(packing: Packing, position: Int) {
   }
 }
 
-proof fn fields_are_in_order(packing: Packing, earlier: Int, later: Int) {
-  require packing.is_valid(), 0 <= earlier < later < packing.fields.size
-
-  spec (a, b) = (packing.fields[earlier], packing.fields[later])
-  claim a.limit == 0 or b.limit == 0 or a.end() <= b.start()
-
-  field_is_in_its_key(packing, earlier)
-  field_is_in_its_key(packing, later)
-  middle = packing.fields.size - packing.fields.size / 2
-  if later < middle {
-    prove packing.fields[..middle][earlier] == a and packing.fields[..middle][later] == b
-  } else if earlier >= middle {
-    prove packing.fields[middle..][earlier - middle] == a
-      and packing.fields[middle..][later - middle] == b
-  }
-}
-
 // Each half's values only depend on its own key.
 pub proof fn keys_spell_halves(packing: Packing, packed: Packed) {
   require packing.is_valid()
   claim parts.left_half(packing.values(packed)) == packing.left_values(packed.left())
   claim parts.right_half(packing.values(packed)) == packing.right_values(packed.right())
-
-  middle = packing.fields.size - packing.fields.size / 2
-  prove every position in 0..packing.fields.size {
-    half = if position < middle {
-      Packed(packed.left(), Key {})
-    } else {
-      Packed(Key {}, packed.right())
-    }
-
-    packing.values(packed)[position] == packing.values(half)[position]
-  } by {
-    field_is_in_its_key(packing, position)
-    field = packing.fields[position]
-    empty_field_reads_nothing(field, packed.words[field.word], 0)
-  }
 }
 
 proof fn block_gives_values(packing: Packing, packed: Packed, lanes: [u32; 8], index: Int) {
@@ -267,13 +221,10 @@ proof fn block_gives_values(packing: Packing, packed: Packed, lanes: [u32; 8], i
     packing.blocks[index].value(lanes, at) == packing.values(packed)[start + at]
   }
 
-  prove packing.has_block(index, packing.blocks[index])
   prove every at in 0..min(8, packing.fields.size) {
     packing.blocks[index].value(lanes, at) == packing.values(packed)[start + at]
   } by {
     field = packing.fields[start + at]
-    field_is_in_its_key(packing, start + at)
-    prove packing.blocks[index].has_field(at, field)
     lane_has_field(field, packed.words[field.word])
   }
 }

@@ -41,7 +41,6 @@ pub proof fn part_has_one_number(stored: Parts, a: u32, b: u32, values: [u32], l
     second = stored.levels[level].pairs[b]
     part_has_one_number(stored, first.left(), second.left(), left_half(values), level + 1)
     part_has_one_number(stored, first.right(), second.right(), right_half(values), level + 1)
-    pairs.sides_decide(first, second)
   }
 }
 
@@ -59,5 +58,4 @@ pub proof fn state_has_one_root(stored: Parts, a: Pair, b: Pair, state: [u32]) {
 
   part_has_one_number(stored, a.left(), b.left(), left_half(state), 0)
   part_has_one_number(stored, a.right(), b.right(), right_half(state), 0)
-  pairs.sides_decide(a, b)
 }

@@ -14,8 +14,6 @@ pub proof fn known_root_is_right(known: Shortcuts, stored: Parts, root: Pair, st
   about known.agrees_with(stored), known.knows(root, state)
   claim stored.is_root(root, state)
 
-  unfold known.knows(root, state)
-  unfold known.agrees_with(stored)
   left = known.left.key_of(root.left()) else never
   right = known.right.key_of(root.right()) else never
   packing.keys_spell_halves(known.packing, Packed(left, right))

@@ -17,17 +17,6 @@ proof fn last_change_comes_first(move: Move, change: u16) {
     move.with_change(change).value_at(position)
       == (value_set_by(change, position) else move.value_at(position))
   }
-
-  longer = move.with_change(change)
-  prove longer.bits % 0x1_0000 == change and longer.bits % 128 == change % 128
-  prove longer.bits >> 16 == move.bits
-    and longer.bits >> 32 == move.bits >> 16
-    and longer.bits >> 48 == move.bits >> 32
-  prove move.bits >> 48 == 0
-}
-
-proof fn no_changes_set_nothing() {
-  claim every position: Size { no_changes.value_at(position) is none }
 }
 
 // Whether the last change of this move, and so any change of one side's, is before `middle`.
@@ -68,7 +57,5 @@ proof fn changes_come_off_in_order(move: Move, index: Int) {
   require 0 <= index < max_changes
   claim move.without_last(index + 1).bits < 1 << 48
   claim move.without_last(index)
-      == move.without_last(index + 1).with_change(u16.wrap(move.bits >> (index * change_bits))) by {
-    cases index
-  }
+    == move.without_last(index + 1).with_change(u16.wrap(move.bits >> (index * change_bits)))
 }

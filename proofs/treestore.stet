@@ -34,7 +34,6 @@ proof fn handle_has_root(store: Store, index: Int) {
   claim store.parts.is_root(root, state)
     and store.parts.joined_values(root, store.width, 0) == state
 
-  unfold are_stored(store.states, store.width, store.roots, store.parts)
   parts.root_has_its_values(store.parts, root, state)
 }
 
@@ -107,15 +106,8 @@ proof fn same_effect_gives_same_state(a: [Change], b: [Change], state: [u32]) {
   claim are_inside(a, state.size) == are_inside(b, state.size)
 
   prove every change in a + b {
-    (last_value(a, change.position) is none) == (last_value(b, change.position) is none)
-  }
-
-  prove every change in a + b {
     (any other in a { other.position == change.position })
       and any other in b { other.position == change.position }
-  } by {
-    differences.unnamed_position_has_no_value(a, change.position)
-    differences.unnamed_position_has_no_value(b, change.position)
   }
 }
 
@@ -139,6 +131,4 @@ proof fn one_more_is_added(
   claim after.has_added_all(first, states + [state], parent, answers + [added])
 
   with_new_has_both(first.states, states, state)
-  prove (states + [state])[..states.size] == states
-  prove every at in 0..states.size { (states + [state])[..at] == states[..at] }
 }
