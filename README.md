@@ -101,25 +101,49 @@ differ in speed.
 bench/unusual.stet times loads that the quick ways suit less well.
 
 ## What's proved, and what's only tested
-Proved:
-- A table only ever answers with the id of the very pair that it was asked about, whatever the hash
-  does, and interning never changes an earlier id's pair. That it finds every pair that it holds is
-  only tested.
-- Once a state has a handle, no call changes its top pair or its parent.
-- When `add`, `add_successor` or `add_changes` says that a state is new, it has a handle that wasn't
-  in use, and the parent that was given (none for `add`). Otherwise the call adds no state. Each
-  state that a batch adds has the batch's parent.
-- `path` always finishes. It starts at a state with no parent, ends at the handle, and each step is
-  the parent of the next.
+The proofs compare a store with a plain list of whole states, `store.states`, which only exists in
+proofs. Your own claims can name it too. They cover any width, any values and any program that
+imports the package, whichever of the three ways answers.
 
-Only tested, against a plain list of whole states, on small worlds in full, and on generated
-controllers. The first three are also checked on millions of states:
+Proved, for a search that makes any calls in any order (laws.stet):
 - Two states get the same handle exactly when all their values agree.
-- Every handle expands to its original state.
+- Every handle expands to its original state, whatever is added later.
 - A state is new exactly once, even if all of its parts have been seen before.
-- A remembered move or a packed half gives the same answer as climbing the tree.
-- Parts are shared, and a successor only revisits the branches that changed.
-- A batch that fails with `Full` adds no state. `Full` is tested on tiny tables, not at its real limit.
 
-Checked at run time: a state of the wrong width, a position outside the state, or a handle that's
-beyond the store's size is a panic. Another store's handle that's within that size isn't noticed.
+Proved of each call (treestore.stet):
+- `add`, `add_successor` and `add_changes` return the handle of the state that they were given, or
+  that the changes make in order. A new state gets the next handle, and the parent that was given
+  (none for `add`). Otherwise the call adds no state.
+- `add_batch` and `add_successors` give the answers, and add the states, that those calls would one
+  by one.
+- `expand` and `expand_into` give the handle's state. `find` gives a state's handle, and none only
+  if it hasn't been added.
+- No call changes a handle's state or its parent. `path` starts at a state with no parent, ends at
+  the handle, and each step is the parent of the next.
+- A call that fails with `Full` adds no state. It only fails if a level has 3 * 2^30 parts, or that
+  many states would be exceeded if all of the call's were new.
+- Each table finds every pair that it holds, and stores none twice.
+- All of those calls end, and none panics unless it's given one of the bad arguments below.
+
+The proofs suppose that memory doesn't run out, and that the stack has room for `add`, `find` and
+`expand` to recurse through a tree of up to 30 levels. They say nothing about time or memory, so a
+quick way that never answered would pass them.
+
+Only tested:
+- A successor only revisits the branches that changed, and stores no more parts than adding it whole
+  would. A state takes a few words, in searches of millions.
+- The quick ways do answer, and are dropped when they stop paying.
+- A full store still gives the handles of the states that it has, when they're added again. `Full`
+  is tested on tiny tables, not at its real limit.
+- `pair_count` and `bytes_used`, which no proof covers.
+
+The tests also compare a store with a plain list, on small worlds in full and on generated
+controllers, and try each kind of call at the moments when a quick way is dropped, reset or
+outgrown.
+
+Checked at run time: a state of the wrong width, or a handle that's beyond the store's size, is a
+panic. So is a change's position that's outside the state, though it's only tested that no quick way
+lets one through. Another store's handle that's within this one's size isn't noticed.
+
+Most lemmas are in proofs/ and probing.stet. `stet doc FILE --code` prints a file without its
+proofs.

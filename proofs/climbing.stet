@@ -1,3 +1,5 @@
+// Why a climb from each changed leaf ends at the root of the changed state.
+
 part of open_state
 
 // What a climb knows. `state` is the open one, and `target` is that with all the changes made.

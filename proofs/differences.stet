@@ -1,3 +1,5 @@
+// Why a comparison misses no difference, and sorting doesn't alter what changes do.
+
 part of differences
 
 proof fn lowest_bit(bits: u32) {

@@ -1,3 +1,5 @@
+// Why the grid of moves only gives what the tree would, however it grows.
+
 part of moves
 
 // The grid's layout.

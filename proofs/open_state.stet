@@ -1,3 +1,5 @@
+// Why the open state's nodes make a tree, and hold the numbers of its parts.
+
 part of open_state
 
 // The shape of the tree.

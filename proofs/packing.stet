@@ -1,3 +1,5 @@
+// Why setting one packed field leaves the others alone, and each unpacks to its value.
+
 part of packing
 
 // One field.

@@ -1,3 +1,5 @@
+// Why a part's number and its values decide each other.
+
 part of parts
 
 // A stored pair never changes, so a number goes on standing for the same values.

@@ -1,3 +1,5 @@
+// Why a half that's found by its key is the one that the tree would give.
+
 part of shortcuts
 
 pub proof fn agreement_is_kept(known: Shortcuts, before: Parts, after: Parts) {

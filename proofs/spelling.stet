@@ -1,3 +1,5 @@
+// Why a move's bits do what its changes do.
+
 part of moves
 
 // The value that one spelled change sets at this position.

@@ -1,3 +1,5 @@
+// Why the tables hold just the store's plain list of states.
+
 part of treestore
 
 // Whether each state has its root under its own number.
