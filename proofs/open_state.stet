@@ -217,7 +217,7 @@ proof fn number_decides_values(open: OpenState, stored: Parts, state: [u32], nod
 }
 
 proof fn open_node_has_its_number(open: OpenState, stored: Parts, node: Int) {
-  require open.is_open(stored), is_half(open.values.size, node)
+  require open.is_open(stored), node < 1 << 31, is_half(open.values.size, node)
   decreases node
   claim 2 <= node < open.numbers.size and is_number(stored, open.numbers[node], open.values, node)
 
