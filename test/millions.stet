@@ -78,8 +78,27 @@ fn check_wide_states() {
   check(store.path(last).size == 300_001, "a long path is rebuilt in full")
 }
 
+// Two walks take turns, so each parent has nothing in common with the one before.
+fn check_unrelated_parents() {
+  width = 1_000_003
+  var store = Store.new(width)
+  var states = List.filled_by(2, walk => List.filled_by(width, position => u32(position + walk)))
+  var ends = states.map(state => store.add(state).handle)
+  deadline = Clock.monotonic() + 60s
+  for step in 0..100_000 {
+    walk = step % 2
+    change = Change { position: step * 7919 % width, value: u32(2 * width + step) }
+    states[walk][change.position] = change.value
+    ends[walk] = store.add_changes(ends[walk], [change]).handle
+    check(Clock.monotonic() < deadline, "a successor doesn't pay for the last call's parent")
+  }
+
+  check(ends.map(end => store.expand(end)) == states, "each walk ends at its own state")
+}
+
 fn main() {
   check_many_states()
   check_many_halves()
   check_wide_states()
+  check_unrelated_parents()
 }
