@@ -96,7 +96,12 @@ differ in speed.
 |-|-|
 | It looks up what the same changes did to each half before (moves.stet). | There are up to four changes, with positions below 511 and values below 128, and the halves are among the first 65,535 stored. |
 | It looks up each half by its packed values (shortcuts.stet). | States have 4 to 2,048 values, the ones that vary fit in about 127 bits for each half, and there are far fewer halves than states. |
-| It climbs the changed branches of the tree (open_state.stet). | Always. This is how new parts get stored. |
+| It walks the changed branches of the parent's tree (parts.stet). | Always. This is how new parts get stored. |
+
+What `add_changes` and `add_batch` cost doesn't grow with the width, apart from the tree's depth and
+the second way's unpacking of a parent of up to 2,048 values. The calls that take or give a whole
+state read all of it. They can also walk each branch in which their handle's state differs from the
+last one that they needed, so on wide states they're fastest if those are alike.
 
 bench/unusual.stet times loads that the quick ways suit less well.
 
@@ -125,9 +130,9 @@ Proved of each call (treestore.stet):
 - Each table finds every pair that it holds, and stores none twice.
 - All of those calls end, and none panics unless it's given one of the bad arguments below.
 
-The proofs suppose that memory doesn't run out, and that the stack has room for `add`, `find` and
-`expand` to recurse through a tree of up to 30 levels. They say nothing about time or memory, so a
-quick way that never answered would pass them.
+The proofs suppose that memory doesn't run out, and that the stack has room for the adding calls,
+`find` and `expand` to recurse through a tree of up to 30 levels. They say nothing about time or
+memory, so a quick way that never answered would pass them.
 
 Only tested:
 - A successor only revisits the branches that changed, and stores no more parts than adding it whole

@@ -1,13 +1,12 @@
-// Keeps one state expanded, with the number of each of its parts, so that a successor or a nearby
+// Keeps one state expanded, with the number of each of its parts, so that expanding a nearby
 // state only has to revisit the branches that differ.
 //
 // Each place in a state's tree is a node. Node 1 is the whole state, and the halves of node n are
 // nodes 2n and 2n + 1. A leaf is a node with a single value.
 
-part proofs/open_state, proofs/climbing
+part proofs/open_state
 
-import ./differences { Change, are_inside, changed, is_in_order }
-import ./pairs { Full, Pair, no_id }
+import ./pairs { Pair, no_id }
 import ./parts { Parts, Width, left_size }
 
 // The positions that a node covers.
@@ -20,10 +19,9 @@ pub type OpenState {
   pub readonly values: List<u32>,
   numbers: List<u32>,  // The number of the part at each node.
   spans: List<Span>,   // The span of each node.
-  leaves: List<u32>,   // The leaf of each position.
   queue: List<u32>,    // Scratch space for `move_to`, with room for every node.
 }
-  claim 1 <= @values.size <= 1 << 30 and is_tree(@values.size, @spans, @leaves)
+  claim 1 <= @values.size <= 1 << 30 and is_tree(@values.size, @spans)
   claim @numbers.size == @spans.size and @queue.size == @spans.size
 
 // Whether every node that has been set has the halves that are stored for its number.
@@ -46,37 +44,19 @@ pub fn OpenState.new(width: Width) -> OpenState {
   }
 
   node_count = 4 << parts.level_count(width)
-  var spans = List.filled(node_count, Span {}), leaves = List.filled(width, u32(0))
+  var spans = List.filled(node_count, Span {})
   spans[1] = Span { start: 0, end: u32(width) }
-  prove every position in 0..width {
-    is_leaf_of(width, leaf_under(width, 1, position), position)
-  } by {
-    descent_ends_at_leaf(width, 1, position)
-  }
-
   for node in 1..node_count {
     invariant every other in 1..node_count {
       spans[other] == if other < 2 * node { span_of(width, other) } else { Span {} }
     }
 
-    invariant every position, leaf in leaves {
-      leaf == leaf_under(width, 1, position) or leaf_under(width, 1, position) >= node
-    }
-
-    proof {
-      if has_halves(width, node) { step_down(width, node) }
-      if span_of(width, node).size() == 1 {
-        position_has_one_leaf(width, node, span_of(width, node).start)
-      }
-    }
-
+    proof if has_halves(width, node) { step_down(width, node) }
     span = spans[node]
     if node == 1 or span.size() > 1 {
       middle = span.start + u32(left_size(span.size()))
       spans[2 * node] = Span { start: span.start, end: middle }
       spans[2 * node + 1] = Span { start: middle, end: span.end }
-    } else if span.size() == 1 {
-      leaves[span.start] = u32(node)
     }
   }
 
@@ -84,7 +64,6 @@ pub fn OpenState.new(width: Width) -> OpenState {
     values: List.filled(width, u32(0)),
     numbers: spans.map(span => if span.size() > 1 { no_id } else { 0 }),
     spans,
-    leaves,
     queue: List.filled(node_count, u32(0)),
   }
 }
@@ -170,106 +149,4 @@ inline fn OpenState.set_halves(edit self, node: Int, halves: Pair, tail: Int) ->
   }
 
   new_tail
-}
-
-// Returns the root of this state with the changes made, and stores the parts that are new. The
-// changes have to be in order of position, and the last one of a position wins.
-//
-// Each change climbs from its leaf, interning a pair at each level. It stops where its branch meets
-// the next change's, and waits there for that one to collect it. So a node that several changes
-// share is interned once, and no pair is stored for a half-changed state.
-internal inline fn OpenState.successor_root(self, edit stored: Parts, sorted: [Change]) -> Pair
-    fails Full {
-  proved require @is_open(stored) and is_in_order(sorted) and are_inside(sorted, @values.size)
-  claim never panics
-  claim stored.extends(old stored)
-  claim if succeeds { stored.is_root(result, changed(@values, sorted)) } else { stored.is_full() }
-
-  var waiting = [u32(0); 32], waiting_levels = 0
-  spec width = @values.size
-  spec climb = Climb { state: @values, target: changed(@values, sorted) }
-  prove values_at(climb.target, 1) == climb.target
-  proof if sorted.first() is some(first) {
-    step_down(width, 1)
-    differences.gap_is_unchanged(@values, sorted, 0, 0, first.position)
-    unfold climb.is_ready_above(stored, Waiting { numbers: waiting, levels: 0 }, 1)
-    ready_down_to_leaf(climb, stored, Waiting { numbers: waiting, levels: 0 }, 1, first.position)
-  }
-
-  for at, change in sorted {
-    spec waits = Waiting { numbers: waiting, levels: waiting_levels }
-
-    invariant stored.extends(old stored) and 0 <= waiting_levels < 1 << 32
-    invariant sorted.is_empty()
-      or (at < sorted.size
-        and climb.is_ready(stored, waits, leaf_under(width, 1, sorted[at].position)))
-
-    next_position = if at + 1 < sorted.size { sorted[at + 1].position } else { @values.size }
-    if next_position == change.position { continue }
-
-    var node = Int(@leaves[change.position]), number = change.value, level = level_of(node)
-    proof {
-      descent_ends_at_leaf(width, 1, change.position)
-      only_halves_have_values(width, node)
-      differences.last_change_wins(sorted, at)
-      differences.gap_is_unchanged(@values, sorted, at + 1, change.position + 1, next_position)
-      step_down(width, node / 2)
-    }
-
-    while next_position >= @spans[node >> 1].end {
-      spec was = Waiting { numbers: waiting, levels: waiting_levels }
-
-      invariant stored.extends(old stored) and 0 <= waiting_levels < 1 << 32
-      invariant 2 <= node < @spans.size and level == level_of(node) and 0 <= level < 32
-      invariant climb.has_reached(stored, was, node, number, change.position, next_position)
-
-      spec known = stored
-      proof {
-        neighbors_by_bits(node)
-        step_down(width, node / 2)
-        sibling_is_right(self, climb, stored, was, node, number, change.position, next_position)
-        one_level_changes(waiting_levels, level)
-      }
-
-      is_waiting = (waiting_levels >> level) & 1 == 1
-      waiting_levels &= ~(1 << level)
-      sibling = if is_waiting { waiting[level] } else { @numbers[node ^ 1] }
-      halves = Pair(number, sibling).swapped_if(node & 1 == 1)
-      proof number_has_halves(stored, halves, climb.target, node / 2)
-      prove stored.are_halves(halves, values_at(climb.target, node / 2), level)
-      if level == 0 { return halves }
-
-      node >>= 1
-      level -= 1
-      number = stored.intern_halves(level, halves)
-      prove is_number(stored, number, climb.target, node)
-      proof stays_ready(
-        climb,
-        known,
-        stored,
-        was,
-        Waiting { numbers: waiting, levels: waiting_levels },
-        node,
-      )
-    }
-
-    spec stopped = Waiting { numbers: waiting, levels: waiting_levels }
-    proof one_level_changes(waiting_levels, level)
-    waiting[level] = number
-    waiting_levels |= 1 << level
-    proof neighbors_by_bits(node)
-    proof next_change_is_ready(
-      climb,
-      stored,
-      stopped,
-      Waiting { numbers: waiting, levels: waiting_levels },
-      node,
-      number,
-      change.position,
-      next_position,
-    )
-  }
-
-  // The last change always climbs to the root, so there were none.
-  Pair(@numbers[2], @numbers[3])
 }

@@ -46,13 +46,6 @@ pub proof fn sides_decide(a: Pair, b: Pair) {
   claim (a == b) == (a.left() == b.left() and a.right() == b.right())
 }
 
-// It's a rotation so that it needs no branch.
-pub inline fn Pair.swapped_if(self, should_swap: Bool) -> Pair {
-  claim result == if should_swap { Pair(@right(), @left()) } else { self }
-
-  Pair { bits: @bits.rotate_left(32 * Int(should_swap)) }
-}
-
 pub inline fn Pair.masked(self, mask: u64) -> Pair { Pair { bits: @bits & mask } }
 
 // Ids are small consecutive numbers, which either half of the product would leave in regular

@@ -7,6 +7,7 @@
 
 part proofs/parts
 
+import ./differences { Change, are_between, changed_from, is_in_order }
 import ./pairs { Capacity, Full, Pair, PairTable }
 
 // The number of values in a state. The limit lets a u32 number the parts of one state.
@@ -140,6 +141,69 @@ fn Parts.intern_part(edit self, values: [u32], level: Size) -> u32 fails Full {
       @intern_halves(level, halves)
     }
   }
+}
+
+// Like `intern`, for the values that these changes make of a stored part's. That part has these
+// halves, and covers `size` positions from `start` on. Only a branch that has a change is visited,
+// and its pair is interned once, so no pair is stored for a half-changed state.
+internal fn Parts.change(
+  edit self,
+  halves: Pair,
+  start: Size,
+  size: Size,
+  level: Size,
+  sorted: [Change],
+) -> Pair fails Full {
+  spec values = (old self).joined_values(halves, size, level)
+  proved require @are_halves(halves, values, level) and level <= @levels.size
+  proved require start + size <= 1 << 30
+    and is_in_order(sorted)
+    and are_between(sorted, start, start + size)
+  decreases max(2 * size, 4)
+  claim never panics except ["deep recursion"]
+  claim @extends(old self)
+  claim if succeeds {
+    @are_halves(result, changed_from(values, start, sorted), level)
+  } else {
+    @is_full()
+  }
+
+  middle = start + left_size(size)
+  split = sorted.partition_point(change => change.position < middle)
+  proof differences.sides_change_apart(values, start, sorted, left_size(size), split)
+
+  // allow(deep-input): each level halves the state, so there are at most 30.
+  left = @change_part(halves.left(), start, left_size(size), level, sorted[..split])
+  proof part_has_its_values(self, halves.right(), right_half(values), level)
+  Pair(left, @change_part(halves.right(), middle, size / 2, level, sorted[split..]))
+}
+
+inline fn Parts.change_part(
+  edit self,
+  part: u32,
+  start: Size,
+  size: Size,
+  level: Size,
+  sorted: [Change],
+) -> u32 fails Full {
+  spec values = (old self).part_values(part, size, level)
+  proved require @is_part(part, values, level) and level <= @levels.size
+  proved require start + size <= 1 << 30
+    and is_in_order(sorted)
+    and are_between(sorted, start, start + size)
+  decreases 2 * size + 1
+  claim never panics except ["deep recursion"]
+  claim @extends(old self)
+  claim if succeeds {
+    @is_part(result, changed_from(values, start, sorted), level)
+  } else {
+    @is_full()
+  }
+
+  last = sorted.last() else return part
+  if size <= 1 { return last.value }
+  halves = @change(@halves(level, part), start, size, level + 1, sorted)
+  @intern_halves(level, halves)
 }
 
 // Like `intern`, but returns none instead of storing a new part.

@@ -1,8 +1,8 @@
-// Finds a successor's root without climbing the tree, if both of its halves have been met before.
+// Finds a successor's root without walking the tree, if both of its halves have been met before.
 //
-// A search has far fewer halves than states, so nearly every climb would end at a half that's
+// A search has far fewer halves than states, so nearly every walk would end at a half that's
 // already stored. This remembers each half's number by its packed values. It holds nothing that the
-// tree doesn't, so it can forget everything, and whenever it has no answer the store climbs.
+// tree doesn't, so it can forget everything, and whenever it has no answer the store walks.
 
 part proofs/shortcuts
 

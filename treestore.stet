@@ -38,7 +38,7 @@ pub type Batch = batches.Batch
 // `is_new` is true only the first time that a state is added.
 pub data Added { handle: Handle, is_new: Bool }
 
-// Shortcuts unpack all of a parent's values, so for a wider state it's cheaper to climb.
+// Shortcuts unpack all of a parent's values, so for a wider state it's cheaper to walk the tree.
 const max_shortcut_width = 2048
 
 // Shortcuts only pay if states share their halves. They're dropped once the halves outnumber an
@@ -60,9 +60,11 @@ pub type Store {
   parents: Parents = Parents.new(),
 
   // Three ways to find a successor's root, from the quickest to the one that always works: look up
-  // its move, look up its packed halves, or climb the tree from its open parent.
+  // its move, look up its packed halves, or walk the changed branches in `parts`.
   moves: Moves,
   shortcuts: Shortcuts = Shortcuts.off(),
+
+  // The last state whose values were needed, and that the shortcuts couldn't give.
   open: OpenState,
 
   // Scratch space, which is only kept to save allocating it in each call.
@@ -158,7 +160,7 @@ pub fn Store.add(edit self, state: [u32]) -> Added fails Full {
 // branches that changed.
 pub simd fn Store.add_successor(edit self, parent: Handle, state: [u32]) -> Added fails Full {
   require parent.index < @size(), state.size == @width
-  claim never panics
+  claim never panics except ["deep recursion"]
   claim terminates
   claim if succeeds {
     @has_added(old self, state, parent, result)
@@ -175,7 +177,7 @@ pub simd fn Store.add_successor(edit self, parent: Handle, state: [u32]) -> Adde
 pub inline fn Store.add_changes(edit self, parent: Handle, changes: [Change]) -> Added fails Full {
   require parent.index < @size()
   spec state = (old self).successor(parent, changes)
-  claim never panics except [outside_the_state]
+  claim never panics except [outside_the_state, "deep recursion"]
   claim before outside_the_state() { not are_inside(changes, old @width) }
   claim terminates
   claim if succeeds {
@@ -200,7 +202,7 @@ pub inline fn Store.add_changes(edit self, parent: Handle, changes: [Change]) ->
 fn Store.add_any_changes(edit self, parent: Handle, changes: [Change]) -> Added fails Full {
   require parent.index < @size()
   spec state = (old self).successor(parent, changes)
-  claim never panics except [outside_the_state]
+  claim never panics except [outside_the_state, "deep recursion"]
   claim before outside_the_state() { not are_inside(changes, old @width) }
   claim @roots.extends(old @roots) and @parents.extends(old @parents)
   claim if succeeds {
@@ -217,7 +219,7 @@ fn Store.add_any_changes(edit self, parent: Handle, changes: [Change]) -> Added 
 pub simd fn Store.add_batch(edit self, parent: Handle, batch: Batch) -> List<Added> fails Full {
   require parent.index < @size()
   spec states = (old self).successors(parent, batch)
-  claim never panics except [outside_the_state]
+  claim never panics except [outside_the_state, "deep recursion"]
   claim before outside_the_state() {
     any index in 0..batch.size() { not are_inside(batch.changes_of(index), old @width) }
   }
@@ -263,7 +265,7 @@ pub simd fn Store.add_batch(edit self, parent: Handle, batch: Batch) -> List<Add
 pub simd fn Store.add_successors(edit self, parent: Handle, states: [List<u32>]) -> List<Added>
     fails Full {
   require parent.index < @size()
-  claim never panics except [wrong_width]
+  claim never panics except [wrong_width, "deep recursion"]
   claim before wrong_width() {
     any state in states { state.size != old @width }
   }
@@ -425,7 +427,7 @@ fn Store.work_out_changes(edit self, parent: Handle, move: Move, changes: [Chang
     fails Full {
   proved require parent.index < @size()
     and move.turns(@states[parent.index], @successor(parent, changes))
-  claim never panics except [outside_the_state]
+  claim never panics except [outside_the_state, "deep recursion"]
   claim before outside_the_state() { not are_inside(changes, old @width) }
   claim @only_stores_parts(old self)
   claim if succeeds {
@@ -438,7 +440,7 @@ fn Store.work_out_changes(edit self, parent: Handle, move: Move, changes: [Chang
   if @remembered_root(parent, move) is some(root) { return root }
 
   shortcut = if @has_shortcuts_from(parent) { @shortcuts.root_after(changes) } else { none }
-  root = shortcut else @climb_changes(parent, changes)
+  root = shortcut else @walk_changes(parent, changes)
   @learn_move(parent, move, root)
   root
 }
@@ -447,7 +449,7 @@ fn Store.work_out_state(edit self, parent: Handle, move: Move, state: [u32]) -> 
   proved require parent.index < @size()
     and state.size == @width
     and move.turns(@states[parent.index], state)
-  claim never panics
+  claim never panics except ["deep recursion"]
   claim @only_stores_parts(old self)
   claim if succeeds { @is_root(result, state) } else { @parts.is_full() }
 
@@ -455,7 +457,7 @@ fn Store.work_out_state(edit self, parent: Handle, move: Move, state: [u32]) -> 
   if @remembered_root(parent, move) is some(root) { return root }
 
   shortcut = if @has_shortcuts_from(parent) { @shortcuts.root_of_successor(state) } else { none }
-  root = shortcut else @climb_differences(parent, state)
+  root = shortcut else @walk_differences(parent, state)
   @learn_move(parent, move, root)
   root
 }
@@ -533,9 +535,9 @@ fn Store.open_state(edit self, handle: Handle) {
   @open.move_to(@parts, @roots.pair(handle.index))
 }
 
-fn Store.climb_changes(edit self, parent: Handle, changes: [Change]) -> Pair fails Full {
+fn Store.walk_changes(edit self, parent: Handle, changes: [Change]) -> Pair fails Full {
   proved require parent.index < @size()
-  claim never panics except [outside_the_state]
+  claim never panics except [outside_the_state, "deep recursion"]
   claim before outside_the_state() { not are_inside(changes, old @width) }
   claim @only_stores_parts(old self)
   claim if succeeds {
@@ -544,32 +546,29 @@ fn Store.climb_changes(edit self, parent: Handle, changes: [Change]) -> Pair fai
     @parts.is_full()
   }
 
-  @open_state(parent)
   @sorted_changes.clear()
   append_sorted(edit @sorted_changes, changes)
-  proof same_effect_gives_same_state(@sorted_changes, changes, @open.values)
+  proof same_effect_gives_same_state(@sorted_changes, changes, @states[parent.index])
   if @sorted_changes.last() is some(last) and last.position >= @width { outside_the_state() }
-  @climb_sorted_changes(parent)
+  @walk_sorted_changes(parent)
 }
 
-fn Store.climb_differences(edit self, parent: Handle, state: [u32]) -> Pair fails Full {
+fn Store.walk_differences(edit self, parent: Handle, state: [u32]) -> Pair fails Full {
   proved require parent.index < @size() and state.size == @width
-  claim never panics
+  claim never panics except ["deep recursion"]
   claim @only_stores_parts(old self)
   claim if succeeds { @is_root(result, state) } else { @parts.is_full() }
 
   @open_state(parent)
   @sorted_changes.clear()
   append_differences(edit @sorted_changes, @open.values, state)
-  @climb_sorted_changes(parent)
+  @walk_sorted_changes(parent)
 }
 
-fn Store.climb_sorted_changes(edit self, parent: Handle) -> Pair fails Full {
+fn Store.walk_sorted_changes(edit self, parent: Handle) -> Pair fails Full {
   proved require parent.index < @size()
-    and @open.is_open(@parts)
-    and @open.values == @states[parent.index]
   proved require is_in_order(@sorted_changes) and are_inside(@sorted_changes, @width)
-  claim never panics
+  claim never panics except ["deep recursion"]
   claim @only_stores_parts(old self)
   claim if succeeds {
     @is_root(result, (old self).successor(parent, old @sorted_changes))
@@ -577,7 +576,10 @@ fn Store.climb_sorted_changes(edit self, parent: Handle) -> Pair fails Full {
     @parts.is_full()
   }
 
-  root = @open.successor_root(edit @parts, @sorted_changes)
+  spec state = @states[parent.index]
+  proof handle_has_root(self, parent.index)
+  prove differences.changed_from(state, 0, @sorted_changes) == changed(state, @sorted_changes)
+  root = @parts.change(@roots.pair(parent.index), 0, @width, 0, @sorted_changes)
   if @shortcuts.is_open(parent.index) {
     @shortcuts.learn(root, @sorted_changes)
     @drop_unhelpful_shortcuts()

@@ -33,21 +33,43 @@ proof fn sorting_keeps_effect(sorted: [Change], given: [Change]) {
   }
 }
 
-pub proof fn last_change_wins(changes: [Change], at: Int) {
-  require 0 <= at < changes.size
-  require every later in at + 1..changes.size { changes[later].position != changes[at].position }
-  claim last_value(changes, changes[at].position) == changes[at].value
-}
-
 pub proof fn unnamed_position_has_no_value(changes: [Change], position: Int) {
   claim (last_value(changes, position) is none)
     == every change in changes { change.position != position }
 }
 
-// Nothing changes between the positions of two neighbors in a sorted list, or beyond its ends.
-pub proof fn gap_is_unchanged(state: [u32], sorted: [Change], next: Int, from: Int, to: Int) {
-  require is_in_order(sorted), 0 <= next <= sorted.size, 0 <= from, to <= state.size
-  require next == 0 or sorted[next - 1].position < from
-  require next == sorted.size or to <= sorted[next].position
-  claim every position in from..to { changed(state, sorted)[position] == state[position] }
+proof fn later_changes_win(changes: [Change], split: Int, position: Int) {
+  require 0 <= split <= changes.size
+  decreases changes.size
+  claim last_value(changes, position)
+    == (last_value(changes[split..], position) else last_value(changes[..split], position))
+
+  if split < changes.size {
+    later_changes_win(changes[..changes.size - 1], split, position)
+  }
+}
+
+// The first `count` values only meet the changes before `split`, and the others only meet the rest.
+pub proof fn sides_change_apart(
+  values: [u32],
+  start: Int,
+  changes: [Change],
+  count: Int,
+  split: Int,
+) {
+  require 0 <= count <= values.size, 0 <= split <= changes.size
+  require every at, change in changes { (at < split) == (change.position < start + count) }
+
+  spec whole = changed_from(values, start, changes)
+  claim whole[..count] == changed_from(values[..count], start, changes[..split])
+  claim whole[count..] == changed_from(values[count..], start + count, changes[split..])
+
+  prove every at in 0..values.size {
+    last_value(changes, start + at)
+      == last_value(if at < count { changes[..split] } else { changes[split..] }, start + at)
+  } by {
+    later_changes_win(changes, split, start + at)
+    unnamed_position_has_no_value(changes[..split], start + at)
+    unnamed_position_has_no_value(changes[split..], start + at)
+  }
 }

@@ -44,15 +44,6 @@ proof fn halves_divide(width: Width, node: Int) {
     and span_of(width, 2 * node + 1).end == whole.end
 }
 
-proof fn only_halves_have_values(width: Width, node: Int) {
-  require node >= 1
-  claim if node == 1 {
-    span_of(width, node) == Span { start: 0, end: u32(width) }
-  } else {
-    is_half(width, node) or span_of(width, node) == Span {}
-  }
-}
-
 proof fn level_limits_node(node: Int, levels: Int) {
   require 1 <= node < 1 << 31, 0 <= levels <= 29
   claim (level_of(node) < levels) == (node < 2 << levels)
@@ -106,29 +97,6 @@ spec fn leaf_under(width: Width, node: Int, position: Int) -> Int {
   )
 }
 
-spec fn is_leaf_of(width: Width, node: Int, position: Int) -> Bool {
-  2 <= node < count_of_nodes(width)
-    and covers(width, node, position)
-    and span_of(width, node).size() == 1
-}
-
-proof fn descent_ends_at_leaf(width: Width, node: Int, position: Int) {
-  require covers(width, node, position)
-  decreases span_of(width, node).size() + Int(node == 1)
-  claim is_leaf_of(width, leaf_under(width, node, position), position)
-
-  if has_halves(width, node) {
-    step_down(width, node)
-    descent_ends_at_leaf(
-      width,
-      if position < span_of(width, 2 * node).end { 2 * node } else { 2 * node + 1 },
-      position,
-    )
-  } else {
-    step_down(width, node / 2)
-  }
-}
-
 proof fn position_has_one_leaf(width: Width, node: Int, position: Int) {
   require covers(width, node, position)
   decreases node
@@ -138,12 +106,10 @@ proof fn position_has_one_leaf(width: Width, node: Int, position: Int) {
   if node > 1 { position_has_one_leaf(width, node / 2, position) }
 }
 
-// Whether these are the spans and the leaves of a state's tree.
-spec fn is_tree(width: Width, spans: [Span], leaves: [u32]) -> Bool {
+// Whether these are the spans of a state's tree.
+spec fn is_tree(width: Width, spans: [Span]) -> Bool {
   spans.size == count_of_nodes(width)
-    and leaves.size == width
-    and (every node in 1..spans.size { spans[node] == span_of(width, node) })
-    and every position, leaf in leaves { leaf == leaf_under(width, 1, position) }
+    and every node in 1..spans.size { spans[node] == span_of(width, node) }
 }
 
 // What the nodes hold.
@@ -213,25 +179,6 @@ proof fn number_decides_values(open: OpenState, stored: Parts, state: [u32], nod
     number_has_halves(stored, halves, state, node)
     number_decides_values(open, stored, state, 2 * node)
     number_decides_values(open, stored, state, 2 * node + 1)
-  }
-}
-
-proof fn open_node_has_its_number(open: OpenState, stored: Parts, node: Int) {
-  require open.is_open(stored), node < 1 << 31, is_half(open.values.size, node)
-  decreases node
-  claim 2 <= node < open.numbers.size and is_number(stored, open.numbers[node], open.values, node)
-
-  whole = node / 2
-  step_down(open.values.size, whole)
-  number_has_halves(
-    stored,
-    Pair(open.numbers[2 * whole], open.numbers[2 * whole + 1]),
-    open.values,
-    whole,
-  )
-  if whole > 1 {
-    open_node_has_its_number(open, stored, whole)
-    prove open.is_settled(stored, whole)
   }
 }
 

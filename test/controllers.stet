@@ -10,7 +10,7 @@ fn check(world: World, way: Way, expected: Totals) {
   if totals.bytes > 16 * totals.states { panic("a state takes more than two words: {totals}") }
 }
 
-// The totals are those of a store that climbed the tree for every successor.
+// The totals are those of a store that walked the tree for every successor.
 fn main() {
   elevator: World = :elevator(Controller { floors: 4, interlock: :checks_motor })
   check(elevator, :add_batch, Totals {
