@@ -128,6 +128,7 @@ Proved of each call (treestore.stet):
 - A call that fails with `Full` adds no state. It only fails if a level has 3 * 2^30 parts, or that
   many states would be exceeded if all of the call's were new.
 - Each table finds every pair that it holds, and stores none twice.
+- No call succeeds if one of its changes is outside the state.
 - All of those calls end, and none panics unless it's given one of the bad arguments below.
 
 The proofs suppose that memory doesn't run out, and that the stack has room for the adding calls,
@@ -146,9 +147,9 @@ The tests also compare a store with a plain list, on small worlds in full and on
 controllers, and try each kind of call at the moments when a quick way is dropped, reset or
 outgrown.
 
-Checked at run time: a state of the wrong width, or a handle that's beyond the store's size, is a
-panic. So is a change's position that's outside the state, though it's only tested that no quick way
-lets one through. Another store's handle that's within this one's size isn't noticed.
+Checked at run time: a state of the wrong width, a change's position that's outside the state, or a
+handle that's beyond the store's size, is a panic. Another store's handle that's within this one's
+size isn't noticed.
 
 Most lemmas are in proofs/ and probing.stet. `stet doc FILE --code` prints a file without its
 proofs.

@@ -39,6 +39,11 @@ pub spec fn Move.spells(self, changes: [Change]) -> Bool {
     or every position: Size { @value_at(position) == last_value(changes, position) }
 }
 
+// Whether this only sets positions that are in a state of this width.
+pub spec fn Move.is_inside(self, width: Int) -> Bool {
+  every position: Size { position < width or @value_at(position) is none }
+}
+
 // What this move makes of the values of a state from the position `start` on.
 pub spec fn Move.made_to(self, values: [u32], start: Int) -> [u32] {
   opaque
@@ -76,11 +81,12 @@ pub inline fn Move.of(changes: [Change]) -> Move {
 pub inline fn Move.between(before: [u32], after: [u32]) -> Move {
   require before.size == after.size
   claim never panics
-  claim result.turns(before, after)
+  claim result.turns(before, after) and result.is_inside(after.size)
 
   var move = no_changes, differences = Differences.new()
   while differences.next(before, after) is some(change) {
     invariant move.made_to(before, 0) == differences.so_far(before, after)
+    invariant move.is_inside(after.size)
 
     if move.bits >> (64 - change_bits) != 0 { return large_move }
     move = move.followed_by(change) else return large_move

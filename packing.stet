@@ -169,7 +169,9 @@ internal inline fn Packing.apply(self, edit packed: Packed, changes: [Change]) -
   proved require @is_valid() and packed.is_valid()
   claim never panics
   claim if result {
-    packed.is_valid() and @values(packed) == changed(@values(old packed), changes)
+    are_inside(changes, @width())
+      and packed.is_valid()
+      and @values(packed) == changed(@values(old packed), changes)
   }
 
   for change in changes {

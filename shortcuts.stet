@@ -212,7 +212,9 @@ internal simd fn Shortcuts.expand(self, root: Pair, edit values: [u32]) -> Bool 
 internal inline fn Shortcuts.root_after(self, changes: [Change]) -> Pair? {
   proved require @open_id != no_id
   claim never panics
-  claim if result is some(root) { @knows(root, changed(@values, changes)) }
+  claim if result is some(root) {
+    are_inside(changes, @values.size) and @knows(root, changed(@values, changes))
+  }
 
   var packed = @open_keys()
   if @packing.apply(edit packed, changes) { @root_of(packed) } else { none }

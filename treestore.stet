@@ -179,6 +179,7 @@ pub inline fn Store.add_changes(edit self, parent: Handle, changes: [Change]) ->
   spec state = (old self).successor(parent, changes)
   claim never panics except [outside_the_state, "deep recursion"]
   claim before outside_the_state() { not are_inside(changes, old @width) }
+  claim if succeeds { are_inside(changes, @width) }
   claim terminates
   claim if succeeds {
     @has_added(old self, state, parent, result)
@@ -191,6 +192,7 @@ pub inline fn Store.add_changes(edit self, parent: Handle, changes: [Change]) ->
   move = Move.of(changes)
   if @remembered_root(parent, move) is some(root)
       and @roots.find_in_first_slot(root) is some(index) {
+    proof move_has_same_positions(move, changes, @width)
     proof root_decides_state(self, root, state)
     return Added { handle: Handle { index }, is_new: false }
   }
@@ -204,6 +206,7 @@ fn Store.add_any_changes(edit self, parent: Handle, changes: [Change]) -> Added 
   spec state = (old self).successor(parent, changes)
   claim never panics except [outside_the_state, "deep recursion"]
   claim before outside_the_state() { not are_inside(changes, old @width) }
+  claim if succeeds { are_inside(changes, @width) }
   claim @roots.extends(old @roots) and @parents.extends(old @parents)
   claim if succeeds {
     @has_added(old self, state, parent, result)
@@ -224,6 +227,10 @@ pub simd fn Store.add_batch(edit self, parent: Handle, batch: Batch) -> List<Add
     any index in 0..batch.size() { not are_inside(batch.changes_of(index), old @width) }
   }
 
+  claim if succeeds {
+    every index in 0..batch.size() { are_inside(batch.changes_of(index), @width) }
+  }
+
   claim terminates
   claim if succeeds {
     @has_added_all(old self, states, parent, result)
@@ -234,7 +241,10 @@ pub simd fn Store.add_batch(edit self, parent: Handle, batch: Batch) -> List<Add
   @batch_roots.clear()
   if @moves.is_open(parent.index) {
     queue_remembered(@moves, @roots, batch, edit @batch_roots)
-    prove every index, root in @batch_roots { @is_root(root, states[index]) } by {
+    prove every index, root in @batch_roots {
+      @is_root(root, states[index]) and are_inside(batch.changes_of(index), @width)
+    } by {
+      move_has_same_positions(batch.move_of(index), batch.changes_of(index), @width)
       handle_has_root(self, parent.index)
       move_makes_changes(batch.move_of(index), batch.changes_of(index), @states[parent.index])
       moves.remembered_root_is_right(
@@ -253,6 +263,7 @@ pub simd fn Store.add_batch(edit self, parent: Handle, batch: Batch) -> List<Add
     invariant @has_same_states(old self)
       and @batch_roots.size == index
       and @are_roots(@batch_roots, states)
+    invariant every done in 0..index { are_inside(batch.changes_of(done), @width) }
 
     root = @root_after(parent, batch.move_of(index), batch.changes_of(index))
     @queue_root(root)
@@ -379,12 +390,13 @@ inline fn Store.root_after(edit self, parent: Handle, move: Move, changes: [Chan
   proved require parent.index < @size() and move.spells(changes)
   claim @only_stores_parts(old self)
   claim if succeeds {
-    @is_root(result, (old self).successor(parent, changes))
+    are_inside(changes, @width) and @is_root(result, (old self).successor(parent, changes))
   } else {
     @parts.is_full()
   }
 
   proof move_makes_changes(move, changes, @states[parent.index])
+  proof move_has_same_positions(move, changes, @width)
   @remembered_root(parent, move) else @work_out_changes(parent, move, changes)
 }
 
@@ -406,7 +418,9 @@ inline fn Store.root_of_successor(edit self, parent: Handle, state: [u32]) -> Pa
 inline fn Store.remembered_root(self, parent: Handle, move: Move) -> Pair? {
   proved require parent.index < @size()
   claim if result is some(root) {
-    move != large_move and @is_root(root, move.made_to(@states[parent.index], 0))
+    move != large_move
+      and move.is_inside(@width)
+      and @is_root(root, move.made_to(@states[parent.index], 0))
   }
 
   if not @moves.is_open(parent.index) { return none }
@@ -425,17 +439,18 @@ inline fn Store.remembered_root(self, parent: Handle, move: Move) -> Pair? {
 
 fn Store.work_out_changes(edit self, parent: Handle, move: Move, changes: [Change]) -> Pair
     fails Full {
-  proved require parent.index < @size()
-    and move.turns(@states[parent.index], @successor(parent, changes))
+  proved require parent.index < @size() and move.spells(changes)
   claim never panics except [outside_the_state, "deep recursion"]
   claim before outside_the_state() { not are_inside(changes, old @width) }
   claim @only_stores_parts(old self)
   claim if succeeds {
-    @is_root(result, (old self).successor(parent, changes))
+    are_inside(changes, @width) and @is_root(result, (old self).successor(parent, changes))
   } else {
     @parts.is_full()
   }
 
+  proof move_makes_changes(move, changes, @states[parent.index])
+  proof move_has_same_positions(move, changes, @width)
   @moves.open(parent.index, @roots.pair(parent.index))
   if @remembered_root(parent, move) is some(root) { return root }
 
@@ -449,6 +464,7 @@ fn Store.work_out_state(edit self, parent: Handle, move: Move, state: [u32]) -> 
   proved require parent.index < @size()
     and state.size == @width
     and move.turns(@states[parent.index], state)
+    and move.is_inside(@width)
   claim never panics except ["deep recursion"]
   claim @only_stores_parts(old self)
   claim if succeeds { @is_root(result, state) } else { @parts.is_full() }
@@ -464,6 +480,7 @@ fn Store.work_out_state(edit self, parent: Handle, move: Move, state: [u32]) -> 
 
 inline fn Store.learn_move(edit self, parent: Handle, move: Move, root: Pair) {
   proved require parent.index < @size()
+  proved require move.is_inside(@width)
   proved require move == large_move or @is_root(root, move.made_to(@states[parent.index], 0))
   claim @only_stores_parts(old self) and identical(@parts, old @parts)
 
@@ -541,7 +558,7 @@ fn Store.walk_changes(edit self, parent: Handle, changes: [Change]) -> Pair fail
   claim before outside_the_state() { not are_inside(changes, old @width) }
   claim @only_stores_parts(old self)
   claim if succeeds {
-    @is_root(result, (old self).successor(parent, changes))
+    are_inside(changes, @width) and @is_root(result, (old self).successor(parent, changes))
   } else {
     @parts.is_full()
   }

@@ -407,7 +407,7 @@ test "a store that fills up between two successors still answers for the states 
   store.check_moves(way, [0, 0, 0, 0], known)
 }
 
-// That a bad call is refused isn't proved, and a quick way could answer it without looking.
+// A quick way mustn't answer a bad call without looking.
 test "a bad successor still panics once the quick ways know its parent" {
   way = each(Way.all)
   position = each(6, 7, 510, 511, 1 << 40)

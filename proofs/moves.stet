@@ -190,7 +190,9 @@ spec fn is_outcome(stored: Parts, width: Width, changes: Move, from: u32, to: u3
   middle = width - width / 2
   (start, size) = if changes.is_left(middle) { (0, middle) } else { (middle, width / 2) }
   values = stored.part_values(from, size, 0)
-  stored.is_part(from, values, 0) and stored.is_part(to, changes.made_to(values, start), 0)
+  changes.is_inside(width)
+    and stored.is_part(from, values, 0)
+    and stored.is_part(to, changes.made_to(values, start), 0)
 }
 
 proof fn outcome_is_kept(
@@ -241,7 +243,7 @@ proof fn sides_make_the_move(
   require state.size == width,
     stored.is_root(from, state),
     move.is_split_into(left, right, width - width / 2)
-  claim stored.is_root(to, move.made_to(state, 0))
+  claim (move.is_inside(width) and stored.is_root(to, move.made_to(state, 0)))
     == (is_outcome(stored, width, left, from.left(), to.left())
       and is_outcome(stored, width, right, from.right(), to.right()))
 
@@ -249,6 +251,7 @@ proof fn sides_make_the_move(
   (left_values, right_values) = (parts.left_half(state), parts.right_half(state))
   prove parts.left_half(move.made_to(state, 0)) == left.made_to(left_values, 0)
   prove parts.right_half(move.made_to(state, 0)) == right.made_to(right_values, middle)
+  prove move.is_inside(width) == (left.is_inside(width) and right.is_inside(width))
   side_makes_its_half(stored, width, left, 0, left_values, from.left(), to.left())
   side_makes_its_half(stored, width, right, middle, right_values, from.right(), to.right())
 }
@@ -272,7 +275,7 @@ proof fn side_makes_its_half(
       start == middle and values.size == width / 2
     }
 
-  claim stored.is_part(to, changes.made_to(values, start), 0)
+  claim (changes.is_inside(width) and stored.is_part(to, changes.made_to(values, start), 0))
     == is_outcome(stored, width, changes, from, to)
 
   parts.part_has_its_values(stored, from, values, 0)
@@ -296,7 +299,7 @@ pub proof fn remembered_root_is_right(
     state.size == width,
     stored.is_root(from, state),
     known.knows(from, move, to)
-  claim stored.is_root(to, move.made_to(state, 0))
+  claim move.is_inside(width) and stored.is_root(to, move.made_to(state, 0))
 
   (left, right) = move.split(known.middle)
   sides_make_the_move(stored, width, state, from, move, left, right, to)
@@ -316,6 +319,7 @@ pub proof fn lesson_is_right(
   require before.agrees_with(stored, width), after.has_learned(before, from, move, to)
   require state.size == width,
     stored.is_root(from, state),
+    move.is_inside(width),
     move == large_move or stored.is_root(to, move.made_to(state, 0))
   claim after.agrees_with(stored, width)
 
