@@ -126,7 +126,8 @@ Proved of each call (treestore.stet):
 - No call changes a handle's state or its parent. `path` starts at a state with no parent, ends at
   the handle, and each step is the parent of the next.
 - A call that fails with `Full` adds no state. It only fails if a level has 3 * 2^30 parts, or that
-  many states would be exceeded if all of the call's were new.
+  many states would be exceeded if all of the call's were new. Even then, it doesn't fail if all of
+  its states have been added before.
 - Each table finds every pair that it holds, and stores none twice.
 - No call succeeds if one of its changes is outside the state.
 - All of those calls end, and none panics unless it's given one of the bad arguments below.
@@ -139,13 +140,11 @@ Only tested:
 - A successor only revisits the branches that changed, and stores no more parts than adding it whole
   would. A state takes a few words, in searches of millions.
 - The quick ways do answer, and are dropped when they stop paying.
-- A full store still gives the handles of the states that it has, when they're added again. `Full`
-  is tested on tiny tables, not at its real limit.
 - `pair_count` and `bytes_used`, which no proof covers.
 
 The tests also compare a store with a plain list, on small worlds in full and on generated
 controllers, and try each kind of call at the moments when a quick way is dropped, reset or
-outgrown.
+outgrown. `Full` is only run on tiny tables, not at its real limit.
 
 Checked at run time: a state of the wrong width, a change's position that's outside the state, or a
 handle that's beyond the store's size, is a panic. Another store's handle that's within this one's

@@ -83,6 +83,16 @@ pub spec fn Parts.is_full(self) -> Bool {
   any level in @levels { level.pairs.size == level.capacity }
 }
 
+// Whether these values aren't stored as a part at this level, and some level has no room.
+spec fn Parts.refuses_part(self, values: [u32], level: Int) -> Bool {
+  @is_full() and every number: u32 { not @is_part(number, values, level) }
+}
+
+// The same, for one of their halves.
+pub spec fn Parts.refuses(self, values: [u32], level: Int) -> Bool {
+  @refuses_part(left_half(values), level) or @refuses_part(right_half(values), level)
+}
+
 pub fn Parts.new(width: Width, capacity: Capacity) -> Parts {
   claim result.levels.size == level_count(width) and result.has_capacity(capacity)
 
@@ -99,13 +109,21 @@ pub fn level_count(width: Width) -> Size {
 // The size of a part's left half, which gets the odd value.
 pub fn left_size(size: Size) -> Size { size - size / 2 }
 
-// Returns the number of the part that has these halves, and stores it if it's new.
-internal inline fn Parts.intern_halves(edit self, level: Int, halves: Pair) -> u32 fails Full {
+// Returns the number of the part that has these halves and values, and stores it if it's new.
+inline fn Parts.intern_halves(
+  edit self,
+  level: Int,
+  halves: Pair,
+  values: ProofOnly<List<u32>>,
+) -> u32 fails Full {
   proved require 0 <= level < @levels.size
+    and values.size > 1
+    and @are_halves(halves, values, level + 1)
   claim never panics
   claim @extends(old self)
-  claim if succeeds { @stored_halves(result, level) == halves } else { @is_full() }
+  claim if succeeds { @is_part(result, values, level) } else { @refuses_part(values, level) }
 
+  proof part_has_one_pair(self, halves, values, level)
   @levels[level].intern(halves)
 }
 
@@ -117,7 +135,7 @@ internal fn Parts.intern(edit self, values: [u32], level: Size = 0) -> Pair fail
   decreases max(2 * values.size, 4)
   claim never panics except ["deep recursion"]
   claim @extends(old self)
-  claim if succeeds { @are_halves(result, values, level) } else { @is_full() }
+  claim if succeeds { @are_halves(result, values, level) } else { @refuses(values, level) }
 
   middle = left_size(values.size)
 
@@ -131,14 +149,14 @@ fn Parts.intern_part(edit self, values: [u32], level: Size) -> u32 fails Full {
   decreases 2 * values.size + 1
   claim never panics except ["deep recursion"]
   claim @extends(old self)
-  claim if succeeds { @is_part(result, values, level) } else { @is_full() }
+  claim if succeeds { @is_part(result, values, level) } else { @refuses_part(values, level) }
 
   match values {
     [] => 0  // This is the right half of a state with one value.
     [value] => value
     else => {
       halves = @intern(values, level + 1)
-      @intern_halves(level, halves)
+      @intern_halves(level, halves, proof_only(values))
     }
   }
 }
@@ -155,6 +173,7 @@ internal fn Parts.change(
   sorted: [Change],
 ) -> Pair fails Full {
   spec values = (old self).joined_values(halves, size, level)
+  spec target = changed_from(values, start, sorted)
   proved require @are_halves(halves, values, level) and level <= @levels.size
   proved require start + size <= 1 << 30
     and is_in_order(sorted)
@@ -162,11 +181,7 @@ internal fn Parts.change(
   decreases max(2 * size, 4)
   claim never panics except ["deep recursion"]
   claim @extends(old self)
-  claim if succeeds {
-    @are_halves(result, changed_from(values, start, sorted), level)
-  } else {
-    @is_full()
-  }
+  claim if succeeds { @are_halves(result, target, level) } else { @refuses(target, level) }
 
   middle = start + left_size(size)
   split = sorted.partition_point(change => change.position < middle)
@@ -187,6 +202,7 @@ inline fn Parts.change_part(
   sorted: [Change],
 ) -> u32 fails Full {
   spec values = (old self).part_values(part, size, level)
+  spec target = changed_from(values, start, sorted)
   proved require @is_part(part, values, level) and level <= @levels.size
   proved require start + size <= 1 << 30
     and is_in_order(sorted)
@@ -194,16 +210,12 @@ inline fn Parts.change_part(
   decreases 2 * size + 1
   claim never panics except ["deep recursion"]
   claim @extends(old self)
-  claim if succeeds {
-    @is_part(result, changed_from(values, start, sorted), level)
-  } else {
-    @is_full()
-  }
+  claim if succeeds { @is_part(result, target, level) } else { @refuses_part(target, level) }
 
   last = sorted.last() else return part
   if size <= 1 { return last.value }
   halves = @change(@halves(level, part), start, size, level + 1, sorted)
-  @intern_halves(level, halves)
+  @intern_halves(level, halves, proof_only(target))
 }
 
 // Like `intern`, but returns none instead of storing a new part.

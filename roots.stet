@@ -173,6 +173,7 @@ fn RootTable.are_few_new(self, wanted: [Pair], limit: Int) -> Bool {
 // The number of distinct pairs among these that aren't in the table.
 pub spec fn RootTable.count_new(self, wanted: [Pair]) -> Int {
   claim 0 <= result <= wanted.size
+  claim result == 0 or any pair in wanted { not @has(pair) }
 
   last = wanted.last() else return 0
   earlier = wanted[..wanted.size - 1]

@@ -149,7 +149,11 @@ pub fn Store.add(edit self, state: [u32]) -> Added fails Full {
   require state.size == @width
   claim never panics except ["deep recursion"]
   claim terminates
-  claim if succeeds { @has_added(old self, state, none, result) } else { @has_refused(old self, 1) }
+  claim if succeeds {
+    @has_added(old self, state, none, result)
+  } else {
+    @has_refused(old self, [state])
+  }
 
   root = @parts.intern(state)
   if @size() == 0 and 4 <= @width <= max_shortcut_width { @shortcuts = Shortcuts.new(state) }
@@ -165,7 +169,7 @@ pub simd fn Store.add_successor(edit self, parent: Handle, state: [u32]) -> Adde
   claim if succeeds {
     @has_added(old self, state, parent, result)
   } else {
-    @has_refused(old self, 1)
+    @has_refused(old self, [state])
   }
 
   @add_root(@root_of_successor(parent, state), proof_only(state), parent)
@@ -184,7 +188,7 @@ pub inline fn Store.add_changes(edit self, parent: Handle, changes: [Change]) ->
   claim if succeeds {
     @has_added(old self, state, parent, result)
   } else {
-    @has_refused(old self, 1)
+    @has_refused(old self, [state])
   }
 
   // This is inlined into importers. If it called an editing method that has a `proved require`,
@@ -211,7 +215,7 @@ fn Store.add_any_changes(edit self, parent: Handle, changes: [Change]) -> Added 
   claim if succeeds {
     @has_added(old self, state, parent, result)
   } else {
-    @has_refused(old self, 1)
+    @has_refused(old self, [state])
   }
 
   @add_root(@root_after(parent, Move.of(changes), changes), proof_only(state), parent)
@@ -235,7 +239,7 @@ pub simd fn Store.add_batch(edit self, parent: Handle, batch: Batch) -> List<Add
   claim if succeeds {
     @has_added_all(old self, states, parent, result)
   } else {
-    @has_refused(old self, batch.size())
+    @has_refused(old self, states)
   }
 
   @batch_roots.clear()
@@ -285,7 +289,7 @@ pub simd fn Store.add_successors(edit self, parent: Handle, states: [List<u32>])
   claim if succeeds {
     @has_added_all(old self, states, parent, result)
   } else {
-    @has_refused(old self, states.size)
+    @has_refused(old self, states)
   }
 
   @batch_roots.clear()
@@ -341,7 +345,11 @@ inline fn Store.add_batch_roots(
   claim if succeeds {
     @has_added_all(old self, states, parent, result)
   } else {
-    @has_refused(old self, states.size)
+    @has_refused(old self, states)
+  }
+
+  prove every at, root in @batch_roots { @roots.has(root) or not @states.has(states[at]) } by {
+    root_decides_state(self, root, states[at])
   }
 
   // Failing partway would mark states as visited that the caller was never told were new.
@@ -392,7 +400,7 @@ inline fn Store.root_after(edit self, parent: Handle, move: Move, changes: [Chan
   claim if succeeds {
     are_inside(changes, @width) and @is_root(result, (old self).successor(parent, changes))
   } else {
-    @parts.is_full()
+    @parts.refuses((old self).successor(parent, changes), 0)
   }
 
   proof move_makes_changes(move, changes, @states[parent.index])
@@ -404,7 +412,7 @@ inline fn Store.root_after(edit self, parent: Handle, move: Move, changes: [Chan
 inline fn Store.root_of_successor(edit self, parent: Handle, state: [u32]) -> Pair fails Full {
   proved require parent.index < @size() and state.size == @width
   claim @only_stores_parts(old self)
-  claim if succeeds { @is_root(result, state) } else { @parts.is_full() }
+  claim if succeeds { @is_root(result, state) } else { @parts.refuses(state, 0) }
 
   move = if @has_shortcuts_from(parent) {
     Move.between(@shortcuts.values, state)
@@ -446,7 +454,7 @@ fn Store.work_out_changes(edit self, parent: Handle, move: Move, changes: [Chang
   claim if succeeds {
     are_inside(changes, @width) and @is_root(result, (old self).successor(parent, changes))
   } else {
-    @parts.is_full()
+    @parts.refuses((old self).successor(parent, changes), 0)
   }
 
   proof move_makes_changes(move, changes, @states[parent.index])
@@ -467,7 +475,7 @@ fn Store.work_out_state(edit self, parent: Handle, move: Move, state: [u32]) -> 
     and move.is_inside(@width)
   claim never panics except ["deep recursion"]
   claim @only_stores_parts(old self)
-  claim if succeeds { @is_root(result, state) } else { @parts.is_full() }
+  claim if succeeds { @is_root(result, state) } else { @parts.refuses(state, 0) }
 
   @moves.open(parent.index, @roots.pair(parent.index))
   if @remembered_root(parent, move) is some(root) { return root }
@@ -560,7 +568,7 @@ fn Store.walk_changes(edit self, parent: Handle, changes: [Change]) -> Pair fail
   claim if succeeds {
     are_inside(changes, @width) and @is_root(result, (old self).successor(parent, changes))
   } else {
-    @parts.is_full()
+    @parts.refuses((old self).successor(parent, changes), 0)
   }
 
   @sorted_changes.clear()
@@ -574,7 +582,7 @@ fn Store.walk_differences(edit self, parent: Handle, state: [u32]) -> Pair fails
   proved require parent.index < @size() and state.size == @width
   claim never panics except ["deep recursion"]
   claim @only_stores_parts(old self)
-  claim if succeeds { @is_root(result, state) } else { @parts.is_full() }
+  claim if succeeds { @is_root(result, state) } else { @parts.refuses(state, 0) }
 
   @open_state(parent)
   @sorted_changes.clear()
@@ -590,7 +598,7 @@ fn Store.walk_sorted_changes(edit self, parent: Handle) -> Pair fails Full {
   claim if succeeds {
     @is_root(result, (old self).successor(parent, old @sorted_changes))
   } else {
-    @parts.is_full()
+    @parts.refuses((old self).successor(parent, old @sorted_changes), 0)
   }
 
   spec state = @states[parent.index]
@@ -619,7 +627,7 @@ inline fn Store.add_root(
       and @roots.pair(result.handle.index) == root
       and result.is_new == not (old @roots).has(root)
   } else {
-    @has_refused(old self, 1) and @size() == @capacity() and not (old @roots).has(root)
+    @has_refused(old self, [state]) and @size() == @capacity() and not (old @roots).has(root)
   }
 
   proof root_decides_state(self, root, state)
@@ -641,7 +649,7 @@ fn Store.intern_root(edit self, root: Pair, state: ProofOnly<List<u32>>, parent:
       and @roots.pair(result.handle.index) == root
       and result.is_new == not (old @roots).has(root)
   } else {
-    @has_refused(old self, 1) and @size() == @capacity() and not (old @roots).has(root)
+    @has_refused(old self, [state]) and @size() == @capacity() and not (old @roots).has(root)
   }
 
   proof root_decides_state(self, root, state)
@@ -814,7 +822,9 @@ pub spec fn with_new(known: [List<u32>], states: [List<u32>]) -> [List<u32>] {
   if earlier.has(last) { earlier } else { earlier + [last] }
 }
 
-// Whether a call added no state, and some table had no room for the `count` that it was given.
-pub spec fn Store.has_refused(self, before: Store, count: Int) -> Bool {
-  @states == before.states and (@size() + count > @capacity() or @parts.is_full())
+// Whether a call added no state, though one of these is new, and some table had no room for them.
+pub spec fn Store.has_refused(self, before: Store, states: [List<u32>]) -> Bool {
+  @states == before.states
+    and (any state in states { not @states.has(state) })
+    and (@size() + states.size > @capacity() or @parts.is_full())
 }

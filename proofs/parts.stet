@@ -46,6 +46,17 @@ pub proof fn part_has_one_number(stored: Parts, a: u32, b: u32, values: [u32], l
   }
 }
 
+proof fn part_has_one_pair(stored: Parts, halves: Pair, values: [u32], level: Int) {
+  require values.size > 1, stored.are_halves(halves, values, level + 1)
+  claim every number: u32 {
+    if stored.is_part(number, values, level) { stored.stored_halves(number, level) == halves }
+  } by {
+    other = stored.stored_halves(number, level) else never
+    part_has_one_number(stored, other.left(), halves.left(), left_half(values), level + 1)
+    part_has_one_number(stored, other.right(), halves.right(), right_half(values), level + 1)
+  }
+}
+
 pub proof fn root_has_its_values(stored: Parts, root: Pair, state: [u32]) {
   require stored.is_root(root, state)
   claim stored.joined_values(root, state.size, 0) == state
