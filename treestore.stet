@@ -104,6 +104,11 @@ pub type Store {
   claim every pub method {
     @roots.extends(old @roots) and @parents.extends(old @parents)
   }
+  claim every pub method {
+    every handle: Handle {
+      if handle.index < (old self).size() { @parent(handle) == (old self).parent(handle) }
+    }
+  }
 
 pub fn Store.new(width: Width) -> Store {
   claim never panics
