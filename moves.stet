@@ -86,7 +86,6 @@ pub inline fn Move.between(before: [u32], after: [u32]) -> Move {
   var move = no_changes, differences = Differences.new()
   while differences.next(before, after) is some(change) {
     invariant move.made_to(before, 0) == differences.so_far(before, after)
-    invariant move.is_inside(after.size)
 
     if move.bits >> (64 - change_bits) != 0 { return large_move }
     move = move.followed_by(change) else return large_move
@@ -322,11 +321,12 @@ fn Moves.add_rows(edit self, row_count: Size) {
   spec count = @column_count()
   for column in reverse 0..@column_count() {
     invariant @outcomes.size == count * row_count
+
+    // The later columns have been moved, and haven't overwritten the earlier ones.
     invariant are_moved(@outcomes, old @outcomes, row_count, @row_count, column, count)
 
     @outcomes.copy_items(column * @row_count, column * row_count, @row_count)
     @outcomes[column * row_count..][@row_count..row_count].fill(unknown)
-    prove is_moved(@outcomes, old @outcomes, row_count, @row_count, column)
   }
 
   spec moved = @outcomes

@@ -254,7 +254,6 @@ pub simd fn Store.add_batch(edit self, parent: Handle, batch: Batch) -> List<Add
       @is_root(root, states[index]) and are_inside(batch.changes_of(index), @width)
     } by {
       move_has_same_positions(batch.move_of(index), batch.changes_of(index), @width)
-      handle_has_root(self, parent.index)
       move_makes_changes(batch.move_of(index), batch.changes_of(index), @states[parent.index])
       moves.remembered_root_is_right(
         @moves,
@@ -408,7 +407,6 @@ inline fn Store.root_after(edit self, parent: Handle, move: Move, changes: [Chan
     @parts.refuses((old self).successor(parent, changes), 0)
   }
 
-  proof move_makes_changes(move, changes, @states[parent.index])
   proof move_has_same_positions(move, changes, @width)
   @remembered_root(parent, move) else @work_out_changes(parent, move, changes)
 }

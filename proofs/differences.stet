@@ -38,17 +38,6 @@ pub proof fn unnamed_position_has_no_value(changes: [Change], position: Int) {
     == every change in changes { change.position != position }
 }
 
-proof fn later_changes_win(changes: [Change], split: Int, position: Int) {
-  require 0 <= split <= changes.size
-  decreases changes.size
-  claim last_value(changes, position)
-    == (last_value(changes[split..], position) else last_value(changes[..split], position))
-
-  if split < changes.size {
-    later_changes_win(changes[..changes.size - 1], split, position)
-  }
-}
-
 // The first `count` values only meet the changes before `split`, and the others only meet the rest.
 pub proof fn sides_change_apart(
   values: [u32],
@@ -68,8 +57,6 @@ pub proof fn sides_change_apart(
     last_value(changes, start + at)
       == last_value(if at < count { changes[..split] } else { changes[split..] }, start + at)
   } by {
-    later_changes_win(changes, split, start + at)
     unnamed_position_has_no_value(changes[..split], start + at)
-    unnamed_position_has_no_value(changes[split..], start + at)
   }
 }

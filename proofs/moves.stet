@@ -251,7 +251,6 @@ proof fn sides_make_the_move(
   (left_values, right_values) = (parts.left_half(state), parts.right_half(state))
   prove parts.left_half(move.made_to(state, 0)) == left.made_to(left_values, 0)
   prove parts.right_half(move.made_to(state, 0)) == right.made_to(right_values, middle)
-  prove move.is_inside(width) == (left.is_inside(width) and right.is_inside(width))
   side_makes_its_half(stored, width, left, 0, left_values, from.left(), to.left())
   side_makes_its_half(stored, width, right, middle, right_values, from.right(), to.right())
 }

@@ -44,11 +44,6 @@ proof fn halves_divide(width: Width, node: Int) {
     and span_of(width, 2 * node + 1).end == whole.end
 }
 
-proof fn level_limits_node(node: Int, levels: Int) {
-  require 1 <= node < 1 << 31, 0 <= levels <= 29
-  claim (level_of(node) < levels) == (node < 2 << levels)
-}
-
 // Each level halves the size, so the tree fits in its nodes, and its parts in their levels.
 proof fn tree_is_shallow(width: Width, node: Int) {
   require node == 1 or is_half(width, node)
@@ -62,8 +57,6 @@ proof fn tree_is_shallow(width: Width, node: Int) {
   }
 
   if node > 1 { tree_is_shallow(width, node / 2) }
-
-  level_limits_node(node, levels)
 }
 
 // All that a step from a node to its halves needs.

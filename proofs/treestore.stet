@@ -105,13 +105,6 @@ proof fn move_makes_changes(move: Move, changes: [Change], state: [u32]) {
 proof fn move_has_same_positions(move: Move, changes: [Change], width: Int) {
   require move.spells(changes)
   claim move.is_inside(width) == (move == large_move or are_inside(changes, width))
-
-  prove every position: Size {
-    (last_value(changes, position) is none)
-      == every change in changes { change.position != position }
-  } by {
-    differences.unnamed_position_has_no_value(changes, position)
-  }
 }
 
 proof fn same_effect_gives_same_state(a: [Change], b: [Change], state: [u32]) {
