@@ -48,8 +48,12 @@ fn main() {
 | `pair_count()`, `bytes_used()` | Say how well the states compress. |
 
 States compress best when values that change together sit together, and the two halves vary
-independently. At worst, a successor with one change stores a new pair for each level of its tree.
-States with nothing in common take more room than plain copies would.
+independently. At worst, a successor with one change stores a new pair for each level of its tree,
+so if one value is a counter that never repeats, a state of 100 values takes about 115 bytes. States
+with nothing in common take more room than plain copies would.
+
+A store also reserves working space, which `bytes_used` leaves out. For wide states that's 36 to 68
+bytes for each value of one state, however many states there are.
 
 A store has room for about 3.2 billion states, and as many distinct parts at each level. Past that,
 adding a new state fails with `Full`. Use a handle only with the store that it came from.
@@ -110,7 +114,7 @@ The proofs compare a store with a plain list of whole states, `store.states`, wh
 proofs. Your own claims can name it too. They cover any width, any values and any program that
 imports the package, whichever of the three ways answers.
 
-Proved, for a search that makes any calls in any order (laws.stet):
+Proved, for a search that makes any calls in any order, none of which fails (laws.stet):
 - Two states get the same handle exactly when all their values agree.
 - Every handle expands to its original state, whatever is added later.
 - A state is new exactly once, even if all of its parts have been seen before.
@@ -137,8 +141,10 @@ The proofs suppose that memory doesn't run out, and that the stack has room for 
 memory, so a quick way that never answered would pass them.
 
 Only tested:
-- A successor only revisits the branches that changed, and stores no more parts than adding it whole
-  would. A state takes a few words, in searches of millions.
+- A successor that's given by its changes only revisits the branches that changed, whatever its
+  parent and the call before it.
+- A successor stores no more parts than adding it whole would. A state takes a few words, in
+  searches of millions whose states share their halves.
 - The quick ways do answer, and are dropped when they stop paying.
 - `pair_count` and `bytes_used`, which no proof covers.
 

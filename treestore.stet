@@ -753,7 +753,8 @@ pub fn Store.path(self, handle: Handle) -> List<Handle> {
 // The number of pairs that are stored, including one for each state.
 pub fn Store.pair_count(self) -> Int { @size() + @parts.pair_count() }
 
-// The bytes that the tables take. It leaves out room that lists have reserved but not yet touched.
+// The bytes that the tables take. It leaves out room that lists have reserved but not yet touched,
+// and the working space, which grows with the width and not with the number of states.
 pub fn Store.bytes_used(self) -> Int {
   @roots.bytes_used()
     + @parts.bytes_used()
