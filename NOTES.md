@@ -1,20 +1,10 @@
 # Notes
 
 ## Open questions
-- SPEC.md doesn't say what a state is made of. Here it's a row of `u32` values, and all the states
-  of one store have the same width. A caller pads a state that varies in size.
-- SPEC.md doesn't say whether a path includes the moves that were made. Here it's only the states,
-  which saves a word for each. A caller can keep moves in a list beside the store, by handle index.
-- Should a store refuse another store's handle? Here a handle is just a four-byte index, so if it's
-  in range it silently stands for this store's state of that number. Noticing it would take a tag in
-  each handle, which doubles its size, and something to tell stores apart, such as a caller's id.
-- Does "a few words each" have to hold when states don't share their halves? Here a state whose
-  changed half is new costs about 16 bytes for each level of its tree, as when one value is a
-  counter that never repeats. Avoiding that would take another design than SPEC.md's pairs, such as
-  storing a state as its changes.
-- How wide do states really get? `Store.new` reserves 36 to 68 bytes for each value, which is 36 GB
-  at the limit of 2^30. That space only speeds up `expand_into` and the successors that are given in
-  full, so very wide stores could do without it.
+- Does "no bytes make restoring hang" cover pairs that were chosen to collide in the tables' fixed
+  hashes? Here restoring always ends, but such pairs take quadratic time, just as adding their states
+  does. A real store can hold them, so they aren't refused. Ruling it out would take a secret seed in
+  each hash, which every search would pay for.
 
 ## Rules that must always hold
 1. Two states get the same handle exactly when all their values agree, however each was added.
@@ -26,9 +16,27 @@
 5. Each distinct pair is stored once, and a successor only revisits the branches that changed,
    whichever state its parent is. One that's given in full is first compared with all of its parent.
    Nearly identical states that share their halves cost a few words each.
+6. None of the four ways of adding a successor can run out of stack.
+7. A search that's stopped and restored gets the same answers as one that never stopped, apart from
+   the memory that's reported. It takes the old handles, and goes on about as fast.
+8. No bytes, even forged ones, make restoring panic or hang, or give a store that breaks these rules.
+9. Writing a checkpoint changes no other answer, and a search that writes none is no slower.
+10. Restoring gives the store as it was at the last whole checkpoint, or else no store. Changing any
+    one byte of a whole checkpoint makes it unreadable, and never passes for a cut.
+11. A checkpoint comes in pieces of at most 1 MiB, and writing it takes only a few megabytes. A full
+    one is no larger than `bytes_used`, plus its note and 1 KiB. A follow-on's size and time go with
+    what was added. The package opens no file.
 
 ## Other rules
 - A state has from 1 to 2^30 values.
 - If several changes of one successor set the same position, the last one wins.
 - A batch gives the same handles and answers as adding its successors one by one, unless it fails
   with `Full`. Then it adds no state, though the new parts that it had stored stay.
+- Once a write has failed, the store has nothing to follow, so its next checkpoint is a full one
+  whichever kind is asked for.
+- A checkpoint with several faults is unreadable if it's damaged, or else out of order, or else of
+  the wrong width. So a follow-on from a search of another width is out of order.
+- A checkpoint that's cut is judged as far as it can be: its format and version once it has 8 bytes,
+  and its order and width once it has a whole header. Only if those pass is it a cut.
+- Two searches whose checkpoints have been the same byte for byte count as one, so either's
+  follow-on can come next.
