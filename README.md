@@ -100,7 +100,7 @@ differ in speed.
 |-|-|
 | It looks up what the same changes did to each half before (moves.stet). | There are up to four changes, with positions below 511 and values below 128, and the halves are among the first 65,535 stored. |
 | It looks up each half by its packed values (shortcuts.stet). | States have 4 to 2,048 values, the ones that vary fit in about 127 bits for each half, and there are far fewer halves than states. |
-| It walks the changed branches of the parent's tree (parts.stet). | Always. This is how new parts get stored. |
+| It walks the changed branches of the parent's tree (walk.stet). | Always. This is how new parts get stored. |
 
 What `add_changes` and `add_batch` cost doesn't grow with the width, apart from the tree's depth and
 the second way's unpacking of a parent of up to 2,048 values. The calls that take or give a whole
@@ -135,10 +135,11 @@ Proved of each call (treestore.stet):
 - Each table finds every pair that it holds, and stores none twice.
 - No call succeeds if one of its changes is outside the state.
 - All of those calls end, and none panics unless it's given one of the bad arguments below.
+- The four ways of adding a successor never run out of stack, since they don't recurse.
 
-The proofs suppose that memory doesn't run out, and that the stack has room for the adding calls,
-`find` and `expand` to recurse through a tree of up to 30 levels. They say nothing about time or
-memory, so a quick way that never answered would pass them.
+The proofs suppose that memory doesn't run out, and that the stack has room for `add`, `find` and
+`expand` to recurse through a tree of up to 30 levels. They say nothing about time or memory, so a
+quick way that never answered would pass them.
 
 Only tested:
 - A successor that's given by its changes only revisits the branches that changed, whatever its

@@ -27,18 +27,6 @@ pub spec fn changed(state: [u32], changes: [Change]) -> [u32] {
   if last.position < state.size { so_far.with_item_at(last.position, last.value) } else { so_far }
 }
 
-// The same, for the values of a state from the position `start` on.
-pub spec fn changed_from(values: [u32], start: Int, changes: [Change]) -> [u32] {
-  opaque
-
-  claim result.size == values.size
-  claim every at in 0..values.size {
-    result[at] == (last_value(changes, start + at) else values[at])
-  }
-
-  range_list(0, values.size).map(at => last_value(changes, start + at) else values[at])
-}
-
 // Whether these do the same to any state.
 pub spec fn have_same_effect(a: [Change], b: [Change]) -> Bool {
   every position: Size { last_value(a, position) == last_value(b, position) }
@@ -53,11 +41,6 @@ pub spec fn is_in_order(changes: [Change]) -> Bool {
 // Whether all of these positions are in a state of this width.
 pub spec fn are_inside(changes: [Change], width: Int) -> Bool {
   every change in changes { change.position < width }
-}
-
-// Whether all of these positions are in `start..end`.
-pub spec fn are_between(changes: [Change], start: Int, end: Int) -> Bool {
-  every change in changes { start <= change.position < end }
 }
 
 // Appends the changes in order of position. Those of one position keep their order.

@@ -7,11 +7,13 @@
 
 part proofs/parts
 
-import ./differences { Change, are_between, changed_from, is_in_order }
 import ./pairs { Capacity, Full, Pair, PairTable }
 
 // The number of values in a state. The limit lets a u32 number the parts of one state.
 pub type Width = Int where 1 <= it <= 1 << 30
+
+// The levels that the widest states need.
+pub const max_levels = 29
 
 // levels[0] has the halves of states, levels[1] the quarters, and so on. The lower levels seldom
 // have many pairs, and a table of their own keeps those together in the cache.
@@ -64,7 +66,7 @@ pub spec fn Parts.is_root(self, root: Pair, state: [u32]) -> Bool { @are_halves(
 
 // Whether there are enough levels, from this one down, for the halves of this many values.
 pub spec fn Parts.has_levels(self, size: Int, level: Int) -> Bool {
-  0 <= level <= @levels.size <= 29 and size <= 2 << (@levels.size - level)
+  0 <= level <= @levels.size <= max_levels and size <= 2 << (@levels.size - level)
 }
 
 // Whether every pair of `earlier` has the same id here.
@@ -84,7 +86,7 @@ pub spec fn Parts.is_full(self) -> Bool {
 }
 
 // Whether these values aren't stored as a part at this level, and some level has no room.
-spec fn Parts.refuses_part(self, values: [u32], level: Int) -> Bool {
+pub spec fn Parts.refuses_part(self, values: [u32], level: Int) -> Bool {
   @is_full() and every number: u32 { not @is_part(number, values, level) }
 }
 
@@ -101,7 +103,7 @@ pub fn Parts.new(width: Width, capacity: Capacity) -> Parts {
 
 // The number of times that a state has to be halved to leave nothing longer than a pair.
 pub fn level_count(width: Width) -> Size {
-  claim result <= 29 and width <= 2 << result
+  claim result <= max_levels and width <= 2 << result
 
   max((width - 1).bit_width() - 1, 0)
 }
@@ -110,7 +112,7 @@ pub fn level_count(width: Width) -> Size {
 pub fn left_size(size: Size) -> Size { size - size / 2 }
 
 // Returns the number of the part that has these halves and values, and stores it if it's new.
-inline fn Parts.intern_halves(
+internal inline fn Parts.intern_halves(
   edit self,
   level: Int,
   halves: Pair,
@@ -159,63 +161,6 @@ fn Parts.intern_part(edit self, values: [u32], level: Size) -> u32 fails Full {
       @intern_halves(level, halves, proof_only(values))
     }
   }
-}
-
-// Like `intern`, for the values that these changes make of a stored part's. That part has these
-// halves, and covers `size` positions from `start` on. Only a branch that has a change is visited,
-// and its pair is interned once, so no pair is stored for a half-changed state.
-internal fn Parts.change(
-  edit self,
-  halves: Pair,
-  start: Size,
-  size: Size,
-  level: Size,
-  sorted: [Change],
-) -> Pair fails Full {
-  spec values = (old self).joined_values(halves, size, level)
-  spec target = changed_from(values, start, sorted)
-  proved require @are_halves(halves, values, level) and level <= @levels.size
-  proved require start + size <= 1 << 30
-    and is_in_order(sorted)
-    and are_between(sorted, start, start + size)
-  decreases max(2 * size, 4)
-  claim never panics except ["deep recursion"]
-  claim @extends(old self)
-  claim if succeeds { @are_halves(result, target, level) } else { @refuses(target, level) }
-
-  middle = start + left_size(size)
-  split = sorted.partition_point(change => change.position < middle)
-  proof differences.sides_change_apart(values, start, sorted, left_size(size), split)
-
-  // allow(deep-input): each level halves the state, so there are at most 30.
-  left = @change_part(halves.left(), start, left_size(size), level, sorted[..split])
-  proof part_has_its_values(self, halves.right(), right_half(values), level)
-  Pair(left, @change_part(halves.right(), middle, size / 2, level, sorted[split..]))
-}
-
-inline fn Parts.change_part(
-  edit self,
-  part: u32,
-  start: Size,
-  size: Size,
-  level: Size,
-  sorted: [Change],
-) -> u32 fails Full {
-  spec values = (old self).part_values(part, size, level)
-  spec target = changed_from(values, start, sorted)
-  proved require @is_part(part, values, level) and level <= @levels.size
-  proved require start + size <= 1 << 30
-    and is_in_order(sorted)
-    and are_between(sorted, start, start + size)
-  decreases 2 * size + 1
-  claim never panics except ["deep recursion"]
-  claim @extends(old self)
-  claim if succeeds { @is_part(result, target, level) } else { @refuses_part(target, level) }
-
-  last = sorted.last() else return part
-  if size <= 1 { return last.value }
-  halves = @change(@halves(level, part), start, size, level + 1, sorted)
-  @intern_halves(level, halves, proof_only(target))
 }
 
 // Like `intern`, but returns none instead of storing a new part.

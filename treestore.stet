@@ -16,6 +16,7 @@ import ./parents { Parents }
 import ./parts { Parts }
 import ./roots { RootTable }
 import ./shortcuts { Shortcuts }
+import ./walk { Trail }
 
 // The number of values in each of a store's states.
 pub type Width = parts.Width
@@ -70,6 +71,7 @@ pub type Store {
   // Scratch space, which is only kept to save allocating it in each call.
   sorted_changes: List<Change> = [],
   batch_roots: List<Pair> = [],
+  trail: Trail = Trail.new(),
 }
   // No state has two handles.
   claim @states.size == @roots.size() <= @roots.capacity
@@ -169,7 +171,7 @@ pub fn Store.add(edit self, state: [u32]) -> Added fails Full {
 // branches that changed.
 pub simd fn Store.add_successor(edit self, parent: Handle, state: [u32]) -> Added fails Full {
   require parent.index < @size(), state.size == @width
-  claim never panics except ["deep recursion"]
+  claim never panics
   claim terminates
   claim if succeeds {
     @has_added(old self, state, parent, result)
@@ -186,7 +188,7 @@ pub simd fn Store.add_successor(edit self, parent: Handle, state: [u32]) -> Adde
 pub inline fn Store.add_changes(edit self, parent: Handle, changes: [Change]) -> Added fails Full {
   require parent.index < @size()
   spec state = (old self).successor(parent, changes)
-  claim never panics except [outside_the_state, "deep recursion"]
+  claim never panics except [outside_the_state]
   claim before outside_the_state() { not are_inside(changes, old @width) }
   claim if succeeds { are_inside(changes, @width) }
   claim terminates
@@ -213,7 +215,7 @@ pub inline fn Store.add_changes(edit self, parent: Handle, changes: [Change]) ->
 fn Store.add_any_changes(edit self, parent: Handle, changes: [Change]) -> Added fails Full {
   require parent.index < @size()
   spec state = (old self).successor(parent, changes)
-  claim never panics except [outside_the_state, "deep recursion"]
+  claim never panics except [outside_the_state]
   claim before outside_the_state() { not are_inside(changes, old @width) }
   claim if succeeds { are_inside(changes, @width) }
   claim @roots.extends(old @roots) and @parents.extends(old @parents)
@@ -231,7 +233,7 @@ fn Store.add_any_changes(edit self, parent: Handle, changes: [Change]) -> Added 
 pub simd fn Store.add_batch(edit self, parent: Handle, batch: Batch) -> List<Added> fails Full {
   require parent.index < @size()
   spec states = (old self).successors(parent, batch)
-  claim never panics except [outside_the_state, "deep recursion"]
+  claim never panics except [outside_the_state]
   claim before outside_the_state() {
     any index in 0..batch.size() { not are_inside(batch.changes_of(index), old @width) }
   }
@@ -284,7 +286,7 @@ pub simd fn Store.add_batch(edit self, parent: Handle, batch: Batch) -> List<Add
 pub simd fn Store.add_successors(edit self, parent: Handle, states: [List<u32>]) -> List<Added>
     fails Full {
   require parent.index < @size()
-  claim never panics except [wrong_width, "deep recursion"]
+  claim never panics except [wrong_width]
   claim before wrong_width() {
     any state in states { state.size != old @width }
   }
@@ -451,7 +453,7 @@ inline fn Store.remembered_root(self, parent: Handle, move: Move) -> Pair? {
 fn Store.work_out_changes(edit self, parent: Handle, move: Move, changes: [Change]) -> Pair
     fails Full {
   proved require parent.index < @size() and move.spells(changes)
-  claim never panics except [outside_the_state, "deep recursion"]
+  claim never panics except [outside_the_state]
   claim before outside_the_state() { not are_inside(changes, old @width) }
   claim @only_stores_parts(old self)
   claim if succeeds {
@@ -476,7 +478,7 @@ fn Store.work_out_state(edit self, parent: Handle, move: Move, state: [u32]) -> 
     and state.size == @width
     and move.turns(@states[parent.index], state)
     and move.is_inside(@width)
-  claim never panics except ["deep recursion"]
+  claim never panics
   claim @only_stores_parts(old self)
   claim if succeeds { @is_root(result, state) } else { @parts.refuses(state, 0) }
 
@@ -565,7 +567,7 @@ fn Store.open_state(edit self, handle: Handle) {
 
 fn Store.walk_changes(edit self, parent: Handle, changes: [Change]) -> Pair fails Full {
   proved require parent.index < @size()
-  claim never panics except [outside_the_state, "deep recursion"]
+  claim never panics except [outside_the_state]
   claim before outside_the_state() { not are_inside(changes, old @width) }
   claim @only_stores_parts(old self)
   claim if succeeds {
@@ -583,7 +585,7 @@ fn Store.walk_changes(edit self, parent: Handle, changes: [Change]) -> Pair fail
 
 fn Store.walk_differences(edit self, parent: Handle, state: [u32]) -> Pair fails Full {
   proved require parent.index < @size() and state.size == @width
-  claim never panics except ["deep recursion"]
+  claim never panics
   claim @only_stores_parts(old self)
   claim if succeeds { @is_root(result, state) } else { @parts.refuses(state, 0) }
 
@@ -596,7 +598,7 @@ fn Store.walk_differences(edit self, parent: Handle, state: [u32]) -> Pair fails
 fn Store.walk_sorted_changes(edit self, parent: Handle) -> Pair fails Full {
   proved require parent.index < @size()
   proved require is_in_order(@sorted_changes) and are_inside(@sorted_changes, @width)
-  claim never panics except ["deep recursion"]
+  claim never panics
   claim @only_stores_parts(old self)
   claim if succeeds {
     @is_root(result, (old self).successor(parent, old @sorted_changes))
@@ -604,10 +606,9 @@ fn Store.walk_sorted_changes(edit self, parent: Handle) -> Pair fails Full {
     @parts.refuses((old self).successor(parent, old @sorted_changes), 0)
   }
 
-  spec state = @states[parent.index]
   proof handle_has_root(self, parent.index)
-  prove differences.changed_from(state, 0, @sorted_changes) == changed(state, @sorted_changes)
-  root = @parts.change(@roots.pair(parent.index), 0, @width, 0, @sorted_changes)
+  root =
+    walk.changed_root(edit @parts, @roots.pair(parent.index), @width, @sorted_changes, edit @trail)
   if @shortcuts.is_open(parent.index) {
     @shortcuts.learn(root, @sorted_changes)
     @drop_unhelpful_shortcuts()

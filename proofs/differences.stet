@@ -33,30 +33,16 @@ proof fn sorting_keeps_effect(sorted: [Change], given: [Change]) {
   }
 }
 
-pub proof fn unnamed_position_has_no_value(changes: [Change], position: Int) {
-  claim (last_value(changes, position) is none)
-    == every change in changes { change.position != position }
-}
+// Once the changes before `at` are made, so are all of those before that one's position.
+pub proof fn start_is_settled(state: [u32], sorted: [Change], at: Int) {
+  require is_in_order(sorted), 0 <= at < sorted.size
+  decreases sorted.size
+  claim every position in 0..min(sorted[at].position, state.size) {
+    changed(state, sorted)[position] == changed(state, sorted[..at])[position]
+  }
 
-// The first `count` values only meet the changes before `split`, and the others only meet the rest.
-pub proof fn sides_change_apart(
-  values: [u32],
-  start: Int,
-  changes: [Change],
-  count: Int,
-  split: Int,
-) {
-  require 0 <= count <= values.size, 0 <= split <= changes.size
-  require every at, change in changes { (at < split) == (change.position < start + count) }
-
-  spec whole = changed_from(values, start, changes)
-  claim whole[..count] == changed_from(values[..count], start, changes[..split])
-  claim whole[count..] == changed_from(values[count..], start + count, changes[split..])
-
-  prove every at in 0..values.size {
-    last_value(changes, start + at)
-      == last_value(if at < count { changes[..split] } else { changes[split..] }, start + at)
-  } by {
-    unnamed_position_has_no_value(changes[..split], start + at)
+  if at < sorted.size - 1 {
+    start_is_settled(state, sorted[..sorted.size - 1], at)
+    prove sorted[..sorted.size - 1][..at] == sorted[..at]
   }
 }
