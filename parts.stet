@@ -5,7 +5,7 @@
 // its halves' numbers. A part's place in the tree says which kind it is, so the two can't be
 // confused.
 
-part proofs/parts
+part shapes, proofs/parts, proofs/shapes
 
 import ./pairs { Capacity, Full, Pair, PairTable }
 
@@ -97,6 +97,7 @@ pub spec fn Parts.refuses(self, values: [u32], level: Int) -> Bool {
 
 pub fn Parts.new(width: Width, capacity: Capacity) -> Parts {
   claim result.levels.size == level_count(width) and result.has_capacity(capacity)
+  claim result.is_whole(width)
 
   Parts { levels: List.filled(level_count(width), PairTable.new(capacity)) }
 }
