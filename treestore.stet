@@ -3,12 +3,15 @@
 
 pub module
 
-part proofs/treestore
+part checkpoints, restoring, proofs/treestore
 
+import cursor
+import leb128
 import ./batch as batches
 import ./differences {
   append_differences, append_sorted, are_inside, changed, have_same_effect, is_in_order, last_value,
 }
+import ./frames { Frame, Link }
 import ./moves { Move, Moves, large_move }
 import ./open_state { OpenState }
 import ./pairs { Capacity, Pair, no_id }
@@ -41,6 +44,8 @@ pub data Added { handle: Handle, is_new: Bool }
 
 // Shortcuts unpack all of a parent's values, so for a wider state it's cheaper to walk the tree.
 const max_shortcut_width = 2048
+
+fn suits_shortcuts(width: Width) -> Bool { 4 <= width <= max_shortcut_width }
 
 // Shortcuts only pay if states share their halves. They're dropped once the halves outnumber an
 // eighth of the states by this many.
@@ -123,6 +128,7 @@ pub fn Store.new(width: Width) -> Store {
 // Tests use this to reach the limit of a table.
 fn Store.with_capacity(width: Width, capacity: Capacity) -> Store {
   claim result.width == width and result.states == [] and result.capacity() == capacity
+  claim result.parts.is_whole(width)
 
   Store {
     width,
@@ -163,7 +169,7 @@ pub fn Store.add(edit self, state: [u32]) -> Added fails Full {
   }
 
   root = @parts.intern(state)
-  if @size() == 0 and 4 <= @width <= max_shortcut_width { @shortcuts = Shortcuts.new(state) }
+  if @size() == 0 and suits_shortcuts(@width) { @shortcuts = Shortcuts.new(state) }
   @add_root(root, proof_only(state), none)
 }
 
