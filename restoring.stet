@@ -62,7 +62,8 @@ pub fn Restorer.push(edit self, piece: [u8]) fails RestoreError {
   if @problem is some(problem) { fail @error(problem) }
 }
 
-// Returns the store as it was at the last whole checkpoint.
+// Returns the store as it was at the last whole checkpoint. A follow-on that was cut short is left
+// out, so cut your file to `good_bytes` before you append another.
 pub fn Restorer.finish(take self) -> Restored fails RestoreError {
   claim never panics
   claim terminates
@@ -73,6 +74,7 @@ pub fn Restorer.finish(take self) -> Restored fails RestoreError {
 
   Restorer { store, note, link, .. } = take self
   var restored = Restored { store, note, good_bytes: link.end }
+  restored.store.mark_checkpoint(link)
   restored.store.restart_shortcuts()
   restored
 }

@@ -77,6 +77,9 @@ pub type Store {
   sorted_changes: List<Change> = [],
   batch_roots: List<Pair> = [],
   trail: Trail = Trail.new(),
+
+  // Where a follow-on starts, if there is a checkpoint to follow.
+  last_checkpoint: Mark? = none,
 }
   // No state has two handles.
   claim @states.size == @roots.size() <= @roots.capacity

@@ -7,6 +7,12 @@ fn full(edit store: Store, note: [u8]) -> List<u8> {
   bytes
 }
 
+fn follow_on(edit store: Store, note: [u8]) -> List<u8> {
+  var bytes = List<u8>()
+  store.write_follow_on(note, piece => bytes.extend(piece))
+  bytes
+}
+
 fn restore(width: Int, bytes: [u8], piece_size: Int = 1 << 30) -> Restored {
   var restorer = Restorer.new(width)
   for piece in bytes.chunks(piece_size) { restorer.push(piece) }
@@ -58,13 +64,145 @@ test "states of any width come back, with the largest values" {
   expect states_of(restore(width, full(edit store, "")).store) == states_of(store)
 }
 
-test "any start of the first checkpoint is cut short" {
+// The full checkpoint a, and its follow-ons.
+data Run { a: List<u8>, b: List<u8>, c: List<u8>, d: List<u8> }
+
+fn Run.new() -> Run {
   var store = Store.new(1)
-  _ = store.add([7])
-  bytes = full(edit store, "a")
-  for size in 0..bytes.size {
-    expect restore(1, bytes[..size]) fails RestoreError { problem: :cut_short, good_bytes: 0 }
+  seven = store.add([7]).handle
+  a = full(edit store, "a")
+  eight = store.add_successor(seven, [8]).handle
+  b = follow_on(edit store, "b")
+  _ = store.add_successor(eight, [4294967295])
+  c = follow_on(edit store, "")
+  Run { a, b, c, d: follow_on(edit store, "d") }
+}
+
+// Goes on from a and b, after a crash that left this much of c.
+fn Run.other_follow_on(self, kept: Size) -> List<u8> {
+  restored = restore(1, @a + @b + @c[..kept])
+  var store = restored.store
+  expect store.size() == 2 and restored.note == "b" and restored.good_bytes == @a.size + @b.size
+  expect answer(store.add_successor(store.handle_at(0), [9])) == (2, true)
+  follow_on(edit store, "e")
+}
+
+test "follow-ons add their states, and the last one's note is given" {
+  Run { a, b, c, d } = Run.new()
+  (bytes, note) = each((a + b + c, ""), (a + b + c + d, "d"))
+  restored = restore(1, bytes, piece_size: each(1..=bytes.size))
+  expect states_of(restored.store) == [[7], [8], [4294967295]]
+  expect restored.note == note and restored.good_bytes == bytes.size
+}
+
+test "a follow-on that's cut short is left out, and another can take its place" {
+  run = Run.new()
+  e = run.other_follow_on(each(0..run.c.size))
+  store = restore(1, run.a + run.b + e).store
+  expect states_of(store) == [[7], [8], [9]] and path_to(store, [9]) == [0, 2]
+}
+
+test "a checkpoint that's missing, repeated or swapped is out of order" {
+  run = Run.new()
+  Run { a, b, c, d } = run
+  e = run.other_follow_on(0)
+  (good, rest) = each(
+    (List<u8>(), b),
+    (a, a),
+    (a, c),
+    (a + b, b),
+    (a + b + e, d),
+    (a, c + b),
+    (a + b + c + d, d),
+  )
+  expect restore(1, good + rest) fails RestoreError {
+    problem: :out_of_order,
+    good_bytes: good.size,
   }
+}
+
+// The two searches' checkpoints are the same length, and their follow-ons add the same.
+test "another search's follow-on is out of order, however far back they differ" {
+  width = each(1, 2)
+  runs = [(1, u32(7)), (width, u32(6))].map(((size, value)) => {
+    var store = Store.new(size)
+    _ = store.add(List.filled(size, value))
+    [full(edit store, ""), follow_on(edit store, ""), follow_on(edit store, "")]
+  })
+
+  good = runs[0][0] + runs[0][1]
+  expect restore(1, good + runs[1][2]) fails RestoreError {
+    problem: :out_of_order,
+    good_bytes: good.size,
+  }
+}
+
+test "a cut checkpoint whose header shows that it doesn't belong isn't taken for a cut" {
+  Run { a, c, .. } = Run.new()
+  expect restore(1, a + c[..55]).good_bytes == a.size
+  expect restore(1, a + c[..56]) fails RestoreError { problem: :out_of_order, good_bytes: a.size }
+}
+
+test "any start of the first checkpoint is cut short" {
+  a = Run.new().a
+  expect restore(1, a[..each(0..a.size)]) fails RestoreError { problem: :cut_short, good_bytes: 0 }
+}
+
+test "checkpoints of another width are refused" {
+  Run { a, b, c, d } = Run.new()
+  expect restore(2, a + b + c + d) fails RestoreError { problem: :wrong_width, good_bytes: 0 }
+}
+
+test "any byte that's changed to any other value is unreadable" {
+  Run { a, b, c, d } = Run.new()
+  var bytes = a + b + c + d, good_bytes = 0
+  for checkpoint in [a, b, c, d] {
+    for at in good_bytes..good_bytes + checkpoint.size {
+      for flipped in 1..=u8.max_value() {
+        bytes[at] ^= flipped
+        expect restore(1, bytes) fails RestoreError { problem: :unreadable, good_bytes }
+        bytes[at] ^= flipped
+      }
+    }
+
+    good_bytes += checkpoint.size
+  }
+}
+
+test "a follow-on with nothing to follow is a full checkpoint, even with a long note" {
+  var empty = Store.new(5), bytes = List<u8>()
+  note = List.filled_by(3 << 20, at => u8(at % 251))
+  empty.write_follow_on(note, piece => {
+    expect piece.size <= 1 << 20
+    bytes.extend(piece)
+  })
+
+  var restored = restore(5, bytes)
+  expect restored.store.size() == 0 and restored.note == note
+  expect answer(restored.store.add([0, 0, 0, 0, 0])) == (0, true)
+}
+
+test "a full checkpoint starts a new run" {
+  Run { a, b, .. } = Run.new()
+  var store = restore(1, a + b).store
+  afresh = full(edit store, "")
+  _ = store.add([9])
+  expect states_of(restore(1, afresh + follow_on(edit store, "")).store) == [[7], [8], [9]]
+}
+
+data DiskFull {}
+
+test "after a write that fails, the next checkpoint is a full one" {
+  Run { a, b, .. } = Run.new()
+  var store = restore(1, a + b).store, room = each(0..3)
+  _ = store.add([9])
+  expect store.write_follow_on("note", _ => {
+    if room == 0 { fail DiskFull {} }
+    room -= 1
+  }) fails DiskFull {}
+
+  bytes = if each(true, false) { full(edit store, "") } else { follow_on(edit store, "") }
+  expect states_of(restore(1, bytes).store) == [[7], [8], [9]]
 }
 
 test "a restorer that has failed goes on failing in the same way" {
