@@ -1,0 +1,146 @@
+// Checkpoints whose frames are sound, and whose bodies are forged.
+import codec
+import crc
+import random
+
+// A run of checkpoints with these numbers as their bodies.
+fn forge(width: Width, bodies: [List<u64>]) -> List<u8> {
+  var bytes = List<u8>(), link = Link {}
+  for body in bodies {
+    link = frames.write(
+      width,
+      link,
+      "",
+      visit => for n in body { visit(n) },
+      piece => bytes.extend(piece),
+    )
+  }
+
+  bytes
+}
+
+fn restore(width: Width, bytes: [u8]) -> Restored {
+  var restorer = Restorer.new(width)
+  restorer.push(bytes)
+  restorer.finish()
+}
+
+fn Store.check_rules(edit self) {
+  var state = List.filled(@width, u32(0))
+  for index in 0..@size() {
+    handle = @handle_at(index)
+    @expand_into(handle, edit state)
+    expect @expand(handle) == state and @find(state) == handle
+    expect @add(state) == Added { handle, is_new: false } and @path(handle).size <= index + 1
+
+    state[index % @width] ^= 1
+    next = @add_successor(handle, state).handle
+    expect @expand(next) == state and @find(state) == next
+  }
+}
+
+// A separate program made these from the format's description.
+test "the bytes are those that README.md gives" {
+  var store = Store.new(3), bytes = List<u8>()
+  first = store.add([1, 2, 300]).handle
+  store.write_checkpoint("hi", piece => bytes.extend(piece))
+  _ = store.add_successor(store.add_successor(first, [1, 3, 0]).handle, [1, 2, 0])
+  store.write_follow_on("", piece => bytes.extend(piece))
+  expect codec.hex(bytes)
+    == [
+      "7472656573747201030000000000000000000000000000000000000000000000",
+      "020000000000000008000000000000007197925a8f3062e4",
+      "68690101020100ac0200",
+      "d49ebe3390f9a144",
+      "747265657374720103000000000000004a00000000000000d49ebe3390f9a144",
+      "00000000000000000a000000000000003c7396c4bcb01161",
+      "01010302010000000002",
+      "f8ecab778171db7a",
+    ].join("")
+}
+
+test "a body that breaks a rule is unreadable" {
+  (width, body) = each<(Width, List<u64>)>(
+    (1, [2, 7, 0, 0, 7, 1, 0]),        // One value with two roots
+    (2, [2, 7, 8, 0, 7, 8, 0]),        // A state twice
+    (3, [2, 7, 8, 7, 8, 1, 0, 9, 0]),  // A pair twice
+    (3, [1, 7, 8, 1, 1, 9, 0]),        // A root whose half isn't there
+    (8, [1, 7, 8, 1, 0, 1, 0]),        // A half whose quarter isn't there
+    (5, [0, 1, 7, 8, 1, 0, 0, 0]),     // Two values in the place of three
+    (2, [2, 7, 8, 2, 8, 7, 1]),        // Two states that are each other's parents
+    (2, [1, 7, 8, 1]),                 // A parent of -1
+    (2, [1, 7, 8, 1 << 33]),           // A parent that's 0 in 32 bits
+    (2, [2, 7, 8, 0, 8, 7, ~u64(0)]),
+    (2, [1, 1 << 32, 8, 0]),  // A value that's too large
+    (2, [1 << 55, 7, 8, 0]),  // More states than bytes
+    (3, [~u64(0)]),
+    (2, [1, 7, 8, 0, 0]),  // A byte left over
+    (2, []),
+  )
+
+  expect restore(width, forge(width, [body])) fails RestoreError {
+    problem: :unreadable,
+    good_bytes: 0,
+  }
+}
+
+test "a follow-on can't repeat a state or a pair from before it" {
+  first: List<u64> = [1, 7, 8, 1, 0, 9, 0]
+  good_bytes = forge(3, [first]).size
+  expect restore(3, forge(3, [first, [0, 1, 0, 10, 0]])).store.size() == 2
+  bytes = forge(3, [first, each<List<u64>>([0, 1, 0, 9, 0], [1, 7, 8, 0])])
+  expect restore(3, bytes) fails RestoreError { problem: :unreadable, good_bytes }
+}
+
+test "a header's sizes take no memory until their bytes arrive" {
+  var bytes = forge(2, [[0]])
+  size: u64 = each(1 << 40, 1 << 56, 1 << 63, ~u64(0))
+  bytes.store_le64(each(32, 40), size)
+  bytes.store_le64(48, crc.crc64(0, bytes[..48]))
+  problem: RestoreProblem = if size <= 1 << 56 { :cut_short } else { :unreadable }
+  expect restore(2, bytes) fails RestoreError { problem, good_bytes: 0 }
+}
+
+type ForgedWidth = Int where 1 <= it <= 20
+
+// Each follow-on has one pair or one state, and is kept if it passes. The numbers are so small that
+// many do.
+test "whatever forged follow-ons pass, the store keeps its rules" (width: ForgedWidth, seed: u64) {
+  var rng = random.new(seed), bodies = List<List<u64>>(), store = Store.new(width)
+  level_count = parts.level_count(width)
+  for _ in 0..60 {
+    place = rng.below(level_count + 1)
+    item = [1, u64(rng.below(3)), u64(rng.below(3))]
+    parent: List<u64> = if place == level_count { [u64(rng.below(5))] } else { [] }
+    body = List.filled(place, u64(0)) + item + parent + List.filled(level_count - place, u64(0))
+    store = restore(width, forge(width, bodies + [body])).store catch error {
+      expect error == RestoreError { problem: :unreadable, good_bytes: forge(width, bodies).size }
+      continue
+    }
+
+    bodies.push(body)
+  }
+
+  expect store.pair_count() == bodies.size
+  store.check_rules()
+}
+
+test "a restored store takes shortcuts, as the first one did" {
+  var store = Store.new(6), bytes = List<u8>(), state = List.filled(6, u32(5))
+  is_empty = each(false, true)
+  if not is_empty { _ = store.add(state) }
+  store.write_checkpoint("", piece => bytes.extend(piece))
+
+  store = restore(6, bytes).store
+  store.expand_into(store.add(state).handle, edit state)
+  expect store.shortcuts.is_open(0)
+}
+
+test "the parts that a refused successor left are restored too" {
+  var store = Store.with_capacity(4, 3), bytes = List<u8>()
+  start = store.add([1, 2, 3, 4]).handle
+  changes = [Change { position: 0, value: 5 }, Change { position: 3, value: 6 }]
+  expect store.add_changes(start, changes) fails Full {}
+  store.write_checkpoint("", piece => bytes.extend(piece))
+  expect restore(4, bytes).store.pair_count() == 4 and store.pair_count() == 4
+}
