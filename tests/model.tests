@@ -1,6 +1,6 @@
 // Compares a store with a plain list of whole states, using only the package's public names.
 import random
-import treestore { Added, Batch, Change, Store }
+import treestore { Added, Batch, Change, Restorer, Store }
 
 data Visit { state: List<u32>, path: List<Int> }
 type Model { visits: List<Visit> = [] }
@@ -140,6 +140,65 @@ test "a store agrees with a plain list on a search of a generated controller" (
   }
 
   for index, visit in model.visits { expect store.expand(store.handle_at(index)) == visit.state }
+}
+
+// `saved` is the store as it was when the checkpoint that ends at `end` was written.
+data Checkpoint { end: Size, note: List<u8>, saved: Store }
+
+fn expect_same(store: Store, other: Store) {
+  expect store.size() == other.size() and store.pair_count() == other.pair_count()
+  for index in 0..store.size() {
+    handle = store.handle_at(index)
+    expect store.expand(handle) == other.expand(handle)
+    expect store.parent(handle) == other.parent(handle)
+  }
+}
+
+// `unbroken` never writes a checkpoint and is never restored. At a crash, it goes back to a copy.
+test "a search that crashes and is restored agrees with one that never stopped" (
+  width: SmallWidth,
+  kind: Values,
+  seed: u64,
+) {
+  var rng = random.new(seed), store = Store.new(width), unbroken = Store.new(width)
+  var file = List<u8>(), checkpoints = List<Checkpoint>(), state = List.filled(width, u32(0))
+  _ = store.add(state)
+  _ = unbroken.add(state)
+  for _ in 0..40 {
+    way = Way.all[rng.below(Way.all.size)]
+    parent = rng.below(store.size())
+    store.expand_into(store.handle_at(parent), edit state)
+    moves = List.filled_by(rng.below(5), _ => random_changes(edit rng, width, kind))
+    expect add_all(edit store, way, parent, state, moves)
+      == add_all(edit unbroken, way, parent, state, moves)
+
+    note = List.filled_by(rng.below(4), _ => u8(rng.below(256)))
+    if checkpoints.is_empty() or rng.chance(0.05) {
+      (file, checkpoints) = ([], [])
+      store.write_checkpoint(note, piece => file.extend(piece))
+      expect file.size <= store.bytes_used() + note.size + 1024
+      checkpoints.push(Checkpoint { end: file.size, note, saved: unbroken })
+    } else if rng.chance(0.5) {
+      store.write_follow_on(note, piece => file.extend(piece))
+      checkpoints.push(Checkpoint { end: file.size, note, saved: unbroken })
+    }
+
+    if rng.chance(0.2) {
+      file.truncate(max(checkpoints[0].end, file.size - rng.below(2) * rng.below(200)))
+      checkpoints.retain(checkpoint => checkpoint.end <= file.size)
+      var restorer = Restorer.new(width)
+      for piece in file.chunks(1 + rng.below(300)) { restorer.push(piece) }
+      restored = restorer.finish()
+
+      last = checkpoints[checkpoints.size - 1]
+      expect restored.good_bytes == last.end and restored.note == last.note
+      file.truncate(restored.good_bytes)
+      (store, unbroken) = (restored.store, last.saved)
+      expect_same(store, unbroken)
+    }
+  }
+
+  expect_same(store, unbroken)
 }
 
 data Part { depth: Int, values: List<u32> }
