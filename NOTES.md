@@ -32,8 +32,8 @@
 - If several changes of one successor set the same position, the last one wins.
 - A batch gives the same handles and answers as adding its successors one by one, unless it fails
   with `Full`. Then it adds no state, though the new parts that it had stored stay.
-- Once a write has failed, the store has nothing to follow, so its next checkpoint is a full one
-  whichever kind is asked for.
+- A checkpoint counts as the store's last from the moment that it's asked for. If it isn't saved, a
+  follow-on after it is out of order.
 - A checkpoint with several faults is unreadable if it's damaged, or else out of order, or else of
   the wrong width. So a follow-on from a search of another width is out of order.
 - A checkpoint that's cut is judged as far as it can be: its format and version once it has 8 bytes,

@@ -3,60 +3,105 @@
 
 part of treestore
 
-// How much of a store some checkpoints hold. Its tables only grow at the end, so whatever is past
-// these counts has been added since.
-data Mark { link: Link, pair_counts: List<Size>, state_count: Size }
+const max_piece_size = 1 << 20
 
-// Gives `write` a checkpoint of the whole store, in pieces of at most 1 MiB. The note is any bytes
-// of your own, and restoring gives it back.
-pub fn Store.write_checkpoint<E>(edit self, note: [u8], write: fn([u8]) fails E) fails E {
+// This many pairs or states take less than half of a piece.
+const run_size = 1 << 14
+
+// How much of a store some checkpoints hold, as its `table_sizes` were. The tables only grow at the
+// end, so whatever is past those sizes has been added since.
+data Mark { link: Link, sizes: List<Size> }
+
+// Returns a checkpoint of the whole store. The note is any bytes of your own, and restoring gives
+// it back.
+pub fn Store.checkpoint(edit self, note: [u8]) -> Checkpoint {
   claim identical(self, Store { ..old self, last_checkpoint: @last_checkpoint })
 
   @last_checkpoint = none
-  @write_follow_on(note, write)
+  @follow_on(note)
 }
 
 // The same, for just what was added since the store's last checkpoint, or since it was restored.
 // Append this to the earlier bytes. If there's nothing to follow, it's a full checkpoint.
 //
-// If a write fails, start afresh with a full checkpoint.
-pub fn Store.write_follow_on<E>(edit self, note: [u8], write: fn([u8]) fails E) fails E {
+// The store takes it that all of each checkpoint is saved. If one isn't, start afresh with a full
+// one.
+pub fn Store.follow_on(edit self, note: [u8]) -> Checkpoint {
   claim identical(self, Store { ..old self, last_checkpoint: @last_checkpoint })
 
-  // Nobody knows how much of a failed write was kept, so it leaves nothing to follow.
-  since = @last_checkpoint.take()
-    else Mark { link: Link {}, pair_counts: @parts.levels.map(_ => 0), state_count: 0 }
-  link = frames.write(@width, since.link, note, visit => @each_number(since, visit), write)
-  @mark_checkpoint(link)
+  sizes = @table_sizes()
+  since = @last_checkpoint.take() else Mark { link: Link {}, sizes: sizes.map(_ => 0) }
+  body = Body { starts: since.sizes, ends: sizes }
+
+  // The header has the body's size and checksum, so the body is made once just for those.
+  var header = Header.new(@width, since.link, note), trial = copy body
+  while trial.next(self) is some(piece) { header.cover(piece) }
+
+  @last_checkpoint = Mark { link: header.link(), sizes }
+  Checkpoint { header, note, body }
 }
 
-// Records that these checkpoints hold all that the store has.
-fn Store.mark_checkpoint(edit self, link: Link) {
-  claim identical(self, Store { ..old self, last_checkpoint: @last_checkpoint })
-
-  pair_counts: List<Size> = @parts.levels.map(table => table.pairs.size)
-  @last_checkpoint = Mark { link, pair_counts, state_count: @size() }
+// The number of pairs at each level, and then of states. The lowest level comes first, here and in
+// a body, so that a pair only refers to those before it.
+fn Store.table_sizes(self) -> List<Size> {
+  var sizes = List<Size>()
+  for table in reverse @parts.levels { sizes.push(table.pairs.size) }
+  sizes + [@size()]
 }
 
-// Visits the numbers of a checkpoint's body. The lowest level comes first, so that a pair only
-// refers to those before it.
-fn Store.each_number<E>(self, since: Mark, visit: fn(u64) fails E) fails E {
-  for level, table in reverse @parts.levels {
-    added = table.pairs[since.pair_counts[level]..]
-    visit(u64(added.size))
-    for pair in added {
-      visit(pair.left())
-      visit(pair.right())
+// What's still to be written of a checkpoint. Call `next_piece` until it returns none. Closures
+// would be handier, but then Store's claims would only be proved for the programs in this package.
+pub type Checkpoint { header: Header?, note: [u8], body: Body }
+
+// Returns the next bytes, which it makes from the store that the checkpoint came from. States that
+// have been added since are left for the next follow-on.
+pub fn Checkpoint.next_piece(edit self, store: Store) -> List<u8>? {
+  claim if result is some(piece) { piece.size <= 1 << 20 }
+
+  if @header.take() is some(header) { return header.bytes() }
+  if @note.is_empty() { return @body.next(store) }
+  piece = @note.first_items(max_piece_size)
+  @note = @note[piece.size..]
+  piece
+}
+
+// A body has each table's entries from its start to its end. It has got to `table`, and written
+// `done` of that one's.
+type Body {
+  starts: List<Size>,
+  ends: List<Size>,
+  table: Size = 0,
+  done: Size = 0,
+  last_parent: Size = 0,
+}
+
+fn Body.next(edit self, store: Store) -> List<u8>? {
+  claim if result is some(piece) { piece.size <= max_piece_size }
+
+  var piece = List<u8>()
+  while @table < @ends.size and piece.size < max_piece_size / 2 { @put_run(store, edit piece) }
+  if piece.is_empty() { none } else { piece }
+}
+
+// Appends a table's next few entries, after their count if they're its first.
+fn Body.put_run(edit self, store: Store, edit piece: List<u8>) {
+  claim piece.size <= old piece.size + max_piece_size / 2
+
+  level = store.parts.levels.get(store.parts.levels.size - 1 - @table)
+  start = @starts[@table] + @done
+  end = min(start + run_size, @ends[@table])
+  if @done == 0 { leb128.put(edit piece, u64(@ends[@table] - start)) }
+
+  for index in start..end {
+    pair = if level is some(table) { table.pairs[index] } else { store.roots.pair(index) }
+    leb128.put(edit piece, pair.left())
+    leb128.put(edit piece, pair.right())
+    if level is none {
+      parent = store.parents.at(index)
+      leb128.put_zigzag(edit piece, parent - @last_parent)
+      @last_parent = parent
     }
   }
 
-  visit(u64(@size() - since.state_count))
-  var previous = 0
-  for index in since.state_count..@size() {
-    (root, parent) = (@roots.pair(index), @parents.at(index))
-    visit(root.left())
-    visit(root.right())
-    visit(leb128.zigzag(parent - previous))
-    previous = parent
-  }
+  (@table, @done) = if end == @ends[@table] { (@table + 1, 0) } else { (@table, @done + run_size) }
 }

@@ -1,20 +1,11 @@
-import cursor
-
-fn pieces_of(after: Link, note: [u8], numbers: [u64]) -> (List<List<u8>>, Link) {
-  var pieces = List<List<u8>>()
-  link = write(
-    3,
-    after,
-    note,
-    visit => for number in numbers { visit(number) },
-    piece => { pieces.push(piece) },
-  )
-
-  (pieces, link)
+fn header_of(after: Link, note: [u8], body: [u8]) -> Header {
+  var header = Header.new(3, after, note)
+  for piece in body.chunks(3) { header.cover(piece) }
+  header
 }
 
-fn bytes_of(after: Link, note: [u8], numbers: [u64]) -> List<u8> {
-  pieces_of(after, note, numbers).0.flat_map(piece => piece)
+fn bytes_of(after: Link, note: [u8], body: [u8]) -> List<u8> {
+  header_of(after, note, body).bytes() + note + body
 }
 
 fn frame_of(bytes: [u8]) -> Frame {
@@ -28,32 +19,19 @@ fn is_whole(bytes: [u8], width: Size, after: Link) -> Bool {
   frame_of(bytes).contents(width, after) is not none
 }
 
-test "a frame gives back its note and its numbers, and takes no bytes past its end" (
+test "a frame gives back its note and its body, and takes no bytes past its end" (
   note: List<u8>,
-  numbers: List<u64>,
+  body: List<u8>,
 ) {
-  (pieces, link) = pieces_of(Link {}, note, numbers)
-  bytes = pieces.flat_map(piece => piece)
+  bytes = bytes_of(Link {}, note, body)
   frame = frame_of(bytes + [1, 2, 3])
   contents = frame.contents(3, Link {}) else panic("the frame is whole")
-  expect contents.note == note and contents.link == link and link.end == bytes.size
-  expect frame.bytes == bytes
-
-  var body = cursor.new(contents.body)
-  expect numbers.map(_ => body.varint()) == numbers and body.is_at_end()
-}
-
-// The longest number comes just as a piece fills up, and the checksum has to fit after it.
-test "no piece is over 1 MiB, wherever the note and the body end" {
-  size = max_piece_size + each(-30, -28, -27, -19, -18, -9, -8, 0, 1)
-  note = List.filled(size, u8(7))
-  (pieces, link) = pieces_of(Link {}, note, List.filled(size, u64(1)) + [u64.max_value()])
-  expect pieces.all(piece => 0 < piece.size <= 1 << 20)
-  expect frame_of(pieces.flat_map(piece => piece)).contents(3, Link {})?.link == link
+  expect contents.note == note and contents.body == body and frame.bytes == bytes
+  expect contents.link == header_of(Link {}, note, body).link() and contents.link.end == bytes.size
 }
 
 test "the start of a frame has no contents yet, and isn't refused" {
-  bytes = bytes_of(Link {}, "note", [1, 300])
+  bytes = bytes_of(Link {}, "note", "body")
   for size in 0..bytes.size { expect frame_of(bytes[..size]).contents(3, Link {}) is none }
 }
 
@@ -67,12 +45,12 @@ test "a frame is refused anywhere but in its own place" {
 }
 
 test "a link depends on the checkpoints before the last" {
-  links = [u64(1), 2].map(checksum => pieces_of(Link { end: 70, checksum }, "same", [1]).1)
+  links = [u64(1), 2].map(checksum => header_of(Link { end: 70, checksum }, "same", [1]).link())
   expect links[0] != links[1]
 }
 
 test "a changed byte is unreadable, even in a frame that's also out of place" {
-  bytes = bytes_of(Link {}, "note", [1, 300])
+  bytes = bytes_of(Link {}, "note", "body")
   (width, after) = each((3, Link {}), (4, Link {}), (3, Link { end: 70, checksum: 5 }))
   for at in 0..bytes.size {
     var damaged = copy bytes

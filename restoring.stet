@@ -74,7 +74,7 @@ pub fn Restorer.finish(take self) -> Restored fails RestoreError {
 
   Restorer { store, note, link, .. } = take self
   var restored = Restored { store, note, good_bytes: link.end }
-  restored.store.mark_checkpoint(link)
+  restored.store.last_checkpoint = Mark { link, sizes: restored.store.table_sizes() }
   restored.store.restart_shortcuts()
   restored
 }
@@ -97,7 +97,7 @@ fn Restorer.read(edit self, piece: [u8]) fails RestoreProblem {
 // A body that no store would have written.
 data BadBody {}
 
-// Adds what `each_number` wrote. Each turn of a loop reads some bytes, so a forged count just
+// Adds what a `Body` wrote. Each turn of a loop reads some bytes, so a forged count just
 // fails.
 fn Store.read_body(edit self, body: [u8]) fails BadBody | cursor.Error | Full {
   proved require @parts.is_whole(@width)

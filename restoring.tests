@@ -7,16 +7,18 @@ import random
 fn forge(width: Width, bodies: [List<u64>]) -> List<u8> {
   var bytes = List<u8>(), link = Link {}
   for body in bodies {
-    link = frames.write(
-      width,
-      link,
-      "",
-      visit => for n in body { visit(n) },
-      piece => bytes.extend(piece),
-    )
+    var header = Header.new(width, link, ""), encoded = List<u8>()
+    for number in body { leb128.put(edit encoded, number) }
+    header.cover(encoded)
+    bytes += header.bytes() + encoded
+    link = header.link()
   }
 
   bytes
+}
+
+fn append(edit file: List<u8>, take checkpoint: Checkpoint, store: Store) {
+  while checkpoint.next_piece(store) is some(piece) { file += piece }
 }
 
 fn restore(width: Width, bytes: [u8]) -> Restored {
@@ -43,19 +45,17 @@ fn Store.check_rules(edit self) {
 test "the bytes are those that README.md gives" {
   var store = Store.new(3), bytes = List<u8>()
   first = store.add([1, 2, 300]).handle
-  store.write_checkpoint("hi", piece => bytes.extend(piece))
+  append(edit bytes, store.checkpoint("hi"), store)
   _ = store.add_successor(store.add_successor(first, [1, 3, 0]).handle, [1, 2, 0])
-  store.write_follow_on("", piece => bytes.extend(piece))
+  append(edit bytes, store.follow_on(""), store)
   expect codec.hex(bytes)
     == [
       "7472656573747201030000000000000000000000000000000000000000000000",
-      "020000000000000008000000000000007197925a8f3062e4",
+      "02000000000000000800000000000000342bc9cc339ee068017758fcff313d06",
       "68690101020100ac0200",
-      "d49ebe3390f9a144",
-      "747265657374720103000000000000004a00000000000000d49ebe3390f9a144",
-      "00000000000000000a000000000000003c7396c4bcb01161",
+      "747265657374720103000000000000004a00000000000000017758fcff313d06",
+      "00000000000000000a00000000000000dee66b0b20544be7f5a00b63f67cd1ee",
       "01010302010000000002",
-      "f8ecab778171db7a",
     ].join("")
 }
 
@@ -70,12 +70,12 @@ test "a body that breaks a rule is unreadable" {
     (2, [2, 7, 8, 2, 8, 7, 1]),        // Two states that are each other's parents
     (2, [1, 7, 8, 1]),                 // A parent of -1
     (2, [1, 7, 8, 1 << 33]),           // A parent that's 0 in 32 bits
-    (2, [2, 7, 8, 0, 8, 7, ~u64(0)]),
-    (2, [1, 1 << 32, 8, 0]),  // A value that's too large
-    (2, [1 << 55, 7, 8, 0]),  // More states than bytes
-    (3, [~u64(0)]),
-    (2, [1, 7, 8, 0, 0]),  // A byte left over
-    (2, []),
+    (2, [2, 7, 8, 0, 8, 7, ~u64(0)]),  // A parent of -2^63
+    (2, [1, 1 << 32, 8, 0]),           // A value that's too large
+    (2, [1 << 55, 7, 8, 0]),           // More states than bytes
+    (3, [~u64(0)]),                    // More pairs than there could be
+    (2, [1, 7, 8, 0, 0]),              // A byte left over
+    (2, []),                           // No count
   )
 
   expect restore(width, forge(width, [body])) fails RestoreError {
@@ -96,7 +96,7 @@ test "a header's sizes take no memory until their bytes arrive" {
   var bytes = forge(2, [[0]])
   size: u64 = each(1 << 40, 1 << 56, 1 << 63, ~u64(0))
   bytes.store_le64(each(32, 40), size)
-  bytes.store_le64(48, crc.crc64(0, bytes[..48]))
+  bytes.store_le64(56, crc.crc64(0, bytes[..56]))
   problem: RestoreProblem = if size <= 1 << 56 { :cut_short } else { :unreadable }
   expect restore(2, bytes) fails RestoreError { problem, good_bytes: 0 }
 }
@@ -129,7 +129,7 @@ test "a restored store takes shortcuts, as the first one did" {
   var store = Store.new(6), bytes = List<u8>(), state = List.filled(6, u32(5))
   is_empty = each(false, true)
   if not is_empty { _ = store.add(state) }
-  store.write_checkpoint("", piece => bytes.extend(piece))
+  append(edit bytes, store.checkpoint(""), store)
 
   store = restore(6, bytes).store
   store.expand_into(store.add(state).handle, edit state)
@@ -141,6 +141,6 @@ test "the parts that a refused successor left are restored too" {
   start = store.add([1, 2, 3, 4]).handle
   changes = [Change { position: 0, value: 5 }, Change { position: 3, value: 6 }]
   expect store.add_changes(start, changes) fails Full {}
-  store.write_checkpoint("", piece => bytes.extend(piece))
+  append(edit bytes, store.checkpoint(""), store)
   expect restore(4, bytes).store.pair_count() == 4 and store.pair_count() == 4
 }

@@ -11,7 +11,7 @@ import ./batch as batches
 import ./differences {
   append_differences, append_sorted, are_inside, changed, have_same_effect, is_in_order, last_value,
 }
-import ./frames { Frame, Link }
+import ./frames { Frame, Header, Link }
 import ./moves { Move, Moves, large_move }
 import ./open_state { OpenState }
 import ./pairs { Capacity, Pair, no_id }

@@ -1,7 +1,7 @@
 // Checks the built package's checkpoints on millions of states, and on states of a million values.
 
 import random
-import treestore { Batch, Change, Restored, Restorer, Store }
+import treestore { Batch, Change, Checkpoint, Restored, Restorer, Store }
 import ../demo/elevator { Controller }
 
 const elevators = Controller { floors: 4, interlock: :checks_motor }
@@ -11,14 +11,16 @@ fn check(holds: Bool, rule: Str) {
   if not holds { panic("it should be that {rule}") }
 }
 
-fn append(edit file: List<u8>, piece: [u8]) {
-  check(piece.size <= 1 << 20, "no piece is over 1 MiB")
-  file.extend(piece)
+fn append(edit file: List<u8>, take checkpoint: Checkpoint, store: Store) {
+  while checkpoint.next_piece(store) is some(piece) {
+    check(piece.size <= 1 << 20, "no piece is over 1 MiB")
+    file += piece
+  }
 }
 
 fn write_full(edit store: Store, note: [u8]) -> List<u8> {
   var file = List<u8>()
-  store.write_checkpoint(note, piece => append(edit file, piece))
+  append(edit file, store.checkpoint(note), store)
   check(file.size <= store.bytes_used() + note.size + 1024, "a checkpoint is no larger than memory")
   file
 }
@@ -64,7 +66,7 @@ fn search_until_third_checkpoint() -> List<u8> {
   var file = write_full(edit store, "{million}")
   for count in [2 * million, 3 * million] {
     search(edit store, count - million, count)
-    store.write_follow_on("{count}", piece => append(edit file, piece))
+    append(edit file, store.follow_on("{count}"), store)
   }
 
   file
@@ -82,18 +84,18 @@ fn check_elevators() {
   check(store.size() == 7_916_704, "the search finds every state")
   check_same(store, unbroken)
 
-  store.write_follow_on("", piece => append(edit file, piece))
+  append(edit file, store.follow_on(""), store)
   size_before = file.size
   last = store.handle_at(store.size() - 1)
   check(store.add_changes(last, [Change { position: 0, value: 99 }]).is_new, "floor 99 is new")
-  store.write_follow_on("", piece => append(edit file, piece))
+  append(edit file, store.follow_on(""), store)
   check(file.size - size_before < 1024, "a follow-on of one state is under 1 KiB")
 
   // If each of these read the whole store, writing or restoring them would take many minutes.
   start = Clock.monotonic()
   for floor in 100..u32(20_000) {
     _ = store.add_changes(last, [Change { position: 0, value: floor }])
-    store.write_follow_on("", piece => append(edit file, piece))
+    append(edit file, store.follow_on(""), store)
     check(Clock.monotonic() - start < search_time, "a follow-on's time goes with what was added")
   }
 
@@ -134,7 +136,7 @@ fn check_wide_states() {
   for step in 1..=200_000 {
     change = Change { position: step * 7919 % width, value: u32(step) }
     last = store.add_changes(last, [change]).handle
-    if step % 100 == 0 { store.write_follow_on("", piece => append(edit file, piece)) }
+    if step % 100 == 0 { append(edit file, store.follow_on(""), store) }
   }
 
   start = Clock.monotonic()

@@ -1,16 +1,24 @@
 // Writes and restores checkpoints, using only the package's public names.
-import treestore { Added, Handle, RestoreError, Restored, Restorer, Store }
+import treestore { Added, Checkpoint, RestoreError, Restored, Restorer, Store }
 
-fn full(edit store: Store, note: [u8]) -> List<u8> {
+fn bytes_of(take checkpoint: Checkpoint, store: Store) -> List<u8> {
   var bytes = List<u8>()
-  store.write_checkpoint(note, piece => bytes.extend(piece))
+  while checkpoint.next_piece(store) is some(piece) {
+    expect 0 < piece.size <= 1 << 20
+    bytes += piece
+  }
+
   bytes
 }
 
+fn full(edit store: Store, note: [u8]) -> List<u8> {
+  checkpoint = store.checkpoint(note)
+  bytes_of(checkpoint, store)
+}
+
 fn follow_on(edit store: Store, note: [u8]) -> List<u8> {
-  var bytes = List<u8>()
-  store.write_follow_on(note, piece => bytes.extend(piece))
-  bytes
+  checkpoint = store.follow_on(note)
+  bytes_of(checkpoint, store)
 }
 
 fn restore(width: Int, bytes: [u8], piece_size: Int = 1 << 30) -> Restored {
@@ -139,8 +147,8 @@ test "another search's follow-on is out of order, however far back they differ" 
 
 test "a cut checkpoint whose header shows that it doesn't belong isn't taken for a cut" {
   Run { a, c, .. } = Run.new()
-  expect restore(1, a + c[..55]).good_bytes == a.size
-  expect restore(1, a + c[..56]) fails RestoreError { problem: :out_of_order, good_bytes: a.size }
+  expect restore(1, a + c[..63]).good_bytes == a.size
+  expect restore(1, a + c[..64]) fails RestoreError { problem: :out_of_order, good_bytes: a.size }
 }
 
 test "any start of the first checkpoint is cut short" {
@@ -170,14 +178,9 @@ test "any byte that's changed to any other value is unreadable" {
 }
 
 test "a follow-on with nothing to follow is a full checkpoint, even with a long note" {
-  var empty = Store.new(5), bytes = List<u8>()
+  var empty = Store.new(5)
   note = List.filled_by(3 << 20, at => u8(at % 251))
-  empty.write_follow_on(note, piece => {
-    expect piece.size <= 1 << 20
-    bytes.extend(piece)
-  })
-
-  var restored = restore(5, bytes)
+  var restored = restore(5, follow_on(edit empty, note))
   expect restored.store.size() == 0 and restored.note == note
   expect answer(restored.store.add([0, 0, 0, 0, 0])) == (0, true)
 }
@@ -190,19 +193,39 @@ test "a full checkpoint starts a new run" {
   expect states_of(restore(1, afresh + follow_on(edit store, "")).store) == [[7], [8], [9]]
 }
 
-data DiskFull {}
-
-test "after a write that fails, the next checkpoint is a full one" {
+test "after a write that stops partway, only a full checkpoint will do" {
   Run { a, b, .. } = Run.new()
-  var store = restore(1, a + b).store, room = each(0..3)
+  var store = restore(1, a + b).store
   _ = store.add([9])
-  expect store.write_follow_on("note", _ => {
-    if room == 0 { fail DiskFull {} }
-    room -= 1
-  }) fails DiskFull {}
+  var stopped = store.follow_on("note")
+  for _ in 0..each(0..3) { expect stopped.next_piece(store) is not none }
 
-  bytes = if each(true, false) { full(edit store, "") } else { follow_on(edit store, "") }
-  expect states_of(restore(1, bytes).store) == [[7], [8], [9]]
+  expect restore(1, a + b + follow_on(edit store, "")) fails RestoreError {
+    problem: :out_of_order,
+    good_bytes: a.size + b.size,
+  }
+
+  expect states_of(restore(1, full(edit store, "")).store) == [[7], [8], [9]]
+}
+
+// A table is written in runs of 16,384 entries, and these are as long as entries get.
+test "no piece is over 1 MiB and no state is lost, wherever a note or a table ends" {
+  (count, note_size) =
+    each((16_383, (1 << 20) - 1), (16_384, 1 << 20), (16_385, (1 << 20) + 1), (100_000, 0))
+  var store = Store.new(3), note = List.filled(note_size, u8(7))
+  for n in 0..count { _ = store.add(List.filled(3, u32.max_value() - u32(n))) }
+  restored = restore(3, full(edit store, note))
+  expect restored.note == note and states_of(restored.store) == states_of(store)
+}
+
+test "states that are added while a checkpoint is being written are left for the next" {
+  var store = Store.new(4)
+  _ = store.add([1, 2, 3, 4])
+  checkpoint = store.checkpoint("")
+  _ = store.add([5, 6, 7, 8])
+  first = bytes_of(checkpoint, store)
+  expect restore(4, first).store.pair_count() == 3
+  expect states_of(restore(4, first + follow_on(edit store, "")).store) == states_of(store)
 }
 
 test "a restorer that has failed goes on failing in the same way" {

@@ -1,6 +1,6 @@
 // Compares a store with a plain list of whole states, using only the package's public names.
 import random
-import treestore { Added, Batch, Change, Restorer, Store }
+import treestore { Added, Batch, Change, Checkpoint, Restorer, Store }
 
 data Visit { state: List<u32>, path: List<Int> }
 type Model { visits: List<Visit> = [] }
@@ -142,8 +142,12 @@ test "a store agrees with a plain list on a search of a generated controller" (
   for index, visit in model.visits { expect store.expand(store.handle_at(index)) == visit.state }
 }
 
-// `saved` is the store as it was when the checkpoint that ends at `end` was written.
-data Checkpoint { end: Size, note: List<u8>, saved: Store }
+// The store as it was when the checkpoint that ends at `end` was written.
+data Saved { end: Size, note: List<u8>, store: Store }
+
+fn append(edit file: List<u8>, take checkpoint: Checkpoint, store: Store) {
+  while checkpoint.next_piece(store) is some(piece) { file += piece }
+}
 
 fn expect_same(store: Store, other: Store) {
   expect store.size() == other.size() and store.pair_count() == other.pair_count()
@@ -161,7 +165,7 @@ test "a search that crashes and is restored agrees with one that never stopped" 
   seed: u64,
 ) {
   var rng = random.new(seed), store = Store.new(width), unbroken = Store.new(width)
-  var file = List<u8>(), checkpoints = List<Checkpoint>(), state = List.filled(width, u32(0))
+  var file = List<u8>(), checkpoints = List<Saved>(), state = List.filled(width, u32(0))
   _ = store.add(state)
   _ = unbroken.add(state)
   for _ in 0..40 {
@@ -175,12 +179,12 @@ test "a search that crashes and is restored agrees with one that never stopped" 
     note = List.filled_by(rng.below(4), _ => u8(rng.below(256)))
     if checkpoints.is_empty() or rng.chance(0.05) {
       (file, checkpoints) = ([], [])
-      store.write_checkpoint(note, piece => file.extend(piece))
+      append(edit file, store.checkpoint(note), store)
       expect file.size <= store.bytes_used() + note.size + 1024
-      checkpoints.push(Checkpoint { end: file.size, note, saved: unbroken })
+      checkpoints.push(Saved { end: file.size, note, store: unbroken })
     } else if rng.chance(0.5) {
-      store.write_follow_on(note, piece => file.extend(piece))
-      checkpoints.push(Checkpoint { end: file.size, note, saved: unbroken })
+      append(edit file, store.follow_on(note), store)
+      checkpoints.push(Saved { end: file.size, note, store: unbroken })
     }
 
     if rng.chance(0.2) {
@@ -193,7 +197,7 @@ test "a search that crashes and is restored agrees with one that never stopped" 
       last = checkpoints[checkpoints.size - 1]
       expect restored.good_bytes == last.end and restored.note == last.note
       file.truncate(restored.good_bytes)
-      (store, unbroken) = (restored.store, last.saved)
+      (store, unbroken) = (restored.store, last.store)
       expect_same(store, unbroken)
     }
   }
