@@ -93,6 +93,8 @@ fn Body.put_run(edit self, store: Store, edit piece: List<u8>) {
   if @done == 0 { leb128.put(edit piece, u64(@ends[@table] - start)) }
 
   for index in start..end {
+    invariant piece.size <= old piece.size + leb128.max_size * (1 + 3 * (index - start))
+
     pair = if level is some(table) { table.pairs[index] } else { store.roots.pair(index) }
     leb128.put(edit piece, pair.left())
     leb128.put(edit piece, pair.right())

@@ -83,6 +83,12 @@ fn Header.read(bytes: [u8]) -> Header? fails Problem {
 // One checkpoint's bytes, as they arrive. Memory is only taken for those that have, whatever size
 // the header gives.
 pub type Frame { bytes: List<u8> = [], header: Header? = none }
+  claim @bytes.size <= size_wanted(@header) and (@header is none or @bytes.size >= header_size)
+
+// The header's size until that has arrived, and then the whole frame's.
+fn size_wanted(header: Header?) -> Int { header?.frame_size() else header_size }
+
+pub spec fn Frame.wants_more(self) -> Bool { @bytes.size < size_wanted(@header) }
 
 // What a whole, undamaged checkpoint holds. `link` is for the run that ends with it.
 pub data Contents { note: [u8], body: [u8], link: Link }
@@ -92,7 +98,7 @@ pub fn Frame.new() -> Frame { Frame {} }
 // Takes bytes from the start of the piece, but none past the end of the header or of the
 // checkpoint, and returns how many.
 pub fn Frame.fill(edit self, piece: [u8]) -> Size fails Problem {
-  count = min(piece.size, (@header?.frame_size() else header_size) - @bytes.size)
+  count = min(piece.size, size_wanted(@header) - @bytes.size)
   @bytes.extend(piece[..count])
   if @header is none { @header = Header.read(@bytes) }
   count

@@ -86,6 +86,8 @@ fn Restorer.error(self, problem: RestoreProblem) -> RestoreError {
 fn Restorer.read(edit self, piece: [u8]) fails RestoreProblem {
   var done = 0
   while done < piece.size {
+    decreases (piece.size - done, Int(not @frame.wants_more()))
+
     done += @frame.fill(piece[done..])
     contents = @frame.contents(@store.width, @link) else continue
     @store.read_body(contents.body) catch _ { fail :unreadable }
@@ -97,8 +99,7 @@ fn Restorer.read(edit self, piece: [u8]) fails RestoreProblem {
 // A body that no store would have written.
 data BadBody {}
 
-// Adds what a `Body` wrote. Each turn of a loop reads some bytes, so a forged count just
-// fails.
+// Adds what a `Body` wrote. Each turn of a loop reads some bytes, so a forged count fails.
 fn Store.read_body(edit self, body: [u8]) fails BadBody | cursor.Error | Full {
   proved require @parts.is_whole(@width)
   claim never panics

@@ -33,6 +33,7 @@ internal fn Parts.restore_pair(edit self, pair: Pair, width: Width, level: Size)
   claim never panics
   claim terminates
   claim @extends(old self) and @is_whole(width)
+  claim if succeeds and result { @levels[level].pairs == old @levels[level].pairs + [pair] }
 
   size = width >> (level + 1)
   proof sizes_halve(width, level)
