@@ -46,6 +46,7 @@ fn main() {
 | `parent(handle)`, `path(handle)` | Return the state that first reached this one, or the whole path. |
 | `size()`, `handle_at(index)` | Count the states, and number them from 0. `handle.index` goes the other way. |
 | `pair_count()`, `bytes_used()` | Say how well the states compress. |
+| `checkpoint(note)`, `follow_on(note)` | Save the whole store, or what's new in it. See Checkpoints, below. |
 
 States compress best when values that change together sit together, and the two halves vary
 independently. At worst, a successor with one change stores a new pair for each level of its tree,
@@ -56,7 +57,116 @@ A store also reserves working space, which `bytes_used` leaves out. For wide sta
 bytes for each value of one state, however many states there are.
 
 A store has room for about 3.2 billion states, and as many distinct parts at each level. Past that,
-adding a new state fails with `Full`. Use a handle only with the store that it came from.
+adding a new state fails with `Full`. Use a handle only with the store that it came from, or one
+that's restored from that.
+
+## Checkpoints
+This search saves itself to a file as it goes. If it's stopped, the next run goes on from there.
+`stet needs src/main.stet --fix` lets the program edit that file. The package itself opens none.
+
+```stet
+import io
+import local/treestore { Change, RestoreError, Restorer, Store }
+
+// Returns the store, and the index of the next state to expand.
+fn resume(file: io.File) -> (Store, Int) {
+  var restorer = Restorer.new(3)
+  file.read_with(piece => restorer.push(piece))
+  restored = restorer.finish() catch RestoreError { problem: :cut_short, .. } {
+    file.resize(0)  // No checkpoint has been finished yet.
+    return (Store.new(3), 0)
+  }
+
+  file.resize(restored.good_bytes)  // This drops a follow-on that a crash cut short.
+  next = restored.note.to_int() else panic("the note is a count")
+  (restored.store, next)
+}
+
+// A new store has nothing to follow, so its first checkpoint is a full one.
+fn save(edit store: Store, next: Int, file: io.File) {
+  note = "{next}"
+  var checkpoint = store.follow_on(note)
+  while checkpoint.next_piece(store) is some(piece) { file.add(piece) }
+  file.sync()
+}
+
+// Three counters each count from 0 to 199.
+fn main() {
+  file = io.open_to_write("search.checkpoints")
+  var (store, next) = resume(file)
+  var state: List<u32> = [0, 0, 0]
+  _ = store.add(state)
+  while next < store.size() {
+    parent = store.handle_at(next)
+    store.expand_into(parent, edit state)
+    for position, value in state {
+      if value < 199 {
+        _ = store.add_changes(parent, [Change { position, value: value + 1 }])
+      }
+    }
+
+    next += 1
+    if next % 1_000_000 == 0 { save(edit store, next, file) }
+  }
+
+  Console.print("{store.size()} states")
+}
+```
+
+| Call | What it does |
+|-|-|
+| `store.checkpoint(note)` | Starts a full checkpoint. It's no larger than `bytes_used()`, plus the note and 1 KiB. The note is any bytes of yours. |
+| `store.follow_on(note)` | Starts one of just what was added since the last checkpoint, or since the store was restored. Append it to the earlier bytes. If there's nothing to follow, it's a full one. |
+| `checkpoint.next_piece(store)` | Returns the next bytes, at most 1 MiB, or none at the end. Give it the store that the checkpoint came from. |
+| `Restorer.new(width)`, `push(piece)` | Read a full checkpoint and its follow-ons, in pieces that are cut anywhere. |
+| `finish()` | Returns `Restored { store, note, good_bytes }`, as of the last whole checkpoint, which ends after `good_bytes`. |
+
+The store can't see whether you saved the pieces. If a write fails, start afresh with a full
+checkpoint, and keep the old file until the new one is whole, as `io.save_with` does.
+
+A last follow-on that's cut short is left out. Otherwise `push` or `finish` fails with
+`RestoreError { problem, good_bytes }`. To fall back on the checkpoints before the problem, restore
+again from just the first `good_bytes`.
+
+| `problem` | What it means |
+|-|-|
+| `:cut_short` | The bytes end before the first checkpoint does. |
+| `:wrong_width` | The checkpoints are of a store with another width. |
+| `:out_of_order` | A checkpoint wasn't written to follow exactly those before it. One is missing, repeated, swapped or another search's. |
+| `:unreadable` | A checkpoint is damaged, or of an unknown format or version. |
+
+The four-floor elevators' checkpoint is 39 MB, which is 5 bytes a state, and writing it takes 4 MB
+more memory. Restoring it takes about a quarter of the search's time, and 150 MB to the search's
+110, since a restorer holds one checkpoint's bytes until they've all arrived.
+
+### The format
+It's the same on every machine. A checkpoint is a header of 64 bytes, the note, and a body. The
+header starts with the ASCII letters `treestr` and a byte for the version, which is 1. The rest is
+little-endian 64-bit numbers, and its checksums are xz's CRC-64.
+
+| Offset | Number |
+|-|-|
+| 8 | The width |
+| 16 | The length of the checkpoints before this one, which is 0 for a full one |
+| 24 | The number at offset 56 of the checkpoint before, or 0 for a full one |
+| 32 | The note's length |
+| 40 | The body's length |
+| 48 | The checksum of the note followed by the body |
+| 56 | The checksum of the header's first 56 bytes |
+
+The body is unsigned LEB128 numbers, and has just what's new since the checkpoint before:
+1. For each level of parts, from the lowest up to the halves: a count, and that many pairs. A pair
+   is the number of its left half, and then of its right.
+2. A count, and that many states in the order of their handles. A state is the pair of its halves,
+   and then its parent's index minus that of the state before it in this body, or minus 0 for the
+   first. That difference is zigzag-coded, so 0, -1, 1 and -2 are 0, 1, 2 and 3. An initial state is
+   its own parent.
+
+A left half gets the odd value. A part of one value has that value as its number, and the empty
+right half at width 1 has 0. A longer part's number is its pair's place in its level, counting from
+0 through all the checkpoints. Widths 1 and 2 have no levels, 3 and 4 have one, 5 to 8 have two, and
+so on. A body is unreadable if it repeats a pair of a level or a state, needs a part that isn't
+there, gives a state a later one as its parent, or has bytes left over.
 
 ## The demo
 demo/ searches two elevator controllers for a car that moves with its door open. Its argument is
@@ -137,6 +247,13 @@ Proved of each call (treestore.stet):
 - All of those calls end, and none panics unless it's given one of the bad arguments below.
 - The four ways of adding a successor never run out of stack, since they don't recurse.
 
+Proved of checkpoints (checkpoints.stet and restoring.stet):
+- Writing one changes nothing in the store but where the next follow-on starts.
+- No piece is over 1 MiB.
+- Whatever bytes it's given, restoring ends, and doesn't panic or run out of stack.
+- Any store that it gives keeps the rules that are proved of each call. So no state has two handles,
+  every handle expands, and every path ends. That it's the store that was saved is only tested.
+
 The proofs suppose that memory doesn't run out, and that the stack has room for `add`, `find` and
 `expand` to recurse through a tree of up to 30 levels. They say nothing about time or memory, so a
 quick way that never answered would pass them.
@@ -148,6 +265,15 @@ Only tested:
   searches of millions whose states share their halves.
 - The quick ways do answer, and are dropped when they stop paying.
 - `pair_count` and `bytes_used`, which no proof covers.
+- Restoring gives the states, handles, parents, pair count and note that were saved, and the search
+  goes on to the same answers. That's run on generated searches with crashes, and on the elevators.
+- Which failure restoring gives, and its `good_bytes`. Every cut and every change of one byte is
+  tried on a small run of checkpoints.
+- The format, a checkpoint's size, a follow-on's time, and that restoring is quicker than searching.
+
+The memory that writing and restoring take, and a restored search's speed, were measured by hand.
+Pairs that were forged to collide in the tables' hashes make restoring take quadratic time, as adding
+their states would.
 
 The tests also compare a store with a plain list, on small worlds in full and on generated
 controllers, and try each kind of call at the moments when a quick way is dropped, reset or
@@ -155,7 +281,7 @@ outgrown. `Full` is only run on tiny tables, not at its real limit.
 
 Checked at run time: a state of the wrong width, a change's position that's outside the state, or a
 handle that's beyond the store's size, is a panic. Another store's handle that's within this one's
-size isn't noticed.
+size isn't noticed. Giving `next_piece` another store panics, or makes an unreadable checkpoint.
 
 Most lemmas are in proofs/ and probing.stet. `stet doc FILE --code` prints a file without its
 proofs.
