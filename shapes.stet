@@ -36,7 +36,6 @@ internal fn Parts.restore_pair(edit self, pair: Pair, width: Width, level: Size)
   claim if succeeds and result { @levels[level].pairs == old @levels[level].pairs + [pair] }
 
   size = width >> (level + 1)
-  proof sizes_halve(width, level)
   if size > 1 and not @has_halves(pair, size, proof_only(width), level + 1) { return false }
 
   next_id = @levels[level].pairs.size
@@ -53,7 +52,7 @@ internal inline fn Parts.has_root(self, root: Pair, width: Width) -> Bool {
   claim result == @is_root(root, @joined_values(root, width, 0))
 
   proof part_has_values(self, root.left(), left_size(width), 0)
-  proof part_has_values(self, root.right(), width / 2, 0)
+  proof part_has_values(self, root.right(), width / 2, 0)  // The same goes for both halves.
   @has_halves(root, width, proof_only(width), 0)
 }
 
@@ -94,11 +93,12 @@ inline fn Parts.is_stored(
   var part = number, part_size = size, part_level = level
   while part_size > 1 {
     decreases part_size
+
+    // The branch only goes through parts of the longer size.
     invariant part_level <= @levels.size and part_size == shorter_size(width, part_level) + 1
     invariant @has_part(part, part_size, part_level) == @has_part(number, size, level)
 
     halves = @levels.get(part_level)?.pairs.get(part) else return false
-    proof sizes_halve(width, part_level)
     prove @has_part(part, part_size - 1, part_level)
     part = if part_size % 2 == 1 { halves.left() } else { halves.right() }
     part_size = left_size(part_size)

@@ -71,13 +71,11 @@ internal fn changed_root(
     while change.position >= walk.here.end {
       decreases walk.level
       invariant stored.extends(old stored) and walk.is_in(trail, stored, state)
-      invariant walk.here.is_ready_for(change.position)
 
       walk.climb(trail, edit stored, proof_only(state), proof_only(target))
     }
 
     walk.make(edit trail, stored, change, proof_only(state))
-    prove changed(first, sorted[..at + 1]) == state.with_item_at(change.position, change.value)
   }
 
   while walk.level > 0 {
@@ -120,11 +118,9 @@ inline fn Walk.make(
 
     if end - start == 1 { break }
     prove stored.is_part(number, state[start..end], @level)
-    spec way_back = trail.branches[..@level]
     trail.branches[@level] = @here
     @here = Branch(stored.halves(@level, number), start, end)
     @level += 1
-    prove trail.branches[..@level - 1] == way_back
   }
 
   spec after = state.with_item_at(change.position, change.value)
@@ -160,7 +156,6 @@ inline fn Walk.climb(
 
   spec (start, end) = (@here.start, @here.end)
   spec way_back = trail.branches[..@level]
-  prove target[start..end] == state[start..end]
   @level -= 1
   number = stored.intern_halves(@level, @here.halves, proof_only(state[start..end])) catch full {
     proof refusal_reaches_root(way_back, start, end, old stored, state, stored, target)
@@ -168,6 +163,5 @@ inline fn Walk.climb(
   }
 
   proof way_back_is_kept(way_back, start, end, old stored, stored, state, state)
-  prove way_back[..@level] == trail.branches[..@level]
   @here = trail.branches[@level].with_half(@here.start, number)
 }

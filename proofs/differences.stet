@@ -41,8 +41,5 @@ pub proof fn start_is_settled(state: [u32], sorted: [Change], at: Int) {
     changed(state, sorted)[position] == changed(state, sorted[..at])[position]
   }
 
-  if at < sorted.size - 1 {
-    start_is_settled(state, sorted[..sorted.size - 1], at)
-    prove sorted[..sorted.size - 1][..at] == sorted[..at]
-  }
+  if at < sorted.size - 1 { start_is_settled(state, sorted[..sorted.size - 1], at) }
 }

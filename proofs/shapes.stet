@@ -6,14 +6,6 @@ spec fn shorter_size(width: Width, level: Int) -> Int {
   if 0 <= level <= max_levels { width >> (level + 1) } else { 0 }
 }
 
-proof fn sizes_halve(width: Width, level: Int) {
-  require 0 <= level < level_count(width)
-  claim shorter_size(width, level) >= 1
-      and shorter_size(width, level + 1) == shorter_size(width, level) / 2 by {
-    cases level
-  }
-}
-
 proof fn part_has_values(stored: Parts, number: u32, size: Int, level: Int) {
   require size >= 0
   decreases size
@@ -56,16 +48,12 @@ proof fn one_more_is_whole(before: Parts, after: Parts, pair: Pair, width: Width
 
   if size > 1 {
     part_stays(before, after, pair.left(), size - size / 2, level + 1)
-    part_stays(before, after, pair.right(), size / 2, level + 1)
+    part_stays(before, after, pair.right(), size / 2, level + 1)  // The same goes for both halves.
   }
 
   prove every at in 0..after.levels.size {
     every id: u32 {
       if id < after.levels[at].pairs.size { after.has_part(id, shorter_size(width, at), at) }
-    }
-  } by {
-    if id < before.levels[at].pairs.size {
-      part_stays(before, after, id, shorter_size(width, at), at)
     }
   }
 }

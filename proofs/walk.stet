@@ -57,8 +57,6 @@ proof fn way_back_is_kept(
   claim is_way_back(above, start, end, after, other)
 
   if above.last() is some(outer) {
-    prove other[end..outer.end] == state[end..outer.end]
-    prove other[outer.start..start] == state[outer.start..start]
     way_back_is_kept(above[..above.size - 1], outer.start, outer.end, before, after, state, other)
   }
 }
@@ -80,10 +78,6 @@ proof fn refusal_reaches_root(
 
   level = above.size - 1
   outer = above[level]
-  values = target[outer.start..outer.end]
-  prove target[start..end] == parts.left_half(values)
-    or target[start..end] == parts.right_half(values)
-  prove stored.refuses(values, level)
   if level > 0 {
     refusal_reaches_root(above[..level], outer.start, outer.end, before, state, stored, target)
   }
