@@ -281,7 +281,8 @@ outgrown. `Full` is only run on tiny tables, not at its real limit.
 
 Checked at run time: a state of the wrong width, a change's position that's outside the state, or a
 handle that's beyond the store's size, is a panic. Another store's handle that's within this one's
-size isn't noticed. Giving `next_piece` another store panics, or makes an unreadable checkpoint.
+size isn't noticed. Nor is giving `next_piece` another store, which can panic, or give bytes that
+can't be restored.
 
 Most lemmas are in proofs/ and probing.stet. `stet doc FILE --code` prints a file without its
 proofs.
