@@ -1,11 +1,5 @@
 # Notes
 
-## Open questions
-- Does "no bytes make restoring hang" cover pairs that were chosen to collide in the tables' fixed
-  hashes? Here restoring always ends, but such pairs take quadratic time, just as adding their states
-  does. A real store can hold them, so they aren't refused. Ruling it out would take a secret seed in
-  each hash, which every search would pay for.
-
 ## Rules that must always hold
 1. Two states get the same handle exactly when all their values agree, however each was added.
 2. Every handle expands to its original state, whatever is added later.
@@ -18,14 +12,21 @@
    Nearly identical states that share their halves cost a few words each.
 6. None of the four ways of adding a successor can run out of stack.
 7. A search that's stopped and restored gets the same answers as one that never stopped, apart from
-   the memory that's reported. It takes the old handles, and goes on about as fast.
+   the memory that's reported. That includes its labels. It takes the old handles, and goes on about
+   as fast.
 8. No bytes, even forged ones, make restoring panic or hang, or give a store that breaks these rules.
 9. Writing a checkpoint changes no other answer, and a search that writes none is no slower.
 10. Restoring gives the store as it was at the last whole checkpoint, or else no store. Changing any
     one byte of a whole checkpoint makes it unreadable, and never passes for a cut.
 11. A checkpoint comes in pieces of at most 1 MiB, and writing it takes only a few megabytes. A full
     one is no larger than `bytes_used`, plus its note and 1 KiB. A follow-on's size and time go with
-    what was added. The package opens no file.
+    what was added, whether states or labels. The package opens no file.
+12. A handle gives the first label that its state was given, and none if it was given none. A label
+    changes no handle, parent, path or count of pairs.
+13. A search that uses no labels is no slower for them, and takes no more memory for each state.
+14. Giving or reading a label takes no time that grows with the width or, on average, with the
+    store's size. With every state labelled, labels take at most 16 bytes a state, beyond a fixed
+    amount, and `bytes_used` counts them.
 
 ## Other rules
 - A state has from 1 to 2^30 values.
