@@ -12,6 +12,7 @@ import ./differences {
   append_differences, append_sorted, are_inside, changed, have_same_effect, is_in_order, last_value,
 }
 import ./frames { Frame, Header, Link }
+import ./labels { Labels }
 import ./moves { Move, Moves, large_move }
 import ./open_state { OpenState }
 import ./pairs { Capacity, Pair, no_id }
@@ -64,6 +65,7 @@ pub type Store {
 
   // For each state, the one that it was first reached from. An initial state is its own parent.
   parents: Parents = Parents.new(),
+  labels: Labels = Labels.new(),
 
   // Three ways to find a successor's root, from the quickest to the one that always works: look up
   // its move, look up its packed halves, or walk the changed branches in `parts`.
@@ -760,6 +762,21 @@ pub fn Store.path(self, handle: Handle) -> List<Handle> {
   path
 }
 
+// Gives a state a label, which is any number of yours, such as that of the move that reached it. A
+// state keeps its first label, so this returns false and changes nothing if it already has one.
+pub fn Store.add_label(edit self, handle: Handle, label: u32) -> Bool {
+  require handle.index < @size()
+
+  @labels.add(handle.index, label)
+}
+
+// Returns a state's label, or none if it hasn't been given one.
+pub fn Store.label(self, handle: Handle) -> u32? {
+  require handle.index < @size()
+
+  @labels.get(handle.index)
+}
+
 // The number of pairs that are stored, including one for each state.
 pub fn Store.pair_count(self) -> Int { @size() + @parts.pair_count() }
 
@@ -771,6 +788,7 @@ pub fn Store.bytes_used(self) -> Int {
     + @moves.bytes_used()
     + @shortcuts.bytes_used()
     + @parents.bytes_used()
+    + @labels.bytes_used()
 }
 
 // The most states, and the most parts at each level, that there's room for.

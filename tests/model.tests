@@ -2,7 +2,7 @@
 import random
 import treestore { Added, Batch, Change, Checkpoint, Restorer, Store }
 
-data Visit { state: List<u32>, path: List<Int> }
+data Visit { state: List<u32>, path: List<Int>, label: u32? = none }
 type Model { visits: List<Visit> = [] }
 
 // Returns the state's index, and whether it's new.
@@ -10,6 +10,13 @@ fn Model.add(edit self, state: [u32], path_to_parent: [Int]) -> (Int, Bool) {
   if @visits.find_where(visit => visit.state == state) is some(index) { return (index, false) }
   @visits.push(Visit { state, path: path_to_parent + [@visits.size] })
   (@visits.size - 1, true)
+}
+
+// Returns whether the label was taken.
+fn Model.add_label(edit self, index: Int, label: u32) -> Bool {
+  if @visits[index].label is not none { return false }
+  @visits[index].label = label
+  true
 }
 
 fn changed(state: [u32], changes: [Change]) -> List<u32> {
@@ -85,6 +92,9 @@ test "a store agrees with a plain list, however its states are added" (
     added = add_all(edit store, way, parent, from.state, moves)
     expect added.map(one => (Int(one.handle.index), one.is_new)) == expected
 
+    (labelled, label) = (rng.below(model.visits.size), random_value(edit rng, :often_large))
+    expect store.add_label(store.handle_at(labelled), label) == model.add_label(labelled, label)
+
     other = rng.below(model.visits.size)
     store.expand_into(store.handle_at(other), edit state)
     expect state == model.visits[other].state
@@ -100,6 +110,7 @@ test "a store agrees with a plain list, however its states are added" (
     handle = store.handle_at(index)
     expect store.expand(handle) == visit.state and store.find(visit.state) == handle
     expect store.path(handle).map(step => Int(step.index)) == visit.path
+    expect store.label(handle) == visit.label
     collect_parts(visit.state, 0, edit parts)
   }
 
