@@ -1,11 +1,11 @@
-// Writes a store's checkpoints. They hold its pairs and parents in the order that those arrived,
-// and nothing that can be worked out again, such as the tables' slots.
+// Writes a store's checkpoints. They hold its pairs, parents and labels in the order that those
+// arrived, and nothing that can be worked out again, such as the tables' slots.
 
 part of treestore
 
 const max_piece_size = 1 << 20
 
-// This many pairs or states take less than half of a piece.
+// This many pairs, states or labels take less than half of a piece.
 const run_size = 1 << 14
 
 // How much of a store some checkpoints hold, as its `table_sizes` were. The tables only grow at the
@@ -21,8 +21,9 @@ pub fn Store.checkpoint(edit self, note: [u8]) -> Checkpoint {
   @follow_on(note)
 }
 
-// The same, for just what was added since the store's last checkpoint, or since it was restored.
-// Append this to the earlier bytes. If there's nothing to follow, it's a full checkpoint.
+// The same, for just the states and labels that were added since the store's last checkpoint, or
+// since it was restored. Append this to the earlier bytes. If there's nothing to follow, it's a
+// full checkpoint.
 //
 // The store takes it that all of each checkpoint is saved. If one isn't, start afresh with a full
 // one.
@@ -41,20 +42,20 @@ pub fn Store.follow_on(edit self, note: [u8]) -> Checkpoint {
   Checkpoint { header, note, body }
 }
 
-// The number of pairs at each level, and then of states. The lowest level comes first, here and in
-// a body, so that a pair only refers to those before it.
+// The number of pairs at each level, then of states, and then of labels. The lowest level comes
+// first, here and in a body, so that an entry only refers to those before it.
 fn Store.table_sizes(self) -> List<Size> {
   var sizes = List<Size>()
   for table in reverse @parts.levels { sizes.push(table.pairs.size) }
-  sizes + [@size()]
+  sizes + [@size(), @labels.order.size]
 }
 
 // What's still to be written of a checkpoint. Call `next_piece` until it returns none. Closures
 // would be handier, but then Store's claims would only be proved for the programs in this package.
 pub type Checkpoint { header: Header?, note: [u8], body: Body }
 
-// Returns the next bytes, which it makes from the store that the checkpoint came from. States that
-// have been added since are left for the next follow-on.
+// Returns the next bytes, which it makes from the store that the checkpoint came from. States and
+// labels that have been added since are left for the next follow-on.
 pub fn Checkpoint.next_piece(edit self, store: Store) -> List<u8>? {
   claim if result is some(piece) { piece.size <= 1 << 20 }
 
@@ -72,7 +73,9 @@ type Body {
   ends: List<Size>,
   table: Size = 0,
   done: Size = 0,
-  last_parent: Size = 0,
+
+  // The last handle that was written in this table.
+  last_index: Size = 0,
 }
 
 fn Body.next(edit self, store: Store) -> List<u8>? {
@@ -88,22 +91,41 @@ fn Body.put_run(edit self, store: Store, edit piece: List<u8>) {
   claim piece.size <= old piece.size + max_piece_size / 2
 
   level = store.parts.levels.get(store.parts.levels.size - 1 - @table)
+  is_labels = @table == @ends.size - 1
   start = @starts[@table] + @done
   end = min(start + run_size, @ends[@table])
-  if @done == 0 { leb128.put(edit piece, u64(@ends[@table] - start)) }
+
+  // A body with no labels leaves out their count, so it's the same as before there were labels.
+  if @done == 0 and (start < end or not is_labels) {
+    leb128.put(edit piece, u64(@ends[@table] - start))
+  }
 
   for index in start..end {
     invariant piece.size <= old piece.size + leb128.max_size * (1 + 3 * (index - start))
 
-    pair = if level is some(table) { table.pairs[index] } else { store.roots.pair(index) }
-    leb128.put(edit piece, pair.left())
-    leb128.put(edit piece, pair.right())
-    if level is none {
-      parent = store.parents.at(index)
-      leb128.put_zigzag(edit piece, parent - @last_parent)
-      @last_parent = parent
+    if level is some(table) {
+      put_pair(edit piece, table.pairs[index])
+    } else if is_labels {
+      labelled = store.labels.order[index]
+      @put_index(edit piece, labelled)
+      leb128.put(edit piece, store.labels.get(labelled) else panic("a state keeps its label"))
+    } else {
+      put_pair(edit piece, store.roots.pair(index))
+      @put_index(edit piece, store.parents.at(index))
     }
   }
 
-  (@table, @done) = if end == @ends[@table] { (@table + 1, 0) } else { (@table, @done + run_size) }
+  @done += run_size
+  if end == @ends[@table] { (@table, @done, @last_index) = (@table + 1, 0, 0) }
+}
+
+inline fn put_pair(edit piece: List<u8>, pair: Pair) {
+  leb128.put(edit piece, pair.left())
+  leb128.put(edit piece, pair.right())
+}
+
+// A handle is usually near the one before, so only their difference is written.
+inline fn Body.put_index(edit self, edit piece: List<u8>, index: Size) {
+  leb128.put_zigzag(edit piece, index - @last_index)
+  @last_index = index
 }

@@ -1,5 +1,5 @@
-// Rebuilds a store from its checkpoints. Anyone can forge a checksum, so each pair and parent is
-// checked too, and then goes into its table just as it first did.
+// Rebuilds a store from its checkpoints. Anyone can forge a checksum, so each pair, parent and
+// label is checked too, and then goes into its table just as it first did.
 
 part of treestore
 
@@ -113,16 +113,31 @@ fn Store.read_body(edit self, body: [u8]) fails BadBody | cursor.Error | Full {
   var parent: u32 = 0
   for _ in 0..input.varint_size() {
     root = read_pair(edit input)
-    parent = u32.of(i128(parent) + input.zigzag_varint()) else fail BadBody {}
+    parent = read_index(edit input, parent)
     @restore_state(root, parent)
   }
 
-  if not input.is_at_end() { fail BadBody {} }
+  // A body with no labels ends here, and never has a count of 0 for them.
+  if input.is_at_end() { return }
+  label_count = input.varint_size()
+  var labelled: u32 = 0
+  for _ in 0..label_count {
+    labelled = read_index(edit input, labelled)
+    @restore_label(labelled, read_u32(edit input))
+  }
+
+  if label_count == 0 or not input.is_at_end() { fail BadBody {} }
 }
 
+inline fn read_u32(edit input: cursor.Cursor) -> u32 { u32.of(input.varint()) else fail BadBody {} }
+
 inline fn read_pair(edit input: cursor.Cursor) -> Pair {
-  left = u32.of(input.varint()) else fail BadBody {}
-  Pair(left, u32.of(input.varint()) else fail BadBody {})
+  left = read_u32(edit input)
+  Pair(left, read_u32(edit input))
+}
+
+inline fn read_index(edit input: cursor.Cursor, last_index: u32) -> u32 {
+  u32.of(i128(last_index) + input.zigzag_varint()) else fail BadBody {}
 }
 
 fn Store.restore_pair(edit self, pair: Pair, level: Size) {
@@ -143,6 +158,10 @@ fn Store.restore_state(edit self, root: Pair, parent: u32) {
   from: Handle? = if parent < @size() { Handle { index: parent } } else { none }
   added = @intern_root(root, proof_only(@parts.joined_values(root, @width, 0)), from)
   if not added.is_new { fail BadBody {} }
+}
+
+fn Store.restore_label(edit self, index: u32, label: u32) {
+  if index >= @size() or not @add_label(Handle { index }, label) { fail BadBody {} }
 }
 
 // `add` starts the shortcuts with a store's first state, which a restored store already has.

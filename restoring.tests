@@ -59,6 +59,25 @@ test "the bytes are those that README.md gives" {
     ].join("")
 }
 
+// A separate program made these too.
+test "labels' bytes are those that README.md gives" {
+  var store = Store.new(1), bytes = List<u8>()
+  handles = [u32(7), 8, 9].map(value => store.add([value]).handle)
+  expect store.add_label(handles[2], 300) and store.add_label(handles[0], 0)
+  append(edit bytes, store.checkpoint(""), store)
+  expect store.add_label(handles[1], u32.max_value()) and not store.add_label(handles[2], 1)
+  append(edit bytes, store.follow_on(""), store)
+  expect codec.hex(bytes)
+    == [
+      "7472656573747201010000000000000000000000000000000000000000000000",
+      "000000000000000010000000000000003c7a3c1103ef347165fc349755846800",
+      "030700000800020900020204ac020300",
+      "74726565737472010100000000000000500000000000000065fc349755846800",
+      "00000000000000000800000000000000ada30d4cb566e1482970706e79a3553c",
+      "000102ffffffff0f",
+    ].join("")
+}
+
 test "a body that breaks a rule is unreadable" {
   (width, body) = each<(Width, List<u64>)>(
     (1, [2, 7, 0, 0, 7, 1, 0]),        // One value with two roots
@@ -90,6 +109,31 @@ test "a follow-on can't repeat a state or a pair from before it" {
   expect restore(3, forge(3, [first, [0, 1, 0, 10, 0]])).store.size() == 2
   bytes = forge(3, [first, each<List<u64>>([0, 1, 0, 9, 0], [1, 7, 8, 0])])
   expect restore(3, bytes) fails RestoreError { problem: :unreadable, good_bytes }
+}
+
+test "labels that break a rule are unreadable" {
+  // The first checkpoint has two states, and gives handle 1 the label 5.
+  first: List<u64> = [2, 7, 0, 0, 8, 0, 0, 1, 2, 5]
+  store = restore(1, forge(1, [first, [0, 1, 0, 6]])).store
+  expect store.label(store.handle_at(0)) == 6 and store.label(store.handle_at(1)) == 5
+
+  given = each<List<u64>>(
+    [1, 2, 6],        // A second label for a state
+    [1, 2, 5],        // The same label again
+    [2, 0, 6, 0, 6],  // A state twice in one body
+    [1, 4, 6],        // A state that isn't there
+    [1, 1, 6],        // A handle of -1
+    [1, 1 << 33, 6],  // A handle that's 0 in 32 bits
+    [1, 0, 1 << 32],  // A label that's too large
+    [1, 0],           // A handle with no label
+    [1 << 55, 0, 6],  // More labels than bytes
+    [0],              // A count of none
+    [1, 0, 6, 0],     // A byte left over
+  )
+
+  good_bytes = forge(1, [first]).size
+  bytes = forge(1, [first, [u64(0)] + given])
+  expect restore(1, bytes) fails RestoreError { problem: :unreadable, good_bytes }
 }
 
 test "a header's sizes take no memory until their bytes arrive" {

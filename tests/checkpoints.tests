@@ -31,6 +31,10 @@ fn states_of(store: Store) -> List<List<u32>> {
   List.filled_by(store.size(), index => store.expand(store.handle_at(index)))
 }
 
+fn labels_of(store: Store) -> List<u32?> {
+  List.filled_by(store.size(), index => store.label(store.handle_at(index)))
+}
+
 fn path_to(store: Store, state: [u32]) -> List<Int> {
   store.path(store.find(state) else panic("it was added")).map(step => Int(step.index))
 }
@@ -226,6 +230,44 @@ test "states that are added while a checkpoint is being written are left for the
   first = bytes_of(checkpoint, store)
   expect restore(4, first).store.pair_count() == 3
   expect states_of(restore(4, first + follow_on(edit store, "")).store) == states_of(store)
+}
+
+test "a follow-on has the labels that older states were given, unless it's cut short" {
+  var first = Store.new(1)
+  handles = [u32(7), 8, 9].map(value => first.add([value]).handle)
+  _ = first.add_label(handles[2], 0)
+  a = full(edit first, "")
+  _ = first.add_label(handles[0], 4294967295)
+  b = follow_on(edit first, "")
+  expect labels_of(restore(1, a + b).store) == [4294967295, none, 0]
+
+  var store = restore(1, a + b[..each(0..b.size)]).store
+  expect labels_of(store) == [none, none, 0]
+  expect store.add_label(handles[0], 1) and not store.add_label(handles[2], 1)
+  expect labels_of(restore(1, a + follow_on(edit store, "")).store) == [1, none, 0]
+}
+
+test "labels that are given while a checkpoint is being written are left for the next" {
+  var store = Store.new(1)
+  handles = [u32(7), 8, 9].map(value => store.add([value]).handle)
+  is_labelled = each(false, true)
+  if is_labelled { _ = store.add_label(handles[1], 1) }
+  before = labels_of(store)
+  checkpoint = store.checkpoint("")
+  expect store.add_label(handles[0], 2) and store.add_label(store.add([10]).handle, 3)
+  first = bytes_of(checkpoint, store)
+  expect labels_of(restore(1, first).store) == before
+  expect labels_of(restore(1, first + follow_on(edit store, "")).store) == labels_of(store)
+}
+
+test "no piece is over 1 MiB and no label is lost, wherever the labels end" {
+  var store = Store.new(1)
+  for value in 0..u32(150_000) { _ = store.add([value]) }
+  for n in 0..each(16_383, 16_384, 16_385, 150_000) {
+    expect store.add_label(store.handle_at(n * 70_001 % 150_000), u32.max_value() - u32(n))
+  }
+
+  expect labels_of(restore(1, full(edit store, "")).store) == labels_of(store)
 }
 
 test "a restorer that has failed goes on failing in the same way" {

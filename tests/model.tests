@@ -166,6 +166,7 @@ fn expect_same(store: Store, other: Store) {
     handle = store.handle_at(index)
     expect store.expand(handle) == other.expand(handle)
     expect store.parent(handle) == other.parent(handle)
+    expect store.label(handle) == other.label(handle)
   }
 }
 
@@ -186,6 +187,12 @@ test "a search that crashes and is restored agrees with one that never stopped" 
     moves = List.filled_by(rng.below(5), _ => random_changes(edit rng, width, kind))
     expect add_all(edit store, way, parent, state, moves)
       == add_all(edit unbroken, way, parent, state, moves)
+
+    for _ in 0..rng.below(3) {
+      handle = store.handle_at(rng.below(store.size()))
+      label = random_value(edit rng, :often_large)
+      expect store.add_label(handle, label) == unbroken.add_label(handle, label)
+    }
 
     note = List.filled_by(rng.below(4), _ => u8(rng.below(256)))
     if checkpoints.is_empty() or rng.chance(0.05) {
