@@ -40,6 +40,7 @@ fn check_same(store: Store, other: Store, step: Int = 1) {
   for index in 0..store.size() {
     handle = store.handle_at(index)
     check(store.parent(handle) == other.parent(handle), "a state keeps its parent")
+    check(store.label(handle) == other.label(handle), "a state keeps its label")
     if index % step == 0 {
       check(store.expand(handle) == other.expand(handle), "a state keeps its handle")
     }
@@ -112,6 +113,28 @@ fn check_elevators() {
   _ = write_full(edit unbroken, "")
 }
 
+// If each follow-on looked through the states or their labels for new ones, this would take
+// minutes.
+fn check_late_labels() {
+  var store = Store.new(1)
+  for value in 0..u32(4 * million) {
+    handle = store.add([value]).handle
+    if value % 100 != 0 { _ = store.add_label(handle, value) }
+  }
+
+  var file = write_full(edit store, "")
+  deadline = Clock.monotonic() + 10s
+  for index in 0..store.size() by 100 {
+    size_before = file.size
+    check(store.add_label(store.handle_at(index), 7), "an old state takes a label")
+    append(edit file, store.follow_on(""), store)
+    check(file.size - size_before < 100, "a follow-on of one label is under 100 bytes")
+    check(Clock.monotonic() < deadline, "a follow-on's time goes with the labels that were added")
+  }
+
+  check_same(restore(1, file).store, store)
+}
+
 // Large values and scattered parents take the most bytes. Each size has just filled its slots as
 // far as they go, so the store's memory is at its least for each state.
 fn check_worst_sizes() {
@@ -123,6 +146,12 @@ fn check_worst_sizes() {
       _ = store.add_successor(store.handle_at(rng.below(store.size())), state)
     }
 
+    check_same(restore(width, write_full(edit store, "")).store, store)
+
+    // So do large labels that are given in no order.
+    var handles = List.filled_by(store.size(), index => store.handle_at(index))
+    rng.shuffle(edit handles)
+    for handle in handles { _ = store.add_label(handle, ~handle.index) }
     check_same(restore(width, write_full(edit store, "")).store, store)
   }
 }
@@ -147,6 +176,7 @@ fn check_wide_states() {
 
 fn main() {
   check_elevators()
+  check_late_labels()
   check_worst_sizes()
   check_wide_states()
 }
