@@ -107,6 +107,12 @@ pub type Store {
   claim @parents.size() == @roots.size()
   claim every index in 0..@parents.size() { @parents.at(index) <= index }
 
+  // No label waits for a state that's still to come, so a new state has none.
+  claim every index in @labels.order { index < @size() }
+
+  // Only `add_label` gives a label, and nothing changes one.
+  claim every pub method except [add_label] { identical(@labels, old @labels) }
+
   // Nothing changes a handle's state, its root, or where it was first reached from.
   claim every pub method {
     (old @states).is_prefix_of(@states)
@@ -766,6 +772,15 @@ pub fn Store.path(self, handle: Handle) -> List<Handle> {
 // state keeps its first label, so this returns false and changes nothing if it already has one.
 pub fn Store.add_label(edit self, handle: Handle, label: u32) -> Bool {
   require handle.index < @size()
+  claim never panics
+  claim terminates
+  claim result == ((old self).label(handle) is none)
+  claim @label(handle) == ((old self).label(handle) else label)
+  claim every other: Handle {
+    if other != handle and other.index < @size() { @label(other) == (old self).label(other) }
+  }
+
+  claim identical(self, Store { ..old self, labels: @labels })
 
   @labels.add(handle.index, label)
 }
@@ -773,6 +788,8 @@ pub fn Store.add_label(edit self, handle: Handle, label: u32) -> Bool {
 // Returns a state's label, or none if it hasn't been given one.
 pub fn Store.label(self, handle: Handle) -> u32? {
   require handle.index < @size()
+  claim never panics
+  claim terminates
 
   @labels.get(handle.index)
 }

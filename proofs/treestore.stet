@@ -73,6 +73,7 @@ spec fn Store.has_same_states(self, before: Store) -> Bool {
     and @states == before.states
     and identical(@roots, before.roots)
     and identical(@parents, before.parents)
+    and identical(@labels, before.labels)
     and @parts.extends(before.parts)
 }
 
@@ -89,6 +90,7 @@ spec fn Store.only_adds_states(self, before: Store) -> Bool {
     and @roots.extends(before.roots)
     and @parents.extends(before.parents)
     and identical(@parts, before.parts)
+    and identical(@labels, before.labels)
     and @batch_roots == before.batch_roots
 }
 
