@@ -1,11 +1,17 @@
-// SPEC.md's three promises, as claims about a whole search that makes any calls in any order. They
-// are about what a caller gave and got back, and not about anything inside the store.
+// SPEC.md's three promises, and the one about labels, as claims about a whole search that makes any
+// calls in any order. They are about what a caller gave and got back, and not about anything inside
+// the store.
 // This file has no "pub module" line, so the package's users can't import it.
 import ./differences { changed }
 import ./treestore { Added, Batch, Change, Store }
 
 // A state that the caller meant to add, and the store's answer.
-pub data Visit { state: List<u32>, added: Added, expanded_at_end: List<u32> = [] }
+pub data Visit {
+  state: List<u32>,
+  added: Added,
+  expanded_at_end: List<u32> = [],
+  label_at_end: u32? = none,
+}
 
 // Each Size is the index of an earlier visit, whose handle the call is given.
 pub type Call =
@@ -15,13 +21,14 @@ pub type Call =
   | add_batch(Size, List<List<Change>>)
   | add_successors(Size, List<List<u32>>)
   | expand_into(Size)
+  | add_label(Size, u32)
 
 pub spec fn Call.state_count(self) -> Int {
   match self {
     :add(_) | :add_successor(_, _) | :add_changes(_, _) => 1
     :add_batch(_, successors) => successors.size
     :add_successors(_, states) => states.size
-    :expand_into(_) => 0
+    :expand_into(_) | :add_label(_, _) => 0
   }
 }
 
@@ -48,6 +55,13 @@ pub fn search(edit store: Store, calls: [Call]) -> List<Visit> {
     }
   }
 
+  // A handle gives the first label that its state was given, and none if it was given none.
+  claim if succeeds {
+    every visit in result {
+      visit.label_at_end == first_label(calls, result, visit.state)
+    }
+  }
+
   var visits = List<Visit>()
   for done, call in calls {
     invariant visits.size == calls[..done].sum(made => made.state_count())
@@ -55,14 +69,37 @@ pub fn search(edit store: Store, calls: [Call]) -> List<Visit> {
     // The store has just the states that were visited, and every answer so far was right.
     invariant is_history(visits, store.states)
 
+    // Each state has the first label that it has been given so far.
+    invariant only_label_visits(calls[..done], visits.size)
+    invariant every index, state in store.states {
+      store.label(store.handle_at(index)) == first_label(calls[..done], visits, state)
+    }
+
     spec known = store.states
     (states, answers) = make(edit store, call, visits)
     spec earlier = visits
     visits += List.filled_by(states.size, at => Visit { state: states[at], added: answers[at] })
     proof history_goes_on(earlier, visits, known, store.states, states, answers)
+    prove every state in store.states {
+      first_label(calls[..done], visits, state) == first_label(calls[..done], earlier, state)
+    } by {
+      later_visits_keep_label(calls[..done], earlier, visits, state)
+    }
   }
 
-  visits.map(visit => Visit { ..visit, expanded_at_end: store.expand(visit.added.handle) })
+  ended = visits.map(visit => Visit {
+    ..visit,
+    expanded_at_end: store.expand(visit.added.handle),
+    label_at_end: store.label(visit.added.handle),
+  })
+
+  prove every visit in ended {
+    first_label(calls, ended, visit.state) == first_label(calls, visits, visit.state)
+  } by {
+    later_visits_keep_label(calls, visits, ended, visit.state)
+  }
+
+  ended
 }
 
 // Makes one call, and returns the states that it was meant to add, and its answers.
@@ -71,6 +108,12 @@ fn make(edit store: Store, call: Call, visits: [Visit]) -> (List<List<u32>>, Lis
   claim if succeeds { result.0.size == call.state_count() }
   claim if succeeds {
     are_answers(old store.states, store.states, result.0, result.1)
+  }
+
+  claim if call is :add_label(from, _) { from < visits.size }
+  claim every index, state in store.states {
+    had = if index < (old store).size() { (old store).label(store.handle_at(index)) } else { none }
+    store.label(store.handle_at(index)) == (had else call.label_for(visits, state))
   }
 
   match call {
@@ -107,6 +150,10 @@ fn make(edit store: Store, call: Call, visits: [Visit]) -> (List<List<u32>>, Lis
       prove state == visits[from].state
       ([], [])
     }
+    :add_label(from, label) => {
+      _ = store.add_label(visits[from].added.handle, label)
+      ([], [])
+    }
   }
 }
 
@@ -118,6 +165,40 @@ fn with_changes(state: [u32], changes: [Change]) -> List<u32> {
   for change in changes { successor[change.position] = change.value }
 
   successor
+}
+
+// The label that this call gives to a state, if any.
+spec fn Call.label_for(self, visits: [Visit], state: [u32]) -> u32? {
+  if self is :add_label(from, label) and from < visits.size and visits[from].state == state {
+    label
+  } else {
+    none
+  }
+}
+
+// The first label that these calls give to a state, through any visit to it.
+pub spec fn first_label(calls: [Call], visits: [Visit], state: [u32]) -> u32? {
+  claim result is none or any visit in visits { visit.state == state }
+
+  last = try calls.last()
+  first_label(calls[..calls.size - 1], visits, state) else last.label_for(visits, state)
+}
+
+// Whether these calls only label the states of the first few visits.
+spec fn only_label_visits(calls: [Call], visit_count: Int) -> Bool {
+  every call in calls {
+    if call is :add_label(from, _) { from < visit_count }
+  }
+}
+
+proof fn later_visits_keep_label(calls: [Call], earlier: [Visit], visits: [Visit], state: [u32]) {
+  require only_label_visits(calls, earlier.size), earlier.size <= visits.size
+  require every at, visit in earlier { visits[at].state == visit.state }
+  claim first_label(calls, visits, state) == first_label(calls, earlier, state)
+
+  if calls.size > 0 {
+    later_visits_keep_label(calls[..calls.size - 1], earlier, visits, state)
+  }
 }
 
 // Whether a store that went from the states `before` to `after` gave the right answers for
