@@ -82,8 +82,6 @@ pub fn search(edit store: Store, calls: [Call]) -> List<Visit> {
     proof history_goes_on(earlier, visits, known, store.states, states, answers)
     prove every state in store.states {
       first_label(calls[..done], visits, state) == first_label(calls[..done], earlier, state)
-    } by {
-      later_visits_keep_label(calls[..done], earlier, visits, state)
     }
   }
 
@@ -95,8 +93,6 @@ pub fn search(edit store: Store, calls: [Call]) -> List<Visit> {
 
   prove every visit in ended {
     first_label(calls, ended, visit.state) == first_label(calls, visits, visit.state)
-  } by {
-    later_visits_keep_label(calls, visits, ended, visit.state)
   }
 
   ended
@@ -188,16 +184,6 @@ pub spec fn first_label(calls: [Call], visits: [Visit], state: [u32]) -> u32? {
 spec fn only_label_visits(calls: [Call], visit_count: Int) -> Bool {
   every call in calls {
     if call is :add_label(from, _) { from < visit_count }
-  }
-}
-
-proof fn later_visits_keep_label(calls: [Call], earlier: [Visit], visits: [Visit], state: [u32]) {
-  require only_label_visits(calls, earlier.size), earlier.size <= visits.size
-  require every at, visit in earlier { visits[at].state == visit.state }
-  claim first_label(calls, visits, state) == first_label(calls, earlier, state)
-
-  if calls.size > 0 {
-    later_visits_keep_label(calls[..calls.size - 1], earlier, visits, state)
   }
 }
 
