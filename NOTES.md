@@ -41,3 +41,5 @@
   and its order and width once it has a whole header. Only if those pass is it a cut.
 - Two searches whose checkpoints have been the same byte for byte count as one, so either's
   follow-on can come next.
+- A label that's given after a checkpoint was asked for is left for the next one. If it's lost in a
+  crash, the restored state has no label, and can take another.

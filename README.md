@@ -44,6 +44,7 @@ fn main() {
 | `find(state)` | Returns a state's handle, or none if it hasn't been added. |
 | `expand(handle)` | Returns a handle's state. In a loop, `expand_into(handle, edit state)` is faster. |
 | `parent(handle)`, `path(handle)` | Return the state that first reached this one, or the whole path. |
+| `add_label(handle, label)`, `label(handle)` | Give a state a number of yours, and read it back. See Labels, below. |
 | `size()`, `handle_at(index)` | Count the states, and number them from 0. `handle.index` goes the other way. |
 | `pair_count()`, `bytes_used()` | Say how well the states compress. |
 | `checkpoint(note)`, `follow_on(note)` | Save the whole store, or what's new in it. See Checkpoints, below. |
@@ -59,6 +60,51 @@ bytes for each value of one state, however many states there are.
 A store has room for about 3.2 billion states, and as many distinct parts at each level. Past that,
 adding a new state fails with `Full`. Use a handle only with the store that it came from, or one
 that's restored from that.
+
+## Labels
+A label is a `u32` of yours that's kept with a state, such as the number of the move that reached
+it. This search labels each new state, and then prints a path with its moves.
+
+```stet
+import local/treestore { Change, Store }
+
+const move_names: List<Text> = ["raise a", "raise b", "raise c"]
+
+fn main() {
+  var store = Store.new(3), state: List<u32> = [0, 0, 0], next = 0
+  _ = store.add(state)
+  while next < store.size() {
+    parent = store.handle_at(next)
+    store.expand_into(parent, edit state)
+    for position, value in state {
+      if value == 9 { continue }
+      added = store.add_changes(parent, [Change { position, value: value + 1 }])
+      if added.is_new { _ = store.add_label(added.handle, u32(position)) }
+    }
+
+    next += 1
+  }
+
+  goal = store.find([1, 0, 2]) else return
+  for handle in store.path(goal) {
+    name = if store.label(handle) is some(move) { move_names[move] } else { "start" }
+    Console.print("{name}: {store.expand(handle)}")
+  }
+}
+```
+
+    start: [0, 0, 0]
+    raise a: [1, 0, 0]
+    raise c: [1, 0, 1]
+    raise c: [1, 0, 2]
+
+You can label any state at any time, and 0 is a label like any other. A state keeps its first label,
+and `add_label` returns whether this one was taken. `label` returns none for a state that has none.
+A label is no part of a state's values, and checkpoints save it.
+
+Both calls take constant time on average. With every state labelled, `bytes_used` counts under 9
+bytes for each label. One that's far from any other takes 300, since room is made for 64 states at
+a time. A search that uses no labels pays nothing for them.
 
 ## Checkpoints
 This search saves itself to a file as it goes. If it's stopped, the next run goes on from there.
@@ -116,7 +162,7 @@ fn main() {
 | Call | What it does |
 |-|-|
 | `store.checkpoint(note)` | Starts a full checkpoint. It's no larger than `bytes_used()`, plus the note and 1 KiB. The note is any bytes of yours. |
-| `store.follow_on(note)` | Starts one of just what was added since the last checkpoint, or since the store was restored. Append it to the earlier bytes. If there's nothing to follow, it's a full one. |
+| `store.follow_on(note)` | Starts one of just the states and labels that were added since the last checkpoint, or since the store was restored. Append it to the earlier bytes. If there's nothing to follow, it's a full one. |
 | `checkpoint.next_piece(store)` | Returns the next bytes, at most 1 MiB, or none at the end. Give it the store that the checkpoint came from. |
 | `Restorer.new(width)`, `push(piece)` | Read a full checkpoint and its follow-ons, in pieces that are cut anywhere. |
 | `finish()` | Returns `Restored { store, note, good_bytes }`, as of the last whole checkpoint, which ends after `good_bytes`. |
@@ -161,12 +207,19 @@ The body is unsigned LEB128 numbers, and has just what's new since the checkpoin
    and then its parent's index minus that of the state before it in this body, or minus 0 for the
    first. That difference is zigzag-coded, so 0, -1, 1 and -2 are 0, 1, 2 and 3. An initial state is
    its own parent.
+3. Only if there are new labels: a count, and that many labels in the order that they were given.
+   Each is its state's index minus that of the label before it in this body, or minus 0 for the
+   first, zigzag-coded, and then the label. The state can be in an earlier checkpoint.
 
 A left half gets the odd value. A part of one value has that value as its number, and the empty
 right half at width 1 has 0. A longer part's number is its pair's place in its level, counting from
 0 through all the checkpoints. Widths 1 and 2 have no levels, 3 and 4 have one, 5 to 8 have two, and
 so on. A body is unreadable if it repeats a pair of a level or a state, needs a part that isn't
-there, gives a state a later one as its parent, or has bytes left over.
+there, gives a state a later one as its parent, labels a state that isn't there or has a label, has
+a count of 0 labels, or has bytes left over.
+
+Checkpoints from before there were labels still restore. The package as it was then reads those that
+have no labels, and finds the others unreadable.
 
 ## The demo
 demo/ searches two elevator controllers for a car that moves with its door open. Its argument is
@@ -228,6 +281,7 @@ Proved, for a search that makes any calls in any order, none of which fails (law
 - Two states get the same handle exactly when all their values agree.
 - Every handle expands to its original state, whatever is added later.
 - A state is new exactly once, even if all of its parts have been seen before.
+- A handle gives the first label that its state was given, and none if it was given none.
 
 Proved of each call (treestore.stet):
 - `add`, `add_successor` and `add_changes` return the handle of the state that they were given, or
@@ -239,6 +293,8 @@ Proved of each call (treestore.stet):
   if it hasn't been added.
 - No call changes a handle's state or its parent. `path` starts at a state with no parent, ends at
   the handle, and each step is the parent of the next.
+- `add_label` takes a label, and says so, exactly when the state has none. It changes nothing else
+  in the store. No other call gives or changes a label, and a new state has none.
 - A call that fails with `Full` adds no state. It only fails if a level has 3 * 2^30 parts, or that
   many states would be exceeded if all of the call's were new. Even then, it doesn't fail if all of
   its states have been added before.
@@ -265,15 +321,19 @@ Only tested:
   searches of millions whose states share their halves.
 - The quick ways do answer, and are dropped when they stop paying.
 - `pair_count` and `bytes_used`, which no proof covers.
-- Restoring gives the states, handles, parents, pair count and note that were saved, and the search
-  goes on to the same answers. That's run on generated searches with crashes, and on the elevators.
+- The time that labels take, and the memory that's reported for them.
+- Restoring gives the states, handles, parents, labels, pair count and note that were saved, and the
+  search goes on to the same answers. That's run on generated searches with crashes, and on the
+  elevators, which have no labels.
 - Which failure restoring gives, and its `good_bytes`. Every cut and every change of one byte is
   tried on a small run of checkpoints.
 - The format, a checkpoint's size, a follow-on's time, and that restoring is quicker than searching.
 
-The memory that writing and restoring take, and a restored search's speed, were measured by hand.
-Pairs that were forged to collide in the tables' hashes make restoring take quadratic time, as adding
-their states would.
+The memory that writing and restoring take, and a restored search's speed, were measured by hand. So
+were the memory that labels really take, and that a search without them is no slower.
+
+Pairs that were forged to collide in the tables' hashes make restoring take quadratic time, as
+adding their states would.
 
 The tests also compare a store with a plain list, on small worlds in full and on generated
 controllers, and try each kind of call at the moments when a quick way is dropped, reset or
