@@ -15,6 +15,7 @@
    the memory that's reported. That includes its labels. It takes the old handles, and goes on about
    as fast.
 8. No bytes, even forged ones, make restoring panic or hang, or give a store that breaks these rules.
+   Restoring must end, but may be slow on pairs that were chosen to collide.
 9. Writing a checkpoint changes no other answer, and a search that writes none is no slower.
 10. Restoring gives the store as it was at the last whole checkpoint, or else no store. Changing any
     one byte of a whole checkpoint makes it unreadable, and never passes for a cut.
