@@ -275,13 +275,17 @@ bench/unusual.stet times loads that the quick ways suit less well.
 ## What's proved, and what's only tested
 The proofs compare a store with a plain list of whole states, `store.states`, which only exists in
 proofs. Your own claims can name it too. They cover any width, any values and any program that
-imports the package, whichever of the three ways answers.
+imports the package. They hold whether a successor is found by walking the tree, or by one of the
+two quick ways that Speed describes.
 
-Proved, for a search that makes any calls in any order, none of which fails (laws.stet):
+Proved of a search that starts with an empty store, and adds, expands and labels states in any
+order, with no call that fails (laws.stet):
 - Two states get the same handle exactly when all their values agree.
 - Every handle expands to its original state, whatever is added later.
 - A state is new exactly once, even if all of its parts have been seen before.
 - A handle gives the first label that its state was given, and none if it was given none.
+
+That these four also hold across a stop and a restore is only tested.
 
 Proved of each call (treestore.stet):
 - `add`, `add_successor` and `add_changes` return the handle of the state that they were given, or
@@ -295,20 +299,21 @@ Proved of each call (treestore.stet):
   the handle, and each step is the parent of the next.
 - `add_label` takes a label, and says so, exactly when the state has none. It changes nothing else
   in the store. No other call gives or changes a label, and a new state has none.
-- A call that fails with `Full` adds no state. It only fails if a level has 3 * 2^30 parts, or that
-  many states would be exceeded if all of the call's were new. Even then, it doesn't fail if all of
-  its states have been added before.
-- Each table finds every pair that it holds, and stores none twice.
+- A call that fails with `Full` adds no state. It only fails if it has a new state, and either one
+  level of the tree is full of parts, or it was given more states than there's room left for.
+- A store from `Store.new` has room for 3 * 2^30 states, and as many parts at each level.
+- No pair is stored twice at one level of the tree.
 - No call succeeds if one of its changes is outside the state.
 - All of those calls end, and none panics unless it's given one of the bad arguments below.
-- The four ways of adding a successor never run out of stack, since they don't recurse.
+- The four calls that add successors never run out of stack, since they don't recurse.
 
 Proved of checkpoints (checkpoints.stet and restoring.stet):
-- Writing one changes nothing in the store but where the next follow-on starts.
-- No piece is over 1 MiB.
+- Writing one changes nothing in the store but where the next follow-on starts, and no piece is over
+  1 MiB. That writing ends, and doesn't panic, is only tested.
 - Whatever bytes it's given, restoring ends, and doesn't panic or run out of stack.
 - Any store that it gives keeps the rules that are proved of each call. So no state has two handles,
-  every handle expands, and every path ends. That it's the store that was saved is only tested.
+  every handle expands, and every path ends. That good checkpoints are accepted, and give the store
+  that was saved, is only tested. So is a restored store's room, and only to millions of states.
 
 The proofs suppose that memory doesn't run out, and that the stack has room for `add`, `find` and
 `expand` to recurse through a tree of up to 30 levels. They say nothing about time or memory, so a
