@@ -1,0 +1,108 @@
+// Checks that a search in which one value is a clock, and restoring its checkpoint, take about as
+// long whatever the clock's step.
+
+import treestore { Change, Restorer, Store }
+
+const tick_count = 600_000
+const max_slowdown = 3
+
+// A pause of the machine can spoil one try, but a slow step is slow in all of them.
+const max_tries = 5
+
+// In a chain, each state is the last one with its clock raised. The other search is breadth first,
+// and has two dials of four settings beside its clock.
+type Search = chain(Chain) | with_dials
+data Chain { width: Int, position: Size, size: Int = tick_count }
+
+fn check(holds: Bool, rule: Str) {
+  if not holds { panic("it should be that {rule}") }
+}
+
+fn run_chain(chain: Chain, step: u32) -> Store {
+  var store = Store.new(chain.width)
+  var last = store.add(List.filled(chain.width, u32(0))).handle
+  for tick in 1..u32(chain.size) {
+    last = store.add_changes(last, [Change { position: chain.position, value: tick * step }]).handle
+  }
+
+  check(store.size() == chain.size, "each tick is a new state")
+  if chain.width == 4 {
+    check(store.pair_count() == 2 * chain.size, "each tick has one new half")
+  }
+
+  store
+}
+
+fn run_with_dials(step: u32) -> Store {
+  var store = Store.new(8), state = List.filled(8, u32(0)), next = 0
+  _ = store.add(state)
+  while next < store.size() {
+    parent = store.handle_at(next)
+    store.expand_into(parent, edit state)
+    for position in 0..2 {
+      _ = store.add_changes(parent, [Change { position, value: (state[position] + 1) % 4 }])
+    }
+
+    if state[3] < tick_count * step {
+      _ = store.add_changes(parent, [Change { position: 3, value: state[3] + step }])
+    }
+
+    next += 1
+  }
+
+  check(store.size() == 9_600_016 and store.pair_count() == 19_800_048, "every state is found")
+  store
+}
+
+data Times { search: Duration = forever, restore: Duration = forever }
+
+// Runs the search once more, and keeps the quickest times so far.
+fn Times.measure(edit self, search: Search, step: u32) {
+  var start = Clock.monotonic()
+  var store = match search {
+    :chain(chain) => run_chain(chain, step)
+    :with_dials => run_with_dials(step)
+  }
+
+  @search = min(@search, Clock.monotonic() - start)
+
+  var checkpoint = store.checkpoint(""), file = List<u8>()
+  while checkpoint.next_piece(store) is some(piece) { file += piece }
+
+  start = Clock.monotonic()
+  var restorer = Restorer.new(store.width)
+  restorer.push(file)
+  restored = restorer.finish()
+  @restore = min(@restore, Clock.monotonic() - start)
+  check(restored.store.pair_count() == store.pair_count(), "every pair is restored")
+}
+
+fn is_about_as_fast(search: Search, step: u32) -> Bool {
+  var usual = Times {}, taken = Times {}
+  for _ in 0..max_tries {
+    usual.measure(search, 1)
+    taken.measure(search, step)
+    if taken.search <= usual.search * max_slowdown
+        and taken.restore <= usual.restore * max_slowdown {
+      return true
+    }
+  }
+
+  Console.print("{search} takes {taken} with a step of {step}, and {usual} with 1")
+  false
+}
+
+fn check_steps(search: Search, steps: [u32]) {
+  for step in steps {
+    check(is_about_as_fast(search, step), "a clock's step hardly matters")
+  }
+}
+
+fn main() {
+  check_steps(:chain(Chain { width: 4, position: 3 }), [248, 992, 3632, 7037])
+  check_steps(:chain(Chain { width: 100, position: 99 }), [248, 992, 3632, 7037])
+  check_steps(:with_dials, [908, 1816, 7037])
+
+  // So few halves leave the shortcuts on.
+  check_steps(:chain(Chain { width: 8, position: 0, size: 60_000 }), [17_711, 28_657, 46_368])
+}
