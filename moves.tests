@@ -83,3 +83,27 @@ test "the tables stop growing, however many moves there are" {
   expect root_after(edit moves, Pair(0, 0), [set(0, 1)]) == Pair(half, 0)
   expect root_after(edit moves, Pair(0, 0), [set(99, 99)]) is none
 }
+
+// How many other slots a search for one of the known moves passes, on average.
+fn Moves.mean_detour(self) -> F64 {
+  var total = 0
+  for at, slot in @slots {
+    if slot.move != no_changes { total += (at - @first_slot(slot.move)) & (@slots.size - 1) }
+  }
+
+  F64(total) / F64(@move_count)
+}
+
+test "moves don't crowd together, whatever step a value rises by and wherever it's set" {
+  others = List.filled(each(0..max_changes), set(0, 1))
+  for position in 0..=max_position by 5 {
+    for step in 1..32 {
+      var known = Moves.new(1)
+      for value in 0..1 << value_bits by step {
+        known.learn(Pair(0, 0), Move.of([set(position, u32(value))] + others), Pair(0, 0), 0)
+      }
+
+      expect known.mean_detour() < 2.0
+    }
+  }
+}
