@@ -28,6 +28,8 @@
 14. Giving or reading a label takes no time that grows with the width or, on average, with the
     store's size. With every state labelled, labels take at most 16 bytes a state, beyond a fixed
     amount, and `bytes_used` counts them.
+15. A value that rises by any fixed step, at any position and width, costs about what it does with a
+    step of 1, in searching and in restoring. Pairs that were chosen to collide may be slow.
 
 ## Other rules
 - A state has from 1 to 2^30 values.

@@ -1,6 +1,7 @@
 // A flat hash table that stores each distinct pair of 32-bit numbers once, and numbers the pairs in
 // the order that they arrive.
 
+import ./hashing
 import ./probing { Slots, is_power_of_two }
 
 // A slot holds a 32-bit id, so there are at most 2^32 slots, and a quarter of them stay empty.
@@ -48,12 +49,7 @@ pub proof fn sides_decide(a: Pair, b: Pair) {
 
 pub inline fn Pair.masked(self, mask: u64) -> Pair { Pair { bits: @bits & mask } }
 
-// Ids are small consecutive numbers, which either half of the product would leave in regular
-// patterns.
-pub inline fn Pair.hash(self) -> u32 {
-  golden_ratio: u64 = 0x9e37_79b9_7f4a_7c15
-  u32.wrap((@bits *% golden_ratio) ^ @bits.mul_high(golden_ratio))
-}
+pub inline fn Pair.hash(self) -> u32 { u32.wrap(hashing.mix(@bits)) }
 
 // A pair's id is its index in `pairs`, so ids survive when the slots are rebuilt.
 //

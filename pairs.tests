@@ -30,8 +30,8 @@ test "ids survive as the table grows past its sparse sizes" {
 }
 
 test "pairs with the same hash are told apart" {
-  a = Pair(25, 154)
-  b = Pair(266, 233)
+  a = Pair(72, 8)
+  b = Pair(194, 156)
   expect a.hash() == b.hash()
 
   var interned = PairTable.new(max_pairs)

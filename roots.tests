@@ -67,8 +67,8 @@ test "pairs whose first slots are a multiple of a tile apart all fit" {
 }
 
 test "pairs with the same hash are told apart" {
-  a = Pair(240, 6)
-  b = Pair(256, 281)
+  a = Pair(61, 154)
+  b = Pair(138, 55)
   var interned = RootTable.new(max_pairs)
   expect interned.hash(a) == interned.hash(b)
   expect interned.intern(a) == 0 and interned.find(b) is none

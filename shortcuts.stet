@@ -7,6 +7,7 @@
 part proofs/shortcuts
 
 import ./differences { Change, are_inside, changed }
+import ./hashing
 import ./packing { Key, Packed, Packing, no_key }
 import ./pairs { Pair, no_id }
 import ./parts { Parts }
@@ -39,8 +40,8 @@ spec fn Halves.steps_to_empty(self, at: Int) -> Int {
 inline fn Halves.first_slot(self, key: Key) -> Int {
   claim 0 <= result < @slots.size
 
-  hash = (key.low *% 0x9e37_79b9_7f4a_7c15) +% (key.high *% 0xc2b2_ae3d_27d4_eb4f)
-  Int(hash.mul_high(u64(@slots.size)))
+  hash = hashing.mix(key.low +% (key.high *% 0xc2b2_ae3d_27d4_eb4f))
+  Int(hash & u64(@slots.size - 1))
 }
 
 inline fn Halves.find(self, key: Key) -> u32? {
