@@ -79,24 +79,24 @@ fn Times.measure(edit self, search: Search, step: u32) {
   check(restored.store.pair_count() == store.pair_count(), "every pair is restored")
 }
 
-fn is_about_as_fast(search: Search, step: u32) -> Bool {
-  var usual = Times {}, taken = Times {}
-  for _ in 0..max_tries {
-    usual.measure(search, 1)
-    taken.measure(search, step)
-    if taken.search <= usual.search * max_slowdown
-        and taken.restore <= usual.restore * max_slowdown {
-      return true
-    }
-  }
-
-  Console.print("{search} takes {taken} with a step of {step}, and {usual} with 1")
-  false
+fn Times.is_near(self, usual: Times) -> Bool {
+  @search <= usual.search * max_slowdown and @restore <= usual.restore * max_slowdown
 }
 
 fn check_steps(search: Search, steps: [u32]) {
+  var usual = Times {}
+  usual.measure(search, 1)
   for step in steps {
-    check(is_about_as_fast(search, step), "a clock's step hardly matters")
+    var taken = Times {}
+    for _ in 0..max_tries {
+      taken.measure(search, step)
+      if taken.is_near(usual) { break }
+    }
+
+    if not taken.is_near(usual) {
+      Console.print("{search} takes {taken} with a step of {step}, and {usual} with 1")
+      panic("it should be that a clock's step hardly matters")
+    }
   }
 }
 
@@ -107,4 +107,9 @@ fn main() {
 
   // So few halves leave the shortcuts on.
   check_steps(:chain(Chain { width: 8, position: 0, size: 60_000 }), [17_711, 28_657, 46_368])
+
+  // These clocks are in the roots themselves, whose table is too large for the cache.
+  for width in 1..=3 {
+    check_steps(:chain(Chain { width, position: width - 1, size: 10_000_000 }), [100, 429])
+  }
 }
