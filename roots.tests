@@ -115,6 +115,27 @@ test "pairs don't crowd together, wherever their sides start and however they ri
   expect rising_table(1 << 16, first, left_step, right_step).mean_detour() < 2.0
 }
 
+// A step of any size, of which 20,000 fit in a side.
+type Step = u32 where 1 <= it <= 200_000
+
+// That's what lets a search read the table in order, and not wait for memory at each state.
+test "a side's next value nearly always gets the next slot, whatever its step" (
+  start: u16,
+  other_side: u32,
+  step: Step,
+  is_left: Bool,
+) {
+  interned = if is_left {
+    rising_table(20_000, Pair(start, other_side), step, 0)
+  } else {
+    rising_table(20_000, Pair(other_side, start), 0, step)
+  }
+
+  hashes = List.filled_by(interned.size(), id => interned.hash(interned.pair(id)))
+  jumps = List.filled_by(hashes.size - 1, id => hashes[id + 1] -% hashes[id]).count(gap => gap != 1)
+  expect jumps < hashes.size / 100
+}
+
 test "a full table refuses a new pair, and still finds its old ones" {
   var interned = RootTable.new(1)
   expect interned.intern(Pair(1, 2)) == 0
