@@ -29,7 +29,7 @@ Full is Shown {
 }
 
 // Both sides are in one word, so that they're hashed and compared together.
-pub type Pair { bits: u64 }
+pub type Pair { pub readonly bits: u64 }
 
 pub inline fn Pair.new(left: u32, right: u32) -> Pair {
   claim result.left() == left and result.right() == right
@@ -46,8 +46,6 @@ pub spec fn Pair.has_ids(self) -> Bool { @left() != no_id and @right() != no_id 
 pub proof fn sides_decide(a: Pair, b: Pair) {
   claim (a == b) == (a.left() == b.left() and a.right() == b.right())
 }
-
-pub inline fn Pair.masked(self, mask: u64) -> Pair { Pair { bits: @bits & mask } }
 
 pub inline fn Pair.hash(self) -> u32 { u32.wrap(hashing.mix(@bits)) }
 

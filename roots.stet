@@ -4,8 +4,10 @@
 // This table is far too large for the cache, so it's laid out to make a search wait for memory as
 // seldom as it can. Halves are numbered as they're met, so a search tends to look up runs of pairs
 // that have one half in common, and nearby numbers for the other. Such pairs are hashed together,
-// as a tile, and get neighboring slots.
+// as a tile, and get neighboring slots. A half of one value has that value as its number, so nearby
+// is counted in whatever step the numbers rise by.
 
+import ./hashing
 import ./pairs { Capacity, Full, Pair, filled_slot, is_slot_count, max_load, min_slots }
 import ./probing { Slots }
 
@@ -28,13 +30,41 @@ const pairs_ahead = 24
 // Most searches have so few halves that their numbers fit in 16 bits.
 data ShortPair { left: u16, right: u16 }
 
-// Which pairs are hashed together: those that agree in `shared_bits`. A probe steps by `stride`,
-// which takes it past the rest of its tile. That's odd, so it reaches every slot in the end.
-table Tiling  | shared_bits: u64            | stride: u32 {
-  untiled     | ~u64(0)                     | 1
-  along_left  | ~u64(tile_size - 1)         | tile_size + 1
-  along_right | ~(u64(tile_size - 1) << 32) | tile_size + 1
+// Which pairs are hashed together: those whose places agree in `shared_bits`. A probe steps by
+// `stride`, which takes it past the rest of its tile. That's odd, so it reaches every slot in the
+// end.
+data Tiling { factor: u64, shift: Shift, shared_bits: u64, stride: u32 }
+type Shift = Int where 0 <= it < 64
+
+const untiled = Tiling { factor: 1, shift: 0, shared_bits: ~u64(0), stride: 1 }
+
+// Tiles for pairs whose sides rise by those of `step`.
+fn Tiling.along(step: Pair) -> Tiling {
+  require step.bits != 0
+  claim result.stride % 2 == 1
+
+  shift = step.bits.trailing_zeros()
+  Tiling {
+    factor: inverse(step.bits >> shift),
+    shift,
+    shared_bits: ~u64(tile_size - 1),
+    stride: tile_size + 1,
+  }
 }
+
+// The number whose wrapping product with this one is 1. An odd number is its own inverse in the low
+// three bits, and each round of Newton's method doubles the bits that are right.
+fn inverse(odd: u64) -> u64 {
+  var guess = odd
+  for _ in 0..5 { guess *%= 2 -% odd *% guess }
+  guess
+}
+
+// This divides by the step without losing the remainder, so pairs that are a step apart get
+// consecutive places, and no two pairs get the same one.
+inline fn Tiling.place(self, pair: Pair) -> u64 { (pair.bits *% @factor).rotate_right(@shift) }
+
+inline fn Tiling.tile(self, pair: Pair) -> u64 { @place(pair) & @shared_bits }
 
 // A pair's id is its index in `short_pairs` followed by `long_pairs`, which has all the pairs from
 // the first that wasn't short. The slots are filled as a PairTable's are.
@@ -44,10 +74,7 @@ pub type RootTable {
   long_pairs: List<Pair> = [],
   slots: List<u32> = List.filled(min_slots, u32(0)),
   mask: u32 = min_slots - 1,
-
-  // The tiling's columns, which are quicker to read from here.
-  shared_bits: u64 = Tiling.untiled.shared_bits,
-  stride: u32 = Tiling.untiled.stride,
+  tiling: Tiling = untiled,
 }
 
 // Where a search ended: at the pair, or at the empty slot where it would go.
@@ -88,10 +115,15 @@ pub spec fn RootTable.is_valid(self) -> Bool {
 }
 
 spec fn RootTable.has_slots(self) -> Bool {
-  is_slot_count(@slots.size) and @mask == @slots.size - 1 and @size() <= @mask and @stride % 2 == 1
+  is_slot_count(@slots.size)
+    and @mask == @slots.size - 1
+    and @size() <= @mask
+    and @tiling.stride % 2 == 1
 }
 
-spec fn RootTable.probed(self) -> Slots { Slots { entries: @slots, mask: @mask, stride: @stride } }
+spec fn RootTable.probed(self) -> Slots {
+  Slots { entries: @slots, mask: @mask, stride: @tiling.stride }
+}
 
 // Whether a search for each pair, from this id on, meets the slot that has its id.
 spec fn RootTable.finds_from(self, first_id: Int) -> Bool {
@@ -195,7 +227,7 @@ pub fn RootTable.bytes_used(self) -> Int {
 
 // One tile's pairs have consecutive hashes.
 inline fn RootTable.hash(self, pair: Pair) -> u32 {
-  pair.masked(@shared_bits).hash() +% pair.left() +% pair.right()
+  u32.wrap(hashing.mix(@tiling.tile(pair)) +% @tiling.place(pair))
 }
 
 // If the slot is empty or has another tag, the result is too large to be an id.
@@ -223,7 +255,7 @@ inline fn RootTable.probe(self, pair: Pair, hash: u32) -> Probe {
     proof probing.step_goes_on(@probed(), hash & @mask, at)
     id = @id_in_slot(at, hash)
     if id < @size() and @pair(id) == pair { return :found(id) }
-    at = (at +% @stride) & @mask
+    at = (at +% @tiling.stride) & @mask
     @slots.prefetch(Int(at) + slots_ahead)
   }
 
@@ -305,10 +337,7 @@ fn RootTable.grow(edit self) {
 
   proof probing.power_of_two_doubles(@slots.size)
   slot_count = 2 * @slots.size
-  if slot_count > max_untiled_slots {
-    tiling = @best_tiling()
-    (@shared_bits, @stride) = (tiling.shared_bits, tiling.stride)
-  }
+  if slot_count > max_untiled_slots { @tiling = @best_tiling() }
 
   // The old slots aren't needed, and freeing them first lowers the peak memory.
   @slots = []
@@ -328,7 +357,7 @@ fn RootTable.grow(edit self) {
       decreases before.distance(at)
 
       proof probing.step_goes_on(before, hash & @mask, at)
-      at = (at +% @stride) & @mask
+      at = (at +% @tiling.stride) & @mask
     }
 
     @slots[at] = filled_slot(u32(id), hash, @mask)
@@ -340,13 +369,29 @@ fn RootTable.grow(edit self) {
 // Chooses the tiles that gather the newest pairs best. With tiles each probe reads another cache
 // line, so they have to gather a good part of the pairs to be worth it.
 fn RootTable.best_tiling(self) -> Tiling {
+  claim result.stride % 2 == 1
+
   count = min(@size(), sample_size)
   sample = List.filled_by(count, back => @pair(@size() - 1 - back))
-  var best: Tiling = :untiled, fewest_tiles = count * 3 / 4
-  for tiling in [Tiling.along_left, Tiling.along_right] {
-    tiles = Set.of(sample.map(pair => pair.masked(tiling.shared_bits))).size
+  left_step = Pair(common_step(sample.map(pair => pair.left())), 0)
+  right_step = Pair(0, common_step(sample.map(pair => pair.right())))
+  var best = untiled, fewest_tiles = count * 3 / 4
+  for step in [left_step, right_step] {
+    if step.bits == 0 { continue }
+    tiling = Tiling.along(step)
+    tiles = Set.of(sample.map(pair => tiling.tile(pair))).size
     if tiles < fewest_tiles { (best, fewest_tiles) = (tiling, tiles) }
   }
 
   best
+}
+
+// The largest step that all of these numbers are a multiple of apart, or 0 if they're the same.
+fn common_step(numbers: [u32]) -> u32 {
+  var step: u32 = 0
+  for number in numbers {
+    step = step.gcd(max(number, numbers[0]) - min(number, numbers[0]))
+  }
+
+  step
 }

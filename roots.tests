@@ -21,9 +21,19 @@ test "a table numbers pairs as a list without repeats would" (sides: List<(Side,
   expect List.filled_by(interned.size(), id => interned.pair(id)) == model
 }
 
-// Returns the nth of a series of pairs that suits this tiling.
-fn pair_for(tiling: Tiling, n: Int) -> Pair {
-  match tiling {
+type Series = untiled | along_left | along_right
+
+fn Series.tiling(self) -> Tiling {
+  match self {
+    :untiled => untiled
+    :along_left => Tiling.along(Pair(1, 0))
+    :along_right => Tiling.along(Pair(0, 1))
+  }
+}
+
+// Returns the nth of a series of pairs that suits its tiling.
+fn pair_for(series: Series, n: Int) -> Pair {
+  match series {
     :untiled => Pair(u32(n), u32(n))
     :along_left => Pair(u32(n % 300), u32(n / 300))
     :along_right => Pair(u32(n / 300), u32(n % 300))
@@ -31,12 +41,12 @@ fn pair_for(tiling: Tiling, n: Int) -> Pair {
 }
 
 test "a growing table chooses the tiles that suit its pairs, and keeps their ids" {
-  tiling = each(Tiling.all)
+  series = each(Series.all)
   var interned = RootTable.new(max_pairs)
-  for n in 0..100_000 { expect interned.intern(pair_for(tiling, n)) == n }
-  expect interned.shared_bits == tiling.shared_bits
-  for n in 0..100_000 { expect interned.intern(pair_for(tiling, n)) == n }
-  expect interned.find(pair_for(tiling, 100_000)) is none
+  for n in 0..100_000 { expect interned.intern(pair_for(series, n)) == n }
+  expect interned.tiling == series.tiling()
+  for n in 0..100_000 { expect interned.intern(pair_for(series, n)) == n }
+  expect interned.find(pair_for(series, 100_000)) is none
 }
 
 test "ids survive a change of tiles" {
@@ -47,10 +57,10 @@ test "ids survive a change of tiles" {
 
   for id, pair in pairs {
     expect interned.intern(pair) == id
-    if id == 20_000 { expect interned.shared_bits == Tiling.along_left.shared_bits }
+    if id == 20_000 { expect interned.tiling == Series.along_left.tiling() }
   }
 
-  expect interned.shared_bits == Tiling.along_right.shared_bits
+  expect interned.tiling == Series.along_right.tiling()
   for id, pair in pairs { expect interned.find(pair) == u32(id) }
 }
 
@@ -62,13 +72,13 @@ test "pairs whose first slots are a multiple of a tile apart all fit" {
     .filled_by(1000 * tile_size, n => Pair(u32(1000 + n % 1000), u32(n / 1000)))
     .filter(pair => interned.hash(pair) % tile_size == 0)
   for at, pair in crowd { expect interned.intern(pair) == 10_000 + at }
-  expect interned.stride > 1 and crowd.size > interned.slots.size / tile_size
+  expect interned.tiling.stride > 1 and crowd.size > interned.slots.size / tile_size
   for at, pair in crowd { expect interned.find(pair) == u32(10_000 + at) }
 }
 
 test "pairs with the same hash are told apart" {
-  a = Pair(61, 154)
-  b = Pair(138, 55)
+  a = Pair(31, 400)
+  b = Pair(48, 386)
   var interned = RootTable.new(max_pairs)
   expect interned.hash(a) == interned.hash(b)
   expect interned.intern(a) == 0 and interned.find(b) is none
@@ -81,7 +91,7 @@ fn RootTable.mean_detour(self) -> F64 {
   for id in 0..@size() {
     hash = @hash(@pair(id))
     var at = hash & @mask
-    while @id_in_slot(at, hash) != id { (at, total) = ((at +% @stride) & @mask, total + 1) }
+    while @id_in_slot(at, hash) != id { (at, total) = ((at +% @tiling.stride) & @mask, total + 1) }
   }
 
   F64(total) / F64(@size())
