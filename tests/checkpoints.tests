@@ -1,4 +1,5 @@
 // Writes and restores checkpoints, using only the package's public names.
+import codec
 import treestore { Added, Checkpoint, RestoreError, Restored, Restorer, Store }
 
 fn bytes_of(take checkpoint: Checkpoint, store: Store) -> List<u8> {
@@ -147,6 +148,115 @@ test "another search's follow-on is out of order, however far back they differ" 
     problem: :out_of_order,
     good_bytes: good.size,
   }
+}
+
+fn expect_out_of_order(good: [u8], rest: [u8]) {
+  expect restore(1, good + rest) fails RestoreError {
+    problem: :out_of_order,
+    good_bytes: good.size,
+  }
+}
+
+fn values_on_path(store: Store, value: u32) -> List<u32> {
+  path_to(store, [value]).map(index => store.expand(store.handle_at(index))[0])
+}
+
+// Three checkpoints of a search that starts at `first`, and in the end reaches `last` from there.
+fn run_with_values(first: u32, second: u32, last: u32) -> List<List<u8>> {
+  var store = Store.new(1)
+  start = store.add([first]).handle
+  a = full(edit store, "")
+  _ = store.add([second])
+  for value in 200..=u32(207) { _ = store.add([value]) }
+  b = follow_on(edit store, "")
+  _ = store.add_successor(start, [last])
+  [a, b, follow_on(edit store, "")]
+}
+
+test "a follow-on is out of order after a search that had two values swapped" {
+  (a, b) = (run_with_values(1, 2, 98), run_with_values(2, 1, 99))
+  expect_out_of_order(a[0] + a[1], b[2])
+  store = restore(1, b[0] + b[1] + b[2]).store
+  expect store.size() == 11 and values_on_path(store, 99) == [2, 99]
+}
+
+fn run_with_labels(first: u32, second: u32, last: u32) -> List<List<u8>> {
+  var store = Store.new(1)
+  handles = List.filled_by(18, value => store.add([u32(value)]).handle)
+  _ = store.add_label(handles[0], first)
+  a = full(edit store, "")
+  _ = store.add_label(handles[1], second)
+  for handle in handles[2..] { _ = store.add_label(handle, 0) }
+  b = follow_on(edit store, "")
+  _ = store.add([last])
+  [a, b, follow_on(edit store, "")]
+}
+
+test "a follow-on is out of order after a search that had two labels swapped" {
+  (a, b) = (run_with_labels(1, 2, 98), run_with_labels(2, 1, 99))
+  expect_out_of_order(a[0] + a[1], b[2])
+}
+
+fn from_hex(lines: [Str]) -> List<u8> { codec.from_hex(lines.join("")) else panic("it's hex") }
+
+// Each note ends with its own CRC-64.
+test "a follow-on is out of order after a search that had another note" {
+  var a = Store.new(1), b = Store.new(1)
+  _ = a.add([1])
+  _ = b.add([1])
+  first = full(edit a, concat(["run A", from_hex(["ad6cb6dfa889e938"])]))
+  _ = full(edit b, concat(["run B", from_hex(["9993517441f3437f"])]))
+  _ = b.add([99])
+  expect_out_of_order(first, follow_on(edit b, ""))
+}
+
+// These are `run_with_values(1, 2, 98)` and `run_with_values(2, 1, 99)`, in version 1 of the
+// format.
+const old_a1 = [
+  "7472656573747201010000000000000000000000000000000000000000000000",
+  "000000000000000004000000000000005c535dad21ed40d6d66af7941f352a75",
+  "01010000",
+]
+
+const old_a2 = [
+  "747265657374720101000000000000004400000000000000d66af7941f352a75",
+  "000000000000000024000000000000003c6d6b087d66fe90fc69f07b4b9c6601",
+  "09020002c8010002c9010002ca010002cb010002cc010002cd010002ce010002",
+  "cf010002",
+]
+
+const old_a3 = [
+  "74726565737472010100000000000000a800000000000000fc69f07b4b9c6601",
+  "0000000000000000040000000000000012836f5c878116deb8f183b7e79ac1f4",
+  "01620000",
+]
+
+const old_b1 = [
+  "7472656573747201010000000000000000000000000000000000000000000000",
+  "0000000000000000040000000000000001e5e31efece5c97af1b10913026d66f",
+  "01020000",
+]
+
+const old_b2 = [
+  "747265657374720101000000000000004400000000000000af1b10913026d66f",
+  "00000000000000002400000000000000dcc8155bde30be99fc69f07b4b9c6601",
+  "09010002c8010002c9010002ca010002cb010002cc010002cd010002ce010002",
+  "cf010002",
+]
+
+test "checkpoints of version 1 restore" {
+  restored = restore(1, from_hex(old_a1) + from_hex(old_a2) + from_hex(old_a3))
+  expect restored.store.size() == 11 and restored.good_bytes == 236
+  expect values_on_path(restored.store, 98) == [1, 98]
+}
+
+test "a new follow-on comes after its own checkpoints of version 1, and no others" {
+  (a, b) = (from_hex(old_a1) + from_hex(old_a2), from_hex(old_b1) + from_hex(old_b2))
+  var store = restore(1, b).store
+  _ = store.add_successor(store.find([2]) else panic("it was added"), [99])
+  next = follow_on(edit store, "")
+  expect restore(1, b + next).store.size() == 11 and a.size == 168
+  expect_out_of_order(a, next)
 }
 
 test "a cut checkpoint whose header shows that it doesn't belong isn't taken for a cut" {
