@@ -30,6 +30,9 @@
     amount, and `bytes_used` counts them.
 15. A value that rises by any fixed step, at any position and width, costs about what it does with a
     step of 1, in searching and in restoring. Pairs that were chosen to collide may be slow.
+16. A new follow-on is only accepted after the checkpoints that it was written to follow, whether
+    those are old or new, barring forgery or a chance like that of guessing 64 random bits.
+17. Checkpoints that are already written still restore, and take new follow-ons.
 
 ## Other rules
 - A state has from 1 to 2^30 values.
@@ -42,7 +45,5 @@
   the wrong width. So a follow-on from a search of another width is out of order.
 - A checkpoint that's cut is judged as far as it can be: its format and version once it has 8 bytes,
   and its order and width once it has a whole header. Only if those pass is it a cut.
-- Two searches whose checkpoints have been the same byte for byte count as one, so either's
-  follow-on can come next.
 - A label that's given after a checkpoint was asked for is left for the next one. If it's lost in a
   crash, the restored state has no label, and can take another.

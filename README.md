@@ -181,20 +181,25 @@ again from just the first `good_bytes`.
 | `:out_of_order` | A checkpoint wasn't written to follow exactly those before it. One is missing, repeated, swapped or another search's. |
 | `:unreadable` | A checkpoint is damaged, or of an unknown format or version. |
 
+A follow-on is out of order after any checkpoints but those that it was written to follow, barring
+forgery or a chance like that of guessing 64 random bits. Searches whose checkpoints have been the
+same byte for byte count as one. A follow-on that an earlier release wrote has a weaker check (see
+The format).
+
 The four-floor elevators' checkpoint is 39 MB, which is 5 bytes a state, and writing it takes 4 MB
 more memory. Restoring it takes about a quarter of the search's time, and 150 MB to the search's
 110, since a restorer holds one checkpoint's bytes until they've all arrived.
 
 ### The format
 It's the same on every machine. A checkpoint is a header of 64 bytes, the note, and a body. The
-header starts with the ASCII letters `treestr` and a byte for the version, which is 1. The rest is
+header starts with the ASCII letters `treestr` and a byte for the version, which is 2. The rest is
 little-endian 64-bit numbers, and its checksums are xz's CRC-64.
 
 | Offset | Number |
 |-|-|
 | 8 | The width |
 | 16 | The length of the checkpoints before this one, which is 0 for a full one |
-| 24 | The number at offset 56 of the checkpoint before, or 0 for a full one |
+| 24 | The XXH64, with a seed of 0, of the checkpoints before this one, each taken as its note, its body and then its header. For a full one, that's the XXH64 of no bytes |
 | 32 | The note's length |
 | 40 | The body's length |
 | 48 | The checksum of the note followed by the body |
@@ -218,8 +223,11 @@ so on. A body is unreadable if it repeats a pair of a level or a state, needs a 
 there, gives a state a later one as its parent, labels a state that isn't there or has a label, has
 a count of 0 labels, or has bytes left over.
 
-Checkpoints from before there were labels still restore. The package as it was then reads those that
-have no labels, and finds the others unreadable.
+Earlier releases of the package wrote version 1, and find version 2 unreadable. Checkpoints of
+version 1 still restore, even those from before there were labels, and take new follow-ons. Their
+headers only differ at offset 24, which has the number at offset 56 of the checkpoint before, or 0
+for a full one. That's a weaker link, so a follow-on of version 1 can be accepted after the
+checkpoints of a search that's very like its own.
 
 ## The demo
 demo/ searches two elevator controllers for a car that moves with its door open. Its argument is
@@ -331,7 +339,8 @@ Only tested:
   search goes on to the same answers. That's run on generated searches with crashes, and on the
   elevators, which have no labels.
 - Which failure restoring gives, and its `good_bytes`. Every cut and every change of one byte is
-  tried on a small run of checkpoints.
+  tried on a small run of checkpoints. Follow-ons are tried after the checkpoints of generated
+  searches that are very like their own, in both versions of the format.
 - The format, a checkpoint's size, a follow-on's time, and that restoring is quicker than searching.
 
 The memory that writing and restoring take, and a restored search's speed, were measured by hand. So

@@ -31,15 +31,15 @@ pub fn Store.follow_on(edit self, note: [u8]) -> Checkpoint {
   claim identical(self, Store { ..old self, last_checkpoint: @last_checkpoint })
 
   sizes = @table_sizes()
-  since = @last_checkpoint.take() else Mark { link: Link {}, sizes: sizes.map(_ => 0) }
+  since = @last_checkpoint.take() else Mark { link: Link.new(), sizes: sizes.map(_ => 0) }
   body = Body { starts: since.sizes, ends: sizes }
 
   // The header has the body's size and checksum, so the body is made once just for those.
-  var header = Header.new(@width, since.link, note), trial = copy body
-  while trial.next(self) is some(piece) { header.cover(piece) }
+  var draft = Draft.new(@width, since.link, note), trial = copy body
+  while trial.next(self) is some(piece) { draft.cover(piece) }
 
-  @last_checkpoint = Mark { link: header.link(), sizes }
-  Checkpoint { header, note, body }
+  @last_checkpoint = Mark { link: draft.link(), sizes }
+  Checkpoint { header: draft.header, note, body }
 }
 
 // The number of pairs at each level, then of states, and then of labels. The lowest level comes

@@ -1,11 +1,16 @@
-fn header_of(after: Link, note: [u8], body: [u8]) -> Header {
-  var header = Header.new(3, after, note)
-  for piece in body.chunks(3) { header.cover(piece) }
-  header
+fn draft_of(after: Link, note: [u8], body: [u8]) -> Draft {
+  var draft = Draft.new(3, after, note)
+  for piece in body.chunks(3) { draft.cover(piece) }
+  draft
 }
 
+// The link of one checkpoint with this note.
+fn link_of(note: [u8]) -> Link { draft_of(Link.new(), note, []).link() }
+
+fn Link.names(self) -> List<u64> { Version.all.map(version => @name(version)) }
+
 fn bytes_of(after: Link, note: [u8], body: [u8]) -> List<u8> {
-  header_of(after, note, body).bytes() + note + body
+  draft_of(after, note, body).header.bytes() + note + body
 }
 
 fn frame_of(bytes: [u8]) -> Frame {
@@ -23,35 +28,39 @@ test "a frame gives back its note and its body, and takes no bytes past its end"
   note: List<u8>,
   body: List<u8>,
 ) {
-  bytes = bytes_of(Link {}, note, body)
+  bytes = bytes_of(Link.new(), note, body)
   frame = frame_of(bytes + [1, 2, 3])
-  contents = frame.contents(3, Link {}) else panic("the frame is whole")
+  contents = frame.contents(3, Link.new()) else panic("the frame is whole")
   expect contents.note == note and contents.body == body and frame.bytes == bytes
-  expect contents.link == header_of(Link {}, note, body).link() and contents.link.end == bytes.size
+  written = draft_of(Link.new(), note, body).link()
+  expect contents.link.names() == written.names()
+  expect contents.link.end == bytes.size and written.end == bytes.size
 }
 
 test "the start of a frame has no contents yet, and isn't refused" {
-  bytes = bytes_of(Link {}, "note", "body")
-  for size in 0..bytes.size { expect frame_of(bytes[..size]).contents(3, Link {}) is none }
+  bytes = bytes_of(Link.new(), "note", "body")
+  for size in 0..bytes.size {
+    expect frame_of(bytes[..size]).contents(3, Link.new()) is none
+  }
 }
 
 test "a frame is refused anywhere but in its own place" {
-  after = Link { end: 70, checksum: 5 }
+  after = link_of("first")
   frame = frame_of(bytes_of(after, "", []))
   expect frame.contents(3, after) is not none
   expect frame.contents(4, after) fails :wrong_width
-  other = each(Link {}, Link { ..after, end: 71 }, Link { ..after, checksum: 6 })
+  other = each(Link.new(), Link { ..after, end: 71 }, link_of("other"))
   expect frame.contents(each(3, 4), other) fails :out_of_order
 }
 
 test "a link depends on the checkpoints before the last" {
-  links = [u64(1), 2].map(checksum => header_of(Link { end: 70, checksum }, "same", [1]).link())
-  expect links[0] != links[1]
+  links = ["first", "other"].map(note => draft_of(link_of(note), "same", [1]).link())
+  for version in Version.all { expect links[0].name(version) != links[1].name(version) }
 }
 
 test "a changed byte is unreadable, even in a frame that's also out of place" {
-  bytes = bytes_of(Link {}, "note", "body")
-  (width, after) = each((3, Link {}), (4, Link {}), (3, Link { end: 70, checksum: 5 }))
+  bytes = bytes_of(Link.new(), "note", "body")
+  (width, after) = each((3, Link.new()), (4, Link.new()), (3, link_of("first")))
   for at in 0..bytes.size {
     var damaged = copy bytes
     damaged[at] ^= 0x10
@@ -60,7 +69,7 @@ test "a changed byte is unreadable, even in a frame that's also out of place" {
 }
 
 test "another format or version is unreadable from its eighth byte on" {
-  start = each("treestr\x02", "treestr\x00", "some old")
-  expect frame_of(start[..7]).contents(3, Link {}) is none
+  start = each("treestr\x03", "treestr\x00", "some old", "unknown\x02")
+  expect frame_of(start[..7]).contents(3, Link.new()) is none
   expect frame_of(start) fails :unreadable
 }

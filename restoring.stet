@@ -34,7 +34,7 @@ pub type Restorer {
   frame: Frame = Frame.new(),
 
   // The good checkpoints so far, and the last one's note.
-  link: Link = Link {},
+  link: Link = Link.new(),
   note: List<u8> = [],
 
   // Once this is set, the store may have part of a bad checkpoint, and is never given out.

@@ -5,13 +5,13 @@ import random
 
 // A run of checkpoints with these numbers as their bodies.
 fn forge(width: Width, bodies: [List<u64>]) -> List<u8> {
-  var bytes = List<u8>(), link = Link {}
+  var bytes = List<u8>(), link = Link.new()
   for body in bodies {
-    var header = Header.new(width, link, ""), encoded = List<u8>()
+    var draft = Draft.new(width, link, ""), encoded = List<u8>()
     for number in body { leb128.put(edit encoded, number) }
-    header.cover(encoded)
-    bytes += header.bytes() + encoded
-    link = header.link()
+    draft.cover(encoded)
+    bytes += draft.header.bytes() + encoded
+    link = draft.link()
   }
 
   bytes
@@ -50,11 +50,11 @@ test "the bytes are those that README.md gives" {
   append(edit bytes, store.follow_on(""), store)
   expect codec.hex(bytes)
     == [
-      "7472656573747201030000000000000000000000000000000000000000000000",
-      "02000000000000000800000000000000342bc9cc339ee068017758fcff313d06",
+      "74726565737472020300000000000000000000000000000099e9d85137db46ef",
+      "02000000000000000800000000000000342bc9cc339ee068d8a54aba7b1e814f",
       "68690101020100ac0200",
-      "747265657374720103000000000000004a00000000000000017758fcff313d06",
-      "00000000000000000a00000000000000dee66b0b20544be7f5a00b63f67cd1ee",
+      "747265657374720203000000000000004a00000000000000db52fac424c2bd1e",
+      "00000000000000000a00000000000000dee66b0b20544be754a793a3f75709f8",
       "01010302010000000002",
     ].join("")
 }
@@ -69,13 +69,41 @@ test "labels' bytes are those that README.md gives" {
   append(edit bytes, store.follow_on(""), store)
   expect codec.hex(bytes)
     == [
-      "7472656573747201010000000000000000000000000000000000000000000000",
-      "000000000000000010000000000000003c7a3c1103ef347165fc349755846800",
+      "74726565737472020100000000000000000000000000000099e9d85137db46ef",
+      "000000000000000010000000000000003c7a3c1103ef3471bc2e26d1d1abd449",
       "030700000800020900020204ac020300",
-      "74726565737472010100000000000000500000000000000065fc349755846800",
-      "00000000000000000800000000000000ada30d4cb566e1482970706e79a3553c",
+      "747265657374720201000000000000005000000000000000c9eed2692604bd21",
+      "00000000000000000800000000000000ada30d4cb566e148bf13f9171db20176",
       "000102ffffffff0f",
     ].join("")
+}
+
+test "the same checkpoints in version 1 give the same stores" {
+  plain = [
+    "7472656573747201030000000000000000000000000000000000000000000000",
+    "02000000000000000800000000000000342bc9cc339ee068017758fcff313d06",
+    "68690101020100ac0200",
+    "747265657374720103000000000000004a00000000000000017758fcff313d06",
+    "00000000000000000a00000000000000dee66b0b20544be7f5a00b63f67cd1ee",
+    "01010302010000000002",
+  ]
+
+  store = restore(3, codec.from_hex(plain.join("")) else panic("it's hex")).store
+  path = store.path(store.handle_at(2)).map(handle => store.expand(handle))
+  expect store.size() == 3 and path == [[1, 2, 300], [1, 3, 0], [1, 2, 0]]
+
+  with_labels = [
+    "7472656573747201010000000000000000000000000000000000000000000000",
+    "000000000000000010000000000000003c7a3c1103ef347165fc349755846800",
+    "030700000800020900020204ac020300",
+    "74726565737472010100000000000000500000000000000065fc349755846800",
+    "00000000000000000800000000000000ada30d4cb566e1482970706e79a3553c",
+    "000102ffffffff0f",
+  ]
+
+  labelled = restore(1, codec.from_hex(with_labels.join("")) else panic("it's hex")).store
+  expect List.filled_by(labelled.size(), index => labelled.label(labelled.handle_at(index)))
+    == [0, u32.max_value(), 300]
 }
 
 test "a body that breaks a rule is unreadable" {

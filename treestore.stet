@@ -11,7 +11,7 @@ import ./batch as batches
 import ./differences {
   append_differences, append_sorted, are_inside, changed, have_same_effect, is_in_order, last_value,
 }
-import ./frames { Frame, Header, Link }
+import ./frames { Draft, Frame, Header, Link }
 import ./labels { Labels }
 import ./moves { Move, Moves, large_move }
 import ./open_state { OpenState }
