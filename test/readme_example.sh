@@ -74,3 +74,64 @@ finishes search "8000000 states"
 situation="a file that's no checkpoint"
 printf 'hello there, not a checkpoint' >$file
 refuses search
+
+# The rest is of a search of 8,000 states, which also says where it resumes.
+awk '{ sub(/199/, "19"); sub(/1_000_000/, "1000"); print }
+  /= resume\(file\)/ { print "  Console.print(\"from {next}\")" }' example >src/main.stet
+build small
+from() { printf 'from %s\n8000 states' $(($1 * 1000)); }
+
+situation="an empty folder"
+rm $file
+finishes small "$(from 0)"
+cp $file whole
+offsets="$(grep -abo treestr whole | cut -d: -f1) $(size_of whole)"
+
+# Runs take turns, so the file ends up as one run alone leaves it, wherever they start.
+for size in $offsets; do
+  situation="six runs at once, from byte $size"
+  head -c "$size" whole >$file
+  runs=
+  for _ in 1 2 3 4 5 6; do
+    ./small >out 2>log &
+    runs="$runs $!"
+  done
+
+  for run in $runs; do wait "$run" || fail "each run finishes"; done
+  cmp -s whole $file || fail "the file is as one run leaves it"
+done
+
+# Each checkpoint is spoiled in each way. `good` counts those before it.
+good=0
+set -- $offsets
+[ $# = 9 ] || fail "there are eight checkpoints"
+while [ $# -gt 1 ]; do
+  start=$1 end=$2
+  for damage in cut_header cut_body zeros_for_header zeros_for_body changed_byte misplaced; do
+    situation="$damage after $good checkpoints"
+    cp whole $file
+    problem="at byte $start is unreadable"
+    case $damage in
+      cut_header) head -c $((start + 20)) whole >$file; problem= ;;
+      cut_body) head -c $((end - 1)) whole >$file; problem= ;;
+      zeros_for_header) zero_from "$start" ;;
+      zeros_for_body) zero_from $((start + 100)) ;;
+      changed_byte) printf x | dd of=$file bs=1 seek=$((start + 64)) conv=notrunc 2>/dev/null ;;
+      misplaced)
+        # The first checkpoint comes again, or else is missing.
+        { head -c "$start" whole; tail -c +$((good == 0 ? end + 1 : 1)) whole; } >$file
+        problem="at byte $start is out of order"
+        ;;
+    esac
+
+    if [ $good = 0 ] && [ -n "$problem" ]; then
+      refuses small
+    else
+      finishes small "$(from $good)" "$problem"
+      cmp -s whole $file || fail "the file is as an unbroken run leaves it"
+    fi
+  done
+
+  good=$((good + 1))
+  shift
+done
