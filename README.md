@@ -107,24 +107,37 @@ bytes for each label. One that's far from any other takes 300, since room is mad
 a time. A search that uses no labels pays nothing for them.
 
 ## Checkpoints
-This search saves itself to a file as it goes. If it's stopped, the next run goes on from there.
-`stet needs src/main.stet --fix` lets the program edit that file. The package itself opens none.
+This search saves itself to a file as it goes. If it's stopped, or part of the file is spoiled, the
+next run goes on from the last good checkpoint. It locks the file, since two runs that both appended
+would mix their checkpoints. `stet needs src/main.stet --fix` lets the program edit that file. The
+package itself opens none.
 
 ```stet
 import io
-import local/treestore { Change, RestoreError, Restorer, Store }
+import local/treestore { Change, RestoreError, Restored, Restorer, Store }
+
+// Restores the checkpoints in the file's first `size` bytes.
+fn restore(file: io.File, size: Int) -> Restored {
+  var restorer = Restorer.new(3)
+  file.read_with(max_bytes: size, piece => restorer.push(piece))
+  restorer.finish()
+}
 
 // Returns the store, and the index of the next state to expand.
 fn resume(file: io.File) -> (Store, Int) {
-  var restorer = Restorer.new(3)
-  file.read_with(piece => restorer.push(piece))
-  restored = restorer.finish() catch RestoreError { problem: :cut_short, .. } {
-    file.resize(0)  // No checkpoint has been finished yet.
-    return (Store.new(3), 0)
+  restored = restore(file, file.size()) catch RestoreError(error) {
+    if error.problem == :cut_short {
+      file.resize(0)  // No checkpoint has been finished yet.
+      return (Store.new(3), 0)
+    }
+
+    if error.good_bytes == 0 { fail error }  // This may not be our file, so it's left as it is.
+    Log.line("{error}, so the search goes on from those before it")
+    restore(file, error.good_bytes)
   }
 
-  file.resize(restored.good_bytes)  // This drops a follow-on that a crash cut short.
   next = restored.note.to_int() else panic("the note is a count")
+  file.resize(restored.good_bytes)  // This drops whatever is cut short or comes after a problem.
   (restored.store, next)
 }
 
@@ -139,6 +152,7 @@ fn save(edit store: Store, next: Int, file: io.File) {
 // Three counters each count from 0 to 199.
 fn main() {
   file = io.open_to_write("search.checkpoints")
+  file.lock()  // A second run waits here until this one ends.
   var (store, next) = resume(file)
   var state: List<u32> = [0, 0, 0]
   _ = store.add(state)
@@ -341,6 +355,8 @@ Only tested:
 - Which failure restoring gives, and its `good_bytes`. Every cut and every change of one byte is
   tried on a small run of checkpoints. Follow-ons are tried after the checkpoints of generated
   searches that are very like their own, in both versions of the format.
+- The checkpoint example above, which is built from this page, and run several times at once and on
+  spoiled files.
 - The format, a checkpoint's size, a follow-on's time, and that restoring is quicker than searching.
 
 The memory that writing and restoring take, and a restored search's speed, were measured by hand. So
