@@ -176,17 +176,25 @@ fn main() {
 | Call | What it does |
 |-|-|
 | `store.checkpoint(note)` | Starts a full checkpoint. It's no larger than `bytes_used()`, plus the note and 1 KiB. The note is any bytes of yours. |
-| `store.follow_on(note)` | Starts one of just the states and labels that were added since the last checkpoint, or since the store was restored. Append it to the earlier bytes. If there's nothing to follow, it's a full one. |
+| `store.follow_on(note)` | Starts one of just the states and labels that were added since the last checkpoint, or since the store was restored. Append it to the earlier good bytes. If there's nothing to follow, it's a full one. |
 | `checkpoint.next_piece(store)` | Returns the next bytes, at most 1 MiB, or none at the end. Give it the store that the checkpoint came from. |
 | `Restorer.new(width)`, `push(piece)` | Read a full checkpoint and its follow-ons, in pieces that are cut anywhere. |
 | `finish()` | Returns `Restored { store, note, good_bytes }`, as of the last whole checkpoint, which ends after `good_bytes`. |
 
 The store can't see whether you saved the pieces. If a write fails, start afresh with a full
-checkpoint, and keep the old file until the new one is whole, as `io.save_with` does.
+checkpoint, and keep the old file until the new one is whole, as `io.save_with` does. If a follow-on
+is asked for and never saved, the next is written with no complaint, and is only found out of order
+on restoring.
 
 A last follow-on that's cut short is left out. Otherwise `push` or `finish` fails with
 `RestoreError { problem, good_bytes }`. To fall back on the checkpoints before the problem, restore
 again from just the first `good_bytes`.
+
+**After restoring, you must cut the file to `good_bytes` before you append to it,** as the example
+does. Follow-ons that come after a cut one are taken for the rest of it, since a note can hold any
+bytes. They're all lost, however whole they are. Restoring gives the store from before the cut, with
+no error, until the file outgrows the cut one's length and is found unreadable. A cut inside a
+header is found as soon as that has its 64 bytes.
 
 | `problem` | What it means |
 |-|-|

@@ -115,6 +115,21 @@ test "a follow-on that's cut short is left out, and another can take its place" 
   expect states_of(store) == [[7], [8], [9]] and path_to(store, [9]) == [0, 2]
 }
 
+test "a follow-on that's appended after a cut one is lost, unless the file is first cut back" {
+  var first = Store.new(1)
+  _ = first.add([0])
+  var file = full(edit first, "")
+  for value in 1..=u32(999) { _ = first.add([value]) }
+  file += follow_on(edit first, "")[..1000]
+
+  var restored = restore(1, file)
+  expect restored.store.size() == 1
+  _ = restored.store.add([5000])
+  next = follow_on(edit restored.store, "")
+  expect restore(1, file + next).store.size() == 1
+  expect restore(1, file[..restored.good_bytes] + next).store.size() == 2
+}
+
 test "a checkpoint that's missing, repeated or swapped is out of order" {
   run = Run.new()
   Run { a, b, c, d } = run
