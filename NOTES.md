@@ -1,5 +1,10 @@
 # Notes
 
+## Open question
+Is rule 15 meant for many values at once? I took it to be about one. If so many take large steps
+that a half no longer packs into 127 bits, the search loses its quick ways, and can be about five
+times slower. README.md's Speed gives that as a limit.
+
 ## Rules that must always hold
 1. Two states get the same handle exactly when all their values agree, however each was added.
 2. Every handle expands to its original state, whatever is added later.

@@ -300,6 +300,10 @@ the second way's unpacking of a parent of up to 2,048 values. The calls that tak
 state read all of it. They can also walk each branch in which their handle's state differs from the
 last one that they needed, so on wide states they're fastest if those are alike.
 
+A value that rises by a fixed step, such as a clock, costs about the same whatever the step. Many
+large values together can outgrow the first two ways, though. Thirteen counters that all step by 30
+million took four to five times as long as with steps of 1.
+
 bench/unusual.stet times loads that the quick ways suit less well.
 
 ## What's proved, and what's only tested
@@ -354,6 +358,8 @@ Only tested:
   parent and the call before it.
 - A successor stores no more parts than adding it whole would. A state takes a few words, in
   searches of millions whose states share their halves.
+- A clock's step hardly changes the time of a search, or of restoring it. A few steps are timed. The
+  slots that a lookup passes are counted for every step up to 10,000, and for drawn ones.
 - The quick ways do answer, and are dropped when they stop paying.
 - `pair_count` and `bytes_used`, which no proof covers.
 - The time that labels take, and the memory that's reported for them.
