@@ -358,8 +358,9 @@ Only tested:
   parent and the call before it.
 - A successor stores no more parts than adding it whole would. A state takes a few words, in
   searches of millions whose states share their halves.
-- A clock's step hardly changes the time of a search, or of restoring it. A few steps are timed. The
-  slots that a lookup passes are counted for every step up to 10,000, and for drawn ones.
+- A clock's step hardly changes the time of a search, or of restoring it. A few steps are timed, the
+  largest searches in slow/clocks.stet, which is run by hand. The slots that a lookup passes are
+  counted for every step up to 10,000, and for drawn ones.
 - The quick ways do answer, and are dropped when they stop paying.
 - `pair_count` and `bytes_used`, which no proof covers.
 - The time that labels take, and the memory that's reported for them.

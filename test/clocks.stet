@@ -1,115 +1,12 @@
-// Checks that a search in which one value is a clock, and restoring its checkpoint, take about as
-// long whatever the clock's step.
+// Checks that a search, and restoring its checkpoint, take about as long whatever a clock's step.
+// slow/clocks.stet has larger searches.
 
-import treestore { Change, Restorer, Store }
-
-const tick_count = 600_000
-const max_slowdown = 3
-
-// A pause of the machine can spoil one try, but a slow step is slow in all of them.
-const max_tries = 5
-
-// In a chain, each state is the last one with its clock raised. The other search is breadth first,
-// and has two dials of four settings beside its clock.
-type Search = chain(Chain) | with_dials
-data Chain { width: Int, position: Size, size: Int = tick_count }
-
-fn check(holds: Bool, rule: Str) {
-  if not holds { panic("it should be that {rule}") }
-}
-
-fn run_chain(chain: Chain, step: u32) -> Store {
-  var store = Store.new(chain.width)
-  var last = store.add(List.filled(chain.width, u32(0))).handle
-  for tick in 1..u32(chain.size) {
-    last = store.add_changes(last, [Change { position: chain.position, value: tick * step }]).handle
-  }
-
-  check(store.size() == chain.size, "each tick is a new state")
-  if chain.width == 4 {
-    check(store.pair_count() == 2 * chain.size, "each tick has one new half")
-  }
-
-  store
-}
-
-fn run_with_dials(step: u32) -> Store {
-  var store = Store.new(8), state = List.filled(8, u32(0)), next = 0
-  _ = store.add(state)
-  while next < store.size() {
-    parent = store.handle_at(next)
-    store.expand_into(parent, edit state)
-    for position in 0..2 {
-      _ = store.add_changes(parent, [Change { position, value: (state[position] + 1) % 4 }])
-    }
-
-    if state[3] < tick_count * step {
-      _ = store.add_changes(parent, [Change { position: 3, value: state[3] + step }])
-    }
-
-    next += 1
-  }
-
-  // With a step of 1, three more of the clock's quarters are the same as the dials'.
-  check(store.size() == 9_600_016, "every state is found")
-  check(store.pair_count() == if step == 1 { 19_800_045 } else { 19_800_048 }, "no pair repeats")
-  store
-}
-
-data Times { search: Duration = forever, restore: Duration = forever }
-
-// Runs the search once more, and keeps the quickest times so far.
-fn Times.measure(edit self, search: Search, step: u32) {
-  var start = Clock.monotonic()
-  var store = match search {
-    :chain(chain) => run_chain(chain, step)
-    :with_dials => run_with_dials(step)
-  }
-
-  @search = min(@search, Clock.monotonic() - start)
-
-  var checkpoint = store.checkpoint(""), file = List<u8>()
-  while checkpoint.next_piece(store) is some(piece) { file += piece }
-
-  start = Clock.monotonic()
-  var restorer = Restorer.new(store.width)
-  restorer.push(file)
-  restored = restorer.finish()
-  @restore = min(@restore, Clock.monotonic() - start)
-  check(restored.store.pair_count() == store.pair_count(), "every pair is restored")
-}
-
-fn Times.is_near(self, usual: Times) -> Bool {
-  @search <= usual.search * max_slowdown and @restore <= usual.restore * max_slowdown
-}
-
-fn check_steps(search: Search, steps: [u32]) {
-  var usual = Times {}
-  usual.measure(search, 1)
-  for step in steps {
-    var taken = Times {}
-    for _ in 0..max_tries {
-      taken.measure(search, step)
-      if taken.is_near(usual) { break }
-    }
-
-    if not taken.is_near(usual) {
-      Console.print("{search} takes {taken} with a step of {step}, and {usual} with 1")
-      panic("it should be that a clock's step hardly matters")
-    }
-  }
-}
+import ../bench/clocks { Chain, check_steps }
 
 fn main() {
   check_steps(:chain(Chain { width: 4, position: 3 }), [248, 992, 3632, 7037])
   check_steps(:chain(Chain { width: 100, position: 99 }), [248, 992, 3632, 7037])
-  check_steps(:with_dials, [908, 1816, 7037])
 
   // So few halves leave the shortcuts on.
   check_steps(:chain(Chain { width: 8, position: 0, size: 60_000 }), [17_711, 28_657, 46_368])
-
-  // These clocks are in the roots themselves, whose table is too large for the cache.
-  for width in 1..=3 {
-    check_steps(:chain(Chain { width, position: width - 1, size: 10_000_000 }), [100, 429])
-  }
 }
