@@ -30,9 +30,12 @@ const pairs_ahead = 24
 // Most searches have so few halves that their numbers fit in 16 bits.
 data ShortPair { left: u16, right: u16 }
 
-// Which pairs are hashed together: those whose places agree in `shared_bits`. A probe steps by
-// `stride`, which takes it past the rest of its tile. That's odd, so it reaches every slot in the
-// end.
+// Which pairs are hashed together. Multiplying a pair by `factor` turns its step into 1 << `shift`,
+// and a tile's pairs are those whose products agree in `shared_bits`. The factor is odd, so no two
+// pairs have the same product.
+//
+// A probe steps by `stride`, which takes it past the rest of its tile. That's odd too, so it
+// reaches every slot in the end.
 data Tiling { factor: u64, shift: Shift, shared_bits: u64, stride: u32 }
 type Shift = Int where 0 <= it < 64
 
@@ -47,7 +50,7 @@ fn Tiling.along(step: Pair) -> Tiling {
   Tiling {
     factor: inverse(step.bits >> shift),
     shift,
-    shared_bits: ~u64(tile_size - 1),
+    shared_bits: ~(u64(tile_size - 1) <<% shift),
     stride: tile_size + 1,
   }
 }
@@ -60,11 +63,10 @@ fn inverse(odd: u64) -> u64 {
   guess
 }
 
-// This divides by the step without losing the remainder, so pairs that are a step apart get
-// consecutive places, and no two pairs get the same one.
-inline fn Tiling.place(self, pair: Pair) -> u64 { (pair.bits *% @factor).rotate_right(@shift) }
+inline fn Tiling.tile(self, pair: Pair) -> u64 { (pair.bits *% @factor) & @shared_bits }
 
-inline fn Tiling.tile(self, pair: Pair) -> u64 { @place(pair) & @shared_bits }
+// Pairs that are a step apart have consecutive places.
+inline fn Tiling.place(self, pair: Pair) -> u64 { (pair.bits *% @factor) >> @shift }
 
 // A pair's id is its index in `short_pairs` followed by `long_pairs`, which has all the pairs from
 // the first that wasn't short. The slots are filled as a PairTable's are.
