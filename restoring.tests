@@ -2,6 +2,7 @@
 import codec
 import crc
 import random
+import ./support/saving { follow_on, full, restore }
 
 // A run of checkpoints with these numbers as their bodies.
 fn forge(width: Width, bodies: [List<u64>]) -> List<u8> {
@@ -15,16 +16,6 @@ fn forge(width: Width, bodies: [List<u64>]) -> List<u8> {
   }
 
   bytes
-}
-
-fn append(edit file: List<u8>, take checkpoint: Checkpoint, store: Store) {
-  while checkpoint.next_piece(store) is some(piece) { file += piece }
-}
-
-fn restore(width: Width, bytes: [u8]) -> Restored {
-  var restorer = Restorer.new(width)
-  restorer.push(bytes)
-  restorer.finish()
 }
 
 fn Store.check_rules(edit self) {
@@ -43,11 +34,11 @@ fn Store.check_rules(edit self) {
 
 // A separate program made these from the format's description.
 test "the bytes are those that README.md gives" {
-  var store = Store.new(3), bytes = List<u8>()
+  var store = Store.new(3)
   first = store.add([1, 2, 300]).handle
-  append(edit bytes, store.checkpoint("hi"), store)
+  var bytes = full(edit store, "hi")
   _ = store.add_successor(store.add_successor(first, [1, 3, 0]).handle, [1, 2, 0])
-  append(edit bytes, store.follow_on(""), store)
+  bytes += follow_on(edit store, "")
   expect codec.hex(bytes)
     == [
       "74726565737472020300000000000000000000000000000099e9d85137db46ef",
@@ -61,12 +52,12 @@ test "the bytes are those that README.md gives" {
 
 // A separate program made these too.
 test "labels' bytes are those that README.md gives" {
-  var store = Store.new(1), bytes = List<u8>()
+  var store = Store.new(1)
   handles = [u32(7), 8, 9].map(value => store.add([value]).handle)
   expect store.add_label(handles[2], 300) and store.add_label(handles[0], 0)
-  append(edit bytes, store.checkpoint(""), store)
+  var bytes = full(edit store, "")
   expect store.add_label(handles[1], u32.max_value()) and not store.add_label(handles[2], 1)
-  append(edit bytes, store.follow_on(""), store)
+  bytes += follow_on(edit store, "")
   expect codec.hex(bytes)
     == [
       "74726565737472020100000000000000000000000000000099e9d85137db46ef",
@@ -198,21 +189,19 @@ test "whatever forged follow-ons pass, the store keeps its rules" (width: Forged
 }
 
 test "a restored store takes shortcuts, as the first one did" {
-  var store = Store.new(6), bytes = List<u8>(), state = List.filled(6, u32(5))
+  var store = Store.new(6), state = List.filled(6, u32(5))
   is_empty = each(false, true)
   if not is_empty { _ = store.add(state) }
-  append(edit bytes, store.checkpoint(""), store)
 
-  store = restore(6, bytes).store
+  store = restore(6, full(edit store, "")).store
   store.expand_into(store.add(state).handle, edit state)
   expect store.shortcuts.is_open(0)
 }
 
 test "the parts that a refused successor left are restored too" {
-  var store = Store.with_capacity(4, 3), bytes = List<u8>()
+  var store = Store.with_capacity(4, 3)
   start = store.add([1, 2, 3, 4]).handle
   changes = [Change { position: 0, value: 5 }, Change { position: 3, value: 6 }]
   expect store.add_changes(start, changes) fails Full {}
-  append(edit bytes, store.checkpoint(""), store)
-  expect restore(4, bytes).store.pair_count() == 4 and store.pair_count() == 4
+  expect restore(4, full(edit store, "")).store.pair_count() == 4 and store.pair_count() == 4
 }

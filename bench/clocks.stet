@@ -1,6 +1,8 @@
 // Times searches in which one value is a clock, and restoring their checkpoints.
 
-import treestore { Change, Restorer, Store }
+import treestore { Change, Store }
+import ../support/checks { check }
+import ../support/saving { full, restore }
 
 const tick_count = 600_000
 const max_slowdown = 3
@@ -12,10 +14,6 @@ const max_tries = 5
 // and has two dials of four settings beside its clock.
 pub type Search = chain(Chain) | with_dials
 pub data Chain { width: Int, position: Size, size: Int = tick_count }
-
-fn check(holds: Bool, rule: Str) {
-  if not holds { panic("it should be that {rule}") }
-}
 
 fn run_chain(chain: Chain, step: u32) -> Store {
   var store = Store.new(chain.width)
@@ -66,13 +64,9 @@ fn measure(search: Search, step: u32) -> Times {
 
   search_time = Clock.monotonic() - start
 
-  var checkpoint = store.checkpoint(""), file = List<u8>()
-  while checkpoint.next_piece(store) is some(piece) { file += piece }
-
+  file = full(edit store, "")
   start = Clock.monotonic()
-  var restorer = Restorer.new(store.width)
-  restorer.push(file)
-  restored = restorer.finish()
+  restored = restore(store.width, file)
   check(restored.store.pair_count() == store.pair_count(), "every pair is restored")
   Times { search: search_time, restore: Clock.monotonic() - start }
 }

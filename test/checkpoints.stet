@@ -1,34 +1,22 @@
 // Checks the built package's checkpoints on millions of states, and on states of a million values.
 
 import random
-import treestore { Batch, Change, Checkpoint, Restored, Restorer, Store }
+import treestore { Batch, Change, Restored, Store }
 import ../demo/elevator { Controller }
+import ../support/checks { check }
+import ../support/saving { follow_on, full, restore }
 
 const elevators = Controller { floors: 4, interlock: :checks_motor }
 const million = 1_000_000
 
-fn check(holds: Bool, rule: Str) {
-  if not holds { panic("it should be that {rule}") }
-}
-
-fn append(edit file: List<u8>, take checkpoint: Checkpoint, store: Store) {
-  while checkpoint.next_piece(store) is some(piece) {
-    check(piece.size <= 1 << 20, "no piece is over 1 MiB")
-    file += piece
-  }
-}
-
-fn write_full(edit store: Store, note: [u8]) -> List<u8> {
-  var file = List<u8>()
-  append(edit file, store.checkpoint(note), store)
+fn full_within_memory(edit store: Store, note: [u8]) -> List<u8> {
+  file = full(edit store, note)
   check(file.size <= store.bytes_used() + note.size + 1024, "a checkpoint is no larger than memory")
   file
 }
 
-fn restore(width: Int, file: [u8]) -> Restored {
-  var restorer = Restorer.new(width)
-  for piece in file.chunks(65_521) { restorer.push(piece) }
-  restored = restorer.finish()
+fn restore_all(width: Int, file: [u8]) -> Restored {
+  restored = restore(width, file, piece_size: 65_521)
   check(restored.good_bytes == file.size, "every checkpoint is restored")
   restored
 }
@@ -64,10 +52,10 @@ fn search(edit store: Store, first: Int, limit: Int = 1 << 32) {
 fn search_until_third_checkpoint() -> List<u8> {
   var store = Store.new(elevators.width())
   search(edit store, 0, million)
-  var file = write_full(edit store, "{million}")
+  var file = full_within_memory(edit store, "{million}")
   for count in [2 * million, 3 * million] {
     search(edit store, count - million, count)
-    append(edit file, store.follow_on("{count}"), store)
+    file += follow_on(edit store, "{count}")
   }
 
   file
@@ -78,25 +66,25 @@ fn check_elevators() {
   search(edit unbroken, 0)
   search_time = Clock.monotonic() - start
 
-  var file = search_until_third_checkpoint(), restored = restore(elevators.width(), file)
+  var file = search_until_third_checkpoint(), restored = restore_all(elevators.width(), file)
   edit store = restored.store
   check(restored.note == "3000000", "the last note is given")
   search(edit store, 3 * million)
   check(store.size() == 7_916_704, "the search finds every state")
   check_same(store, unbroken)
 
-  append(edit file, store.follow_on(""), store)
+  file += follow_on(edit store, "")
   size_before = file.size
   last = store.handle_at(store.size() - 1)
   check(store.add_changes(last, [Change { position: 0, value: 99 }]).is_new, "floor 99 is new")
-  append(edit file, store.follow_on(""), store)
+  file += follow_on(edit store, "")
   check(file.size - size_before < 1024, "a follow-on of one state is under 1 KiB")
 
   // If each of these read the whole store, writing or restoring them would take many minutes.
   start = Clock.monotonic()
   for floor in 100..u32(20_000) {
     _ = store.add_changes(last, [Change { position: 0, value: floor }])
-    append(edit file, store.follow_on(""), store)
+    file += follow_on(edit store, "")
     check(Clock.monotonic() - start < search_time, "a follow-on's time goes with what was added")
   }
 
@@ -104,13 +92,13 @@ fn check_elevators() {
   var restore_time = forever
   for _ in 0..3 {
     start = Clock.monotonic()
-    again = restore(elevators.width(), file)
+    again = restore_all(elevators.width(), file)
     restore_time = min(restore_time, Clock.monotonic() - start)
     check_same(again.store, store, step: 101)
   }
 
   check(restore_time < search_time, "restoring is quicker than searching")
-  _ = write_full(edit unbroken, "")
+  _ = full_within_memory(edit unbroken, "")
 }
 
 // If each follow-on looked through the states or their labels for new ones, this would take
@@ -122,17 +110,17 @@ fn check_late_labels() {
     if value % 100 != 0 { _ = store.add_label(handle, value) }
   }
 
-  var file = write_full(edit store, "")
+  var file = full_within_memory(edit store, "")
   deadline = Clock.monotonic() + 10s
   for index in 0..store.size() by 100 {
     size_before = file.size
     check(store.add_label(store.handle_at(index), 7), "an old state takes a label")
-    append(edit file, store.follow_on(""), store)
+    file += follow_on(edit store, "")
     check(file.size - size_before < 100, "a follow-on of one label is under 100 bytes")
     check(Clock.monotonic() < deadline, "a follow-on's time goes with the labels that were added")
   }
 
-  check_same(restore(1, file).store, store)
+  check_same(restore_all(1, file).store, store)
 }
 
 // Large values and scattered parents take the most bytes. Each size has just filled its slots as
@@ -146,13 +134,13 @@ fn check_worst_sizes() {
       _ = store.add_successor(store.handle_at(rng.below(store.size())), state)
     }
 
-    check_same(restore(width, write_full(edit store, "")).store, store)
+    check_same(restore_all(width, full_within_memory(edit store, "")).store, store)
 
     // So do large labels that are given in no order.
     var handles = List.filled_by(store.size(), index => store.handle_at(index))
     rng.shuffle(edit handles)
     for handle in handles { _ = store.add_label(handle, ~handle.index) }
-    check_same(restore(width, write_full(edit store, "")).store, store)
+    check_same(restore_all(width, full_within_memory(edit store, "")).store, store)
   }
 }
 
@@ -161,15 +149,15 @@ fn check_wide_states() {
   width = 1_000_003
   var store = Store.new(width)
   var last = store.add(List.filled_by(width, position => u32(position))).handle
-  var file = write_full(edit store, "")
+  var file = full_within_memory(edit store, "")
   for step in 1..=200_000 {
     change = Change { position: step * 7919 % width, value: u32(step) }
     last = store.add_changes(last, [change]).handle
-    if step % 100 == 0 { append(edit file, store.follow_on(""), store) }
+    if step % 100 == 0 { file += follow_on(edit store, "") }
   }
 
   start = Clock.monotonic()
-  restored = restore(width, file)
+  restored = restore_all(width, file)
   check(Clock.monotonic() - start < 60s, "restoring doesn't expand each state")
   check_same(restored.store, store, step: 20_000)
 }

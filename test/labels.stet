@@ -1,12 +1,9 @@
 // Checks the built package's labels on a million states, and on states of a million values.
 
 import treestore { Added, Batch, Change, Handle, Store }
+import ../support/checks { check }
 
 type Way = add_successor | add_changes | add_batch | add_successors
-
-fn check(holds: Bool, rule: Str) {
-  if not holds { panic("it should be that {rule}") }
-}
 
 // Adds the successors of `state` that each have one of these positions raised.
 fn raise_each(

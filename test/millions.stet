@@ -2,10 +2,7 @@
 
 import treestore { Change, Handle, Store }
 import ../bench/dials { Dials }
-
-fn check(holds: Bool, rule: Str) {
-  if not holds { panic("it should be that {rule}") }
-}
+import ../support/checks { check }
 
 // Searches 4 million states of 1 KB each, and checks every handle and the memory that they take.
 fn check_many_states() {

@@ -1,32 +1,7 @@
 // Writes and restores checkpoints, using only the package's public names.
 import codec
-import treestore { Added, Checkpoint, RestoreError, Restored, Restorer, Store }
-
-fn bytes_of(take checkpoint: Checkpoint, store: Store) -> List<u8> {
-  var bytes = List<u8>()
-  while checkpoint.next_piece(store) is some(piece) {
-    expect 0 < piece.size <= 1 << 20
-    bytes += piece
-  }
-
-  bytes
-}
-
-fn full(edit store: Store, note: [u8]) -> List<u8> {
-  checkpoint = store.checkpoint(note)
-  bytes_of(checkpoint, store)
-}
-
-fn follow_on(edit store: Store, note: [u8]) -> List<u8> {
-  checkpoint = store.follow_on(note)
-  bytes_of(checkpoint, store)
-}
-
-fn restore(width: Int, bytes: [u8], piece_size: Int = 1 << 30) -> Restored {
-  var restorer = Restorer.new(width)
-  for piece in bytes.chunks(piece_size) { restorer.push(piece) }
-  restorer.finish()
-}
+import treestore { Added, RestoreError, Restorer, Store }
+import ../support/saving { bytes_of, expect_out_of_order, follow_on, full, restore }
 
 fn states_of(store: Store) -> List<List<u32>> {
   List.filled_by(store.size(), index => store.expand(store.handle_at(index)))
@@ -143,10 +118,7 @@ test "a checkpoint that's missing, repeated or swapped is out of order" {
     (a, c + b),
     (a + b + c + d, d),
   )
-  expect restore(1, good + rest) fails RestoreError {
-    problem: :out_of_order,
-    good_bytes: good.size,
-  }
+  expect_out_of_order(good, rest)
 }
 
 // The two searches' checkpoints are the same length, and their follow-ons add the same.
@@ -158,18 +130,7 @@ test "another search's follow-on is out of order, however far back they differ" 
     [full(edit store, ""), follow_on(edit store, ""), follow_on(edit store, "")]
   })
 
-  good = runs[0][0] + runs[0][1]
-  expect restore(1, good + runs[1][2]) fails RestoreError {
-    problem: :out_of_order,
-    good_bytes: good.size,
-  }
-}
-
-fn expect_out_of_order(good: [u8], rest: [u8]) {
-  expect restore(1, good + rest) fails RestoreError {
-    problem: :out_of_order,
-    good_bytes: good.size,
-  }
+  expect_out_of_order(runs[0][0] + runs[0][1], runs[1][2])
 }
 
 fn values_on_path(store: Store, value: u32) -> List<u32> {
@@ -277,7 +238,7 @@ test "a new follow-on comes after its own checkpoints of version 1, and no other
 test "a cut checkpoint whose header shows that it doesn't belong isn't taken for a cut" {
   Run { a, c, .. } = Run.new()
   expect restore(1, a + c[..63]).good_bytes == a.size
-  expect restore(1, a + c[..64]) fails RestoreError { problem: :out_of_order, good_bytes: a.size }
+  expect_out_of_order(a, c[..64])
 }
 
 test "any start of the first checkpoint is cut short" {
@@ -329,11 +290,7 @@ test "after a write that stops partway, only a full checkpoint will do" {
   var stopped = store.follow_on("note")
   for _ in 0..each(0..3) { expect stopped.next_piece(store) is not none }
 
-  expect restore(1, a + b + follow_on(edit store, "")) fails RestoreError {
-    problem: :out_of_order,
-    good_bytes: a.size + b.size,
-  }
-
+  expect_out_of_order(a + b, follow_on(edit store, ""))
   expect states_of(restore(1, full(edit store, "")).store) == [[7], [8], [9]]
 }
 

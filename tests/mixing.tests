@@ -1,22 +1,11 @@
 // Tries each search's follow-on after the checkpoints of others that are very like it.
 import crc
-import treestore { Restorer, Store }
+import treestore { Store }
+import ../support/saving { expect_out_of_order, follow_on, restore }
 
 // Where a search's own numbers go. A sealed note ends with its own CRC, as a record often does.
 type Place = value | label | note | sealed_note
 type Number = u8 where it < 32
-
-fn save(edit store: Store, note: [u8]) -> List<u8> {
-  var checkpoint = store.follow_on(note), bytes = List<u8>()
-  while checkpoint.next_piece(store) is some(piece) { bytes += piece }
-  bytes
-}
-
-fn restore(bytes: [u8]) -> Store {
-  var restorer = Restorer.new(1)
-  restorer.push(bytes)
-  restorer.finish().store
-}
 
 // Adds a number and then `padding` more, and returns the note to save.
 fn add_number(edit store: Store, place: Place, number: u8, padding: Size) -> List<u8> {
@@ -49,13 +38,13 @@ fn Run.new(place: Place, numbers: (u8, u8), padding: Size, old_count: Int) -> Ru
   var store = Store.new(1), checkpoints = List<u8>(), previous: u64 = 0
   for index, (number, count) in [(numbers.0, Size(0)), (32 + numbers.1, padding)] {
     note = add_number(edit store, place, number, count)
-    var checkpoint = save(edit store, note)
+    var checkpoint = follow_on(edit store, note)
     if index < old_count { previous = make_old(edit checkpoint, previous) }
     checkpoints += checkpoint
-    if index < old_count { store = restore(checkpoints) }
+    if index < old_count { store = restore(1, checkpoints).store }
   }
 
-  Run { checkpoints, next: save(edit store, "") }
+  Run { checkpoints, next: follow_on(edit store, "") }
 }
 
 // The padding moves the two differences apart, since a weak link can lose them at some distance.
@@ -74,14 +63,10 @@ test "a follow-on is accepted just after the same bytes that it was written to f
 
     for own in runs {
       for other in runs {
-        bytes = own.checkpoints + other.next
         if own.checkpoints == other.checkpoints {
-          _ = restore(bytes)
+          _ = restore(1, own.checkpoints + other.next)
         } else {
-          expect restore(bytes) fails treestore.RestoreError {
-            problem: :out_of_order,
-            good_bytes: own.checkpoints.size,
-          }
+          expect_out_of_order(own.checkpoints, other.next)
         }
       }
     }

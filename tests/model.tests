@@ -1,6 +1,7 @@
 // Compares a store with a plain list of whole states, using only the package's public names.
 import random
-import treestore { Added, Batch, Change, Checkpoint, Restorer, Store }
+import treestore { Added, Batch, Change, Store }
+import ../support/saving { follow_on, full, restore }
 
 data Visit { state: List<u32>, path: List<Int>, label: u32? = none }
 type Model { visits: List<Visit> = [] }
@@ -156,10 +157,6 @@ test "a store agrees with a plain list on a search of a generated controller" (
 // The store as it was when the checkpoint that ends at `end` was written.
 data Saved { end: Size, note: List<u8>, store: Store }
 
-fn append(edit file: List<u8>, take checkpoint: Checkpoint, store: Store) {
-  while checkpoint.next_piece(store) is some(piece) { file += piece }
-}
-
 fn expect_same(store: Store, other: Store) {
   expect store.size() == other.size() and store.pair_count() == other.pair_count()
   for index in 0..store.size() {
@@ -196,21 +193,19 @@ test "a search that crashes and is restored agrees with one that never stopped" 
 
     note = List.filled_by(rng.below(4), _ => u8(rng.below(256)))
     if checkpoints.is_empty() or rng.chance(0.05) {
-      (file, checkpoints) = ([], [])
-      append(edit file, store.checkpoint(note), store)
+      checkpoints.clear()
+      file = full(edit store, note)
       expect file.size <= store.bytes_used() + note.size + 1024
       checkpoints.push(Saved { end: file.size, note, store: unbroken })
     } else if rng.chance(0.5) {
-      append(edit file, store.follow_on(note), store)
+      file += follow_on(edit store, note)
       checkpoints.push(Saved { end: file.size, note, store: unbroken })
     }
 
     if rng.chance(0.2) {
       file.truncate(max(checkpoints[0].end, file.size - rng.below(2) * rng.below(200)))
       checkpoints.retain(checkpoint => checkpoint.end <= file.size)
-      var restorer = Restorer.new(width)
-      for piece in file.chunks(1 + rng.below(300)) { restorer.push(piece) }
-      restored = restorer.finish()
+      restored = restore(width, file, piece_size: 1 + rng.below(300))
 
       last = checkpoints[checkpoints.size - 1]
       expect restored.good_bytes == last.end and restored.note == last.note
