@@ -1,5 +1,6 @@
 import sim
 import tasks
+import ./support/ways { Way, add_by, batch_of, with_changes }
 
 test "a state is new only the first time, and keeps its handle" {
   var store = Store.new(4)
@@ -152,12 +153,6 @@ test "a successor that's refused partway leaves no trace on the next one" {
   expect next.is_new and store.expand(next.handle) == [1, 2, 1, 2]
 }
 
-fn batch_of(successors: [List<Change>]) -> Batch {
-  var batch = Batch.new()
-  for changes in successors { batch.push(changes) }
-  batch
-}
-
 test "a state that's in a batch twice is new only the first time" {
   var store = Store.new(3)
   start = store.add([0, 0, 0]).handle
@@ -249,24 +244,6 @@ test "a move that's been made from each of two halves is remembered for both tog
 
 // The tests below each bring a store to the point where a quick way is dropped, reset or outgrown,
 // and then let each kind of call be the one that it happens in.
-type Way = changes | whole_states | batch_of_changes | batch_of_states
-
-fn with_changes(state: [u32], changes: [Change]) -> List<u32> {
-  var result = copy state
-  for change in changes { result[change.position] = change.value }
-  result
-}
-
-fn Store.add_by(edit self, way: Way, parent: Handle, moves: [List<Change>]) -> List<Added> {
-  from = @expand(parent)
-  states = moves.map(move => with_changes(from, move))
-  match way {
-    :changes => moves.map(move => @add_changes(parent, move))
-    :whole_states => states.map(state => @add_successor(parent, state))
-    :batch_of_changes => @add_batch(parent, batch_of(moves))
-    :batch_of_states => @add_successors(parent, states)
-  }
-}
 
 // Makes the moves from the state `from`, twice so that the second round meets whatever the first
 // one left behind. The answers are compared with `find`, which uses neither of the quick ways.
@@ -279,7 +256,7 @@ fn Store.check_moves(edit self, way: Way, from: [u32], moves: [List<Change>]) {
       @find(states[at]) is none and not states[..at].has(states[at])
     })
 
-    added = @add_by(way, parent, moves)
+    added = add_by(edit self, way, parent, from, moves)
     expect added.map(one => one.is_new) == are_new
     for at, one in added {
       @expand_into(one.handle, edit expanded)
@@ -401,8 +378,9 @@ test "a store that fills up between two successors still answers for the states 
 
   // These run out of halves, and then of states.
   refused: List<Change> = each([set(1, 7), set(2, 8)], [set(0, 1), set(3, 1)])
-  expect store.add_by(way, start, known + [[set(1, 7)], refused]) fails Full {}
-  expect store.size() == if way is :batch_of_changes | :batch_of_states { 3 } else { 4 }
+  moves = known + [[set(1, 7)], refused]
+  expect add_by(edit store, way, start, [0, 0, 0, 0], moves) fails Full {}
+  expect store.size() == if way is :add_batch | :add_successors { 3 } else { 4 }
   expect store.find(with_changes([0, 0, 0, 0], refused)) is none
   store.check_moves(way, [0, 0, 0, 0], known)
 }
@@ -423,10 +401,10 @@ test "a bad successor still panics once the quick ways know its parent" {
   expect tasks.isolated(() => {
     var warm = copy store
     match way {
-      :changes => warm.add_changes(start, changes)
-      :whole_states => warm.add_successor(start, misfit)
-      :batch_of_changes => warm.add_batch(start, batch_of([[set(5, 1)], copy changes[..]]))[0]
-      :batch_of_states => warm.add_successors(start, [state, misfit])[0]
+      :add_changes => warm.add_changes(start, changes)
+      :add_successor => warm.add_successor(start, misfit)
+      :add_batch => warm.add_batch(start, batch_of([[set(5, 1)], copy changes[..]]))[0]
+      :add_successors => warm.add_successors(start, [state, misfit])[0]
     }
   }) fails tasks.StopReport { .. }
 }

@@ -3,7 +3,8 @@
 // With `elevator 4` or `units 8`, it's the load that the package is tuned for.
 
 import ../demo/elevator { Controller, Floors }
-import ./search { Way, World }
+import ../support/ways { Way, timed_ways }
+import ./search { World }
 import ./units { Units }
 
 fn parse_world(name: Str, size: Int) -> World? {
@@ -15,8 +16,9 @@ fn parse_world(name: Str, size: Int) -> World? {
 }
 
 fn parse_arguments() -> (World, Way)? {
-  [name, size, way] = Env.args() else return none
-  (try parse_world(name.text(), try size.to_int()), try Way.from_name(way.text()))
+  [name, size, way_name] = Env.args() else return none
+  way = try timed_ways.first_where(timed => timed.name == way_name.text())
+  (try parse_world(name.text(), try size.to_int()), way)
 }
 
 fn main() -> u8 {

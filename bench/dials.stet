@@ -2,11 +2,9 @@
 // a wide state. A move turns one dial a step, and sets a lamp beside it.
 
 import treestore { Batch, Change, Store }
+import ../support/ways { Way }
 
 pub data Dials { count: Int, width: Int } where 1 <= count <= 15 and 2 * count <= width <= 1 << 30
-
-// Which of the store's calls adds the successors.
-pub type Way = add_batch | add_changes | add_successor
 
 const settings: u32 = 4
 
@@ -54,6 +52,7 @@ pub fn Dials.search(self, way: Way) -> Store {
         @write_successor(state, dial, edit successor)
         _ = store.add_successor(parent, successor)
       }
+      :add_successors => panic("that isn't one of the timed ways")
     }
 
     next += 1

@@ -2,7 +2,8 @@
 //
 // Its arguments are the number of dials and the width of a state. There are 4^dials states.
 
-import ./dials { Dials, Way }
+import ../support/ways { timed_ways }
+import ./dials { Dials }
 
 fn print_time(name: Str, world: Dials, start: MonotonicTime) {
   time = Clock.monotonic() - start
@@ -23,7 +24,7 @@ fn main() -> u8 {
   }
 
   Console.print("{world.state_count().with_commas()} states of {4 * world.width} bytes")
-  for way in Way.all {
+  for way in timed_ways {
     start = Clock.monotonic()
     store = world.search(way)
     print_time(way.name, world, start)

@@ -2,12 +2,10 @@
 
 import treestore { Batch, Change, Store }
 import ../demo/elevator { Controller }
+import ../support/ways { Way }
 import ./units { Units }
 
 pub type World = elevator(Controller) | units(Units)
-
-// Which of the store's calls adds the successors.
-pub type Way = add_batch | add_changes | add_successor
 
 // `checksum` covers every handle that the store returned, and every value on the paths.
 pub data Totals { states: Int = 0, successors: Int = 0, bytes: Int = 0, checksum: u64 = 0 }
@@ -56,6 +54,7 @@ pub fn World.search(self, way: Way) -> Totals {
         for change in changes { successor[change.position] = change.value }
         totals.count(store.add_successor(parent, successor))
       })
+      :add_successors => panic("that isn't one of the timed ways")
     }
 
     next += 1

@@ -1,3 +1,5 @@
+import ../support/ways { timed_ways }
+
 // The same search with no store: whole states in a Map, and each one's parent in a list.
 fn World.plain_search(self) -> Totals {
   var states: List<List<u32>> = [@initial_state()], parents: List<Int> = [0], next = 0
@@ -37,5 +39,5 @@ test "a search of a controller gets the handles and paths that a plain one does"
     :units(Units { count: 4 }),
   )
   expected = world.plain_search()
-  for way in Way.all { expect Totals { ..world.search(way), bytes: 0 } == expected }
+  for way in timed_ways { expect Totals { ..world.search(way), bytes: 0 } == expected }
 }

@@ -1,36 +1,8 @@
 // Checks the built package's labels on a million states, and on states of a million values.
 
-import treestore { Added, Batch, Change, Handle, Store }
+import treestore { Change, Store }
 import ../support/checks { check }
-
-type Way = add_successor | add_changes | add_batch | add_successors
-
-// Adds the successors of `state` that each have one of these positions raised.
-fn raise_each(
-  edit store: Store,
-  way: Way,
-  parent: Handle,
-  state: [u32],
-  positions: [Size],
-) -> List<Added> {
-  changes = positions.map(position => Change { position, value: state[position] + 1 })
-  states = changes.map(change => {
-    var successor = copy state
-    successor[change.position] = change.value
-    successor
-  })
-
-  match way {
-    :add_successor => states.map(successor => store.add_successor(parent, successor))
-    :add_changes => changes.map(change => store.add_changes(parent, [change]))
-    :add_successors => store.add_successors(parent, states)
-    :add_batch => {
-      var batch = Batch.new()
-      for change in changes { batch.push([change]) }
-      store.add_batch(parent, batch)
-    }
-  }
-}
+import ../support/ways { Way, add_by }
 
 // Three counters each count from 0 to 99. A label is the position that was raised.
 fn search(way: Way, uses_labels: Bool) -> Store {
@@ -40,7 +12,9 @@ fn search(way: Way, uses_labels: Bool) -> Store {
     parent = store.handle_at(next)
     store.expand_into(parent, edit state)
     positions = [Size(0), 1, 2].filter(position => state[position] < 99)
-    for at, added in raise_each(edit store, way, parent, state, positions) {
+    moves: List<List<Change>> =
+      positions.map(position => [Change { position, value: state[position] + 1 }])
+    for at, added in add_by(edit store, way, parent, state, moves) {
       if uses_labels and added.is_new {
         check(store.add_label(added.handle, u32(positions[at])), "a new state takes a label")
       }

@@ -2,11 +2,11 @@
 // whole tree, whichever state its parent is, and whatever the store did last.
 
 import random
-import treestore { Batch, Change, Handle, Store }
+import treestore { Change, Handle, Store }
+import ../support/ways { Way, add_by, with_changes }
 
-type Way = add_changes | add_batch
 type Parent = initial | newest | drawn
-type LastCall = add | add_successor | add_successors | add_changes | add_batch | expand_into
+type LastCall = add | successor(Way) | expand_into
 
 const width = 500_009
 
@@ -26,30 +26,15 @@ fn Search.draw_changes(edit self) -> List<Change> {
   })
 }
 
-fn Search.add_changes(edit self, way: Way, parent: Handle, changes: [Change]) -> Handle {
-  match way {
-    :add_changes => @store.add_changes(parent, changes).handle
-    :add_batch => {
-      var batch = Batch.new()
-      batch.push(changes)
-      @store.add_batch(parent, batch)[0].handle
-    }
-  }
-}
-
 // Makes this kind of call, about any of the states so far.
 fn Search.make(edit self, call: LastCall) {
   family = @rng.below(@families.size)
   from = @draw_member(family)
   changes = @draw_changes()
   var state = @store.expand(from)
-  for change in changes { state[change.position] = change.value }
   handle = match call {
-    :add => @store.add(state).handle
-    :add_successor => @store.add_successor(from, state).handle
-    :add_successors => @store.add_successors(from, [state])[0].handle
-    :add_changes => @add_changes(:add_changes, from, changes)
-    :add_batch => @add_changes(:add_batch, from, changes)
+    :add => @store.add(with_changes(state, changes)).handle
+    :successor(way) => add_by(edit @store, way, from, state, [changes])[0].handle
     :expand_into => return @store.expand_into(from, edit state)
   }
 
@@ -65,8 +50,9 @@ fn Search.time_successor(edit self, way: Way, choice: Parent, last_call: LastCal
     :drawn => @draw_member(family)
   }
 
-  changes = @draw_changes()
-  time(() => { _ = @add_changes(way, parent, changes) })
+  // The ways that take changes don't need the parent's values.
+  moves = [@draw_changes()]
+  time(() => { _ = add_by(edit @store, way, parent, [], moves) })
 }
 
 fn time<E>(work: fn() fails E) -> Duration fails E {
@@ -86,14 +72,15 @@ fn main() -> u8 {
   for state in states { search.families.push([search.store.add(state).handle]) }
 
   whole_walk = median(() => time(() => { _ = search.store.add(states[0]) }))
-  for way in Way.all {
+  last_calls = [LastCall.add] + Way.all.map(way => LastCall.successor(way)) + [LastCall.expand_into]
+  for way in [Way.add_changes, :add_batch] {
     for parent in Parent.all {
-      for last_call in LastCall.all {
+      for last_call in last_calls {
         taken = median(() => search.time_successor(way, parent, last_call))
         if taken * least_saving <= whole_walk { continue }
         has_slow_case = true
         Console.print(
-          "{way.name}, {parent.name} parent, after {last_call.name}: {taken} of {whole_walk}"
+          "{way.name}, {parent.name} parent, after {last_call}: {taken} of {whole_walk}"
         )
       }
     }

@@ -1,7 +1,8 @@
 // Compares a store with a plain list of whole states, using only the package's public names.
 import random
-import treestore { Added, Batch, Change, Store }
+import treestore { Added, Change, Store }
 import ../support/saving { follow_on, full, restore }
+import ../support/ways { Way, add_by, with_changes }
 
 data Visit { state: List<u32>, path: List<Int>, label: u32? = none }
 type Model { visits: List<Visit> = [] }
@@ -18,12 +19,6 @@ fn Model.add_label(edit self, index: Int, label: u32) -> Bool {
   if @visits[index].label is not none { return false }
   @visits[index].label = label
   true
-}
-
-fn changed(state: [u32], changes: [Change]) -> List<u32> {
-  var result = copy state
-  for change in changes { result[change.position] = change.value }
-  result
 }
 
 // With so few values, states often repeat, and the small ones are also the ids of parts.
@@ -48,28 +43,19 @@ fn random_changes(edit rng: random.Rng, width: Int, kind: Values) -> List<Change
   })
 }
 
-type Way = initial | changes | whole_states | batch_of_changes | batch_of_states
+// Each way is as likely as none, which stands for adding initial states.
+fn random_way(edit rng: random.Rng) -> Way? { Way.all.get(rng.below(Way.all.size + 1)) }
 
-fn add_all(
+// Adds what the moves make of `from`, as its successors, or with no way as initial states.
+fn add_states(
   edit store: Store,
-  way: Way,
+  way: Way?,
   parent: Int,
   from: [u32],
   moves: [List<Change>],
 ) -> List<Added> {
-  handle = store.handle_at(parent)
-  states = moves.map(move => changed(from, move))
-  match way {
-    :initial => states.map(state => store.add(state))
-    :changes => moves.map(move => store.add_changes(handle, move))
-    :whole_states => states.map(state => store.add_successor(handle, state))
-    :batch_of_states => store.add_successors(handle, states)
-    :batch_of_changes => {
-      var batch = Batch.new()
-      for move in moves { batch.push(move) }
-      store.add_batch(handle, batch)
-    }
-  }
+  chosen = way else return moves.map(move => store.add(with_changes(from, move)))
+  add_by(edit store, chosen, store.handle_at(parent), from, moves)
 }
 
 type SmallWidth = Int where 1 <= it <= 70
@@ -84,13 +70,13 @@ test "a store agrees with a plain list, however its states are added" (
   _ = store.add(state)
   _ = model.add(state, [])
   for _ in 0..40 {
-    way = Way.all[rng.below(Way.all.size)]
+    way = random_way(edit rng)
     parent = rng.below(model.visits.size)
     from = copy model.visits[parent]
     moves = List.filled_by(rng.below(5), _ => random_changes(edit rng, width, kind))
-    path: [Int] = if way is :initial { [] } else { from.path }
-    expected = moves.map(move => model.add(changed(from.state, move), path))
-    added = add_all(edit store, way, parent, from.state, moves)
+    path: [Int] = if way is none { [] } else { from.path }
+    expected = moves.map(move => model.add(with_changes(from.state, move), path))
+    added = add_states(edit store, way, parent, from.state, moves)
     expect added.map(one => (Int(one.handle.index), one.is_new)) == expected
 
     (labelled, label) = (rng.below(model.visits.size), random_value(edit rng, :often_large))
@@ -100,7 +86,7 @@ test "a store agrees with a plain list, however its states are added" (
     store.expand_into(store.handle_at(other), edit state)
     expect state == model.visits[other].state
 
-    nearby = changed(state, random_changes(edit rng, width, kind))
+    nearby = with_changes(state, random_changes(edit rng, width, kind))
     expect store.find(nearby).map(handle => Int(handle.index))
       == model.visits.find_where(visit => visit.state == nearby)
   }
@@ -146,8 +132,9 @@ test "a store agrees with a plain list on a search of a generated controller" (
       expect state == from.state
     }
 
-    expected = moves.map(move => model.add(changed(from.state, move), from.path))
-    added = add_all(edit store, Way.all[1 + rng.below(4)], parent, from.state, moves)
+    expected = moves.map(move => model.add(with_changes(from.state, move), from.path))
+    way = Way.all[rng.below(Way.all.size)]
+    added = add_by(edit store, way, store.handle_at(parent), from.state, moves)
     expect added.map(one => (Int(one.handle.index), one.is_new)) == expected
   }
 
@@ -178,12 +165,12 @@ test "a search that crashes and is restored agrees with one that never stopped" 
   _ = store.add(state)
   _ = unbroken.add(state)
   for _ in 0..40 {
-    way = Way.all[rng.below(Way.all.size)]
+    way = random_way(edit rng)
     parent = rng.below(store.size())
     store.expand_into(store.handle_at(parent), edit state)
     moves = List.filled_by(rng.below(5), _ => random_changes(edit rng, width, kind))
-    expect add_all(edit store, way, parent, state, moves)
-      == add_all(edit unbroken, way, parent, state, moves)
+    expect add_states(edit store, way, parent, state, moves)
+      == add_states(edit unbroken, way, parent, state, moves)
 
     for _ in 0..rng.below(3) {
       handle = store.handle_at(rng.below(store.size()))
