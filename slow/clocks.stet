@@ -1,7 +1,7 @@
 // Like test/clocks.stet, for searches of ten million states. Build it with `stet build`, which
 // optimizes it, and then it takes about 20 seconds.
 
-import ../bench/clocks { Chain, check_steps }
+import ../support/clocks { Chain, check_steps }
 
 fn main() {
   check_steps(:with_dials, [908, 1816, 7037])

@@ -1,10 +1,11 @@
-// Times searches in which one value is a clock, and restoring their checkpoints.
+// Checks that a search in which one value is a clock, and restoring its checkpoint, take about as
+// long whatever the clock's step. test/clocks.stet and slow/clocks.stet choose the searches.
 
 import treestore { Change, Store }
 import ../support/checks { check }
 import ../support/saving { full, restore }
 
-const tick_count = 600_000
+pub const tick_count = 600_000
 const max_slowdown = 3
 
 // A busy machine can spoil one try, but a slow step is slow in all of them.
@@ -13,7 +14,9 @@ const max_tries = 5
 // In a chain, each state is the last one with its clock raised. The other search is breadth first,
 // and has two dials of four settings beside its clock.
 pub type Search = chain(Chain) | with_dials
-pub data Chain { width: Int, position: Size, size: Int = tick_count }
+
+// If `pair_count` is given, the store should end up with that many pairs.
+pub data Chain { width: Int, position: Size, size: Int = tick_count, pair_count: Int? = none }
 
 fn run_chain(chain: Chain, step: u32) -> Store {
   var store = Store.new(chain.width)
@@ -23,10 +26,7 @@ fn run_chain(chain: Chain, step: u32) -> Store {
   }
 
   check(store.size() == chain.size, "each tick is a new state")
-  if chain.width == 4 {
-    check(store.pair_count() == 2 * chain.size, "each tick has one new half")
-  }
-
+  if chain.pair_count is some(count) { check(store.pair_count() == count, "no pair repeats") }
   store
 }
 
