@@ -48,45 +48,6 @@ test "a search wraps around from the last slot" {
   for id, pair in crowd { expect interned.find(pair) == u32(id) }
 }
 
-// How many other slots a search for one of the table's pairs passes, on average.
-fn PairTable.mean_detour(self) -> F64 {
-  var total = 0
-  for at, slot in @slots {
-    if slot != 0 {
-      total += (u32(at) -% @pairs[(slot & @mask()) - 1].hash()) & @mask()
-    }
-  }
-
-  F64(total) / F64(@pairs.size)
-}
-
-// A table of pairs whose sides rise by these steps. A side that passes 2^32 wraps around.
-fn rising_table(count: Int, first: Pair, left_step: u32, right_step: u32) -> PairTable {
-  var interned = PairTable.new(max_pairs)
-  for n in 0..u32(count) {
-    _ = interned.intern(Pair(first.left() +% n *% left_step, first.right() +% n *% right_step))
-  }
-
-  interned
-}
-
-// The table is an eighth full, where random slots would give a detour of 0.07.
-test "pairs don't crowd together if a side rises by any step up to 10,000" {
-  (left, right) = each<(u32, u32)>((1, 0), (0, 1))
-  for step in 1..=u32(10_000) {
-    expect rising_table(256, Pair(0, 0), left * step, right * step).mean_detour() < 0.5
-  }
-}
-
-// This one is three quarters full, where they would give 1.5.
-test "pairs don't crowd together, wherever their sides start and however they rise" (
-  first: Pair,
-  left_step: u32,
-  right_step: u32,
-) {
-  expect rising_table(3 << 15, first, left_step, right_step).mean_detour() < 2.0
-}
-
 test "a full table refuses a new pair, and still finds its old ones" {
   var interned = PairTable.new(1)
   expect interned.intern(Pair(1, 2)) == 0
@@ -96,3 +57,24 @@ test "a full table refuses a new pair, and still finds its old ones" {
 
 // The largest table never outgrows the slots that a 32-bit hash can reach.
 expect max_load(1 << 32) == max_pairs
+
+// The rest is for crowding.tests, which can't see inside a table.
+
+fn table_of(wanted: [Pair]) -> PairTable {
+  var interned = PairTable.new(max_pairs)
+  for pair in wanted { _ = interned.intern(pair) }
+  interned
+}
+
+// How many other slots a search for one of these pairs passes, on average, in a table of them.
+pub fn mean_detour(wanted: [Pair]) -> F64 {
+  interned = table_of(wanted)
+  var total = 0
+  for at, slot in interned.slots {
+    if slot != 0 {
+      total += (u32(at) -% interned.pairs[(slot & interned.mask()) - 1].hash()) & interned.mask()
+    }
+  }
+
+  F64(total) / F64(interned.pairs.size)
+}

@@ -85,70 +85,37 @@ test "pairs with the same hash are told apart" {
   expect interned.intern(b) == 1 and interned.intern(a) == 0 and interned.find(b) == 1
 }
 
-// How many other slots a search for one of the table's pairs passes, on average.
-fn RootTable.mean_detour(self) -> F64 {
-  var total = 0
-  for id in 0..@size() {
-    hash = @hash(@pair(id))
-    var at = hash & @mask
-    while @id_in_slot(at, hash) != id { (at, total) = ((at +% @tiling.stride) & @mask, total + 1) }
-  }
-
-  F64(total) / F64(@size())
-}
-
-// A table of pairs whose sides rise by these steps. A side that passes 2^32 wraps around.
-fn rising_table(count: Int, first: Pair, left_step: u32, right_step: u32) -> RootTable {
-  var interned = RootTable.new(max_pairs)
-  for n in 0..u32(count) {
-    _ = interned.intern(Pair(first.left() +% n *% left_step, first.right() +% n *% right_step))
-  }
-
-  interned
-}
-
-// A narrow state's values are in its root. The table is an eighth full, where random slots would
-// give a detour of 0.07.
-test "pairs don't crowd together if a side rises by any step up to 10,000" {
-  (left, right) = each<(u32, u32)>((1, 0), (0, 1))
-  for step in 1..=u32(10_000) {
-    expect rising_table(256, Pair(0, 0), left * step, right * step).mean_detour() < 0.5
-  }
-}
-
-// This one can have tiles, and is half full, where they would give 0.5.
-test "pairs don't crowd together, wherever their sides start and however they rise" (
-  first: Pair,
-  left_step: u32,
-  right_step: u32,
-) {
-  expect rising_table(1 << 16, first, left_step, right_step).mean_detour() < 2.0
-}
-
-// A step of any size, of which 20,000 fit in a side.
-type Step = u32 where 1 <= it <= 200_000
-
-// That's what lets a search read the table in order, and not wait for memory at each state.
-test "a side's next value nearly always gets the next slot, whatever its step" (
-  start: u16,
-  other_side: u32,
-  step: Step,
-  is_left: Bool,
-) {
-  interned = if is_left {
-    rising_table(20_000, Pair(start, other_side), step, 0)
-  } else {
-    rising_table(20_000, Pair(other_side, start), 0, step)
-  }
-
-  hashes = List.filled_by(interned.size(), id => interned.hash(interned.pair(id)))
-  jumps = List.filled_by(hashes.size - 1, id => hashes[id + 1] -% hashes[id]).count(gap => gap != 1)
-  expect jumps < hashes.size / 100
-}
-
 test "a full table refuses a new pair, and still finds its old ones" {
   var interned = RootTable.new(1)
   expect interned.intern(Pair(1, 2)) == 0
   expect interned.intern(Pair(2, 1)) fails Full {}
   expect interned.intern(Pair(1, 2)) == 0 and interned.find(Pair(2, 1)) is none
+}
+
+// The rest is for crowding.tests, which can't see inside a table.
+
+fn table_of(wanted: [Pair]) -> RootTable {
+  var interned = RootTable.new(max_pairs)
+  for pair in wanted { _ = interned.intern(pair) }
+  interned
+}
+
+// How many other slots a search for one of these pairs passes, on average, in a table of them.
+pub fn mean_detour(wanted: [Pair]) -> F64 {
+  interned = table_of(wanted)
+  var total = 0
+  for id in 0..interned.size() {
+    hash = interned.hash(interned.pair(id))
+    var at = hash & interned.mask
+    while interned.id_in_slot(at, hash) != id {
+      (at, total) = ((at +% interned.tiling.stride) & interned.mask, total + 1)
+    }
+  }
+
+  F64(total) / F64(interned.size())
+}
+
+pub fn hashes_of(wanted: [Pair]) -> List<u32> {
+  interned = table_of(wanted)
+  wanted.map(pair => interned.hash(pair))
 }

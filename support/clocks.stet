@@ -2,8 +2,8 @@
 // long whatever the clock's step. test/clocks.stet and slow/clocks.stet choose the searches.
 
 import treestore { Change, Store }
-import ../support/checks { check }
-import ../support/saving { full, restore }
+import ./checks { check }
+import ./saving { full, restore }
 
 pub const tick_count = 600_000
 const max_slowdown = 3
