@@ -69,6 +69,8 @@ test "a full store refuses a new state, and still knows its old ones" {
   expect store.add([1, 2]) == Added { handle, is_new: false }
 }
 
+expect "{Full {}}" == "the state store is full"
+
 test "a path is the one that first reached a state, even once there's a shorter one" {
   var store = Store.new(3)
   start = store.add([0, 0, 0]).handle
@@ -153,17 +155,31 @@ test "a successor that's refused partway leaves no trace on the next one" {
   expect next.is_new and store.expand(next.handle) == [1, 2, 1, 2]
 }
 
+fn answers(added: [Added]) -> List<(Int, Bool)> {
+  added.map(one => (Int(one.handle.index), one.is_new))
+}
+
 test "a state that's in a batch twice is new only the first time" {
   var store = Store.new(3)
   start = store.add([0, 0, 0]).handle
   var batch = batch_of([[set(2, 1), set(0, 1)], [], [set(1, 1)], [set(0, 1), set(2, 1)]])
   added = store.add_batch(start, batch)
-  expect added.map(one => (Int(one.handle.index), one.is_new))
-    == [(1, true), (0, false), (2, true), (1, false)]
+  expect answers(added) == [(1, true), (0, false), (2, true), (1, false)]
   expect store.expand(added[2].handle) == [0, 1, 0] and store.parent(added[2].handle) == start
 
   batch.clear()
   expect store.add_batch(start, batch).is_empty()
+}
+
+test "a batch can be given unchanged to another parent" {
+  var store = Store.new(3)
+  (first, second) = (store.add([0, 0, 0]).handle, store.add([0, 0, 1]).handle)
+  batch = batch_of([[set(2, 1)], [set(2, 0), set(0, 7)]])
+  expect answers(store.add_batch(first, batch)) == [(1, false), (2, true)]
+  expect answers(store.add_batch(second, batch)) == [(1, false), (2, false)]
+
+  last = store.handle_at(2)
+  expect store.size() == 3 and store.expand(last) == [7, 0, 0] and store.parent(last) == first
 }
 
 test "a batch that doesn't fit adds nothing, and repeats don't count against the room" {
@@ -206,6 +222,22 @@ test "a successor takes a shortcut once both of its halves are known" {
   expect root is not none and root == store.parts.find([900, 2, 3, 4, 5, 900])
   expect store.shortcuts.root_of_successor([900, 2, 3, 4, 5, 900]) == root
   expect store.add_changes(start, [set(5, 900), set(0, 900)]).is_new
+}
+
+test "the answers are the same on each side of the widest state that takes shortcuts" {
+  (width, pair_counts) = each((2048, [11, 22, 33, 34]), (2049, [12, 23, 35, 36]))
+  var store = Store.new(width)
+  _ = store.add(List.filled(width, u32(0)))
+  expect store.pair_count() == pair_counts[0] and store.shortcuts.is_on == (width == 2048)
+
+  for step, (parent, position) in [(0, width - 1), (0, 0), (1, 0)] {
+    added = store.add_changes(store.handle_at(parent), [set(position, 200)])
+    expect added.is_new and added.handle.index == step + 1
+    expect store.pair_count() == pair_counts[step + 1]
+  }
+
+  again = store.add_changes(store.handle_at(2), [set(width - 1, 200)])
+  expect not again.is_new and store.path(again.handle).map(step => step.index) == [0, 1, 3]
 }
 
 test "a store carries on without shortcuts once its values are too large to pack" {

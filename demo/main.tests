@@ -1,4 +1,4 @@
-import system { FakeStdout }
+import system { FakeEnv, FakeLog, FakeStdout }
 
 fn printed_report(interlock: Interlock) -> Text {
   var stdout = FakeStdout.new()
@@ -23,4 +23,18 @@ test "the mended controller is safe" {
     "checks_motor: all 24,992 states are safe",
     "  Each takes 29.1 bytes, where a plain copy takes 64.",
   ]
+}
+
+test "with no argument, it searches three floors"
+    with Env = FakeEnv.new(), Console = FakeStdout.new() {
+  expect main() == 0
+  expect Console.out.utf8_lossy().lines().has("checks_motor: all 522,016 states are safe")
+}
+
+test "bad arguments get the usage" with Env = FakeEnv.new(), Log = FakeLog.new() {
+  // A damaged argument could be a good one, such as 10 floors, whose search wouldn't fit in memory.
+  Env.trusts_arguments = true
+  Env.arguments = each<List<Text>>(["1"], ["101"], ["x"], ["3", "3"])
+  expect main() == 2
+  expect Log.lines == ["usage: demo [FLOORS], with 2 to 100 floors"]
 }

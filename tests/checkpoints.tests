@@ -359,3 +359,55 @@ test "a restorer that has failed goes on failing in the same way" {
   expect restorer.push([]) fails RestoreError { problem: :wrong_width, good_bytes: 0 }
   expect restorer.finish() fails RestoreError { problem: :wrong_width, good_bytes: 0 }
 }
+
+test "a store and its copy each follow the checkpoint that they share, but not each other" {
+  var store = Store.new(2)
+  start = store.add([0, 0]).handle
+  shared = full(edit store, "")
+  var other = copy store
+  expect answer(store.add_successor(start, [1, 0])) == (1, true)
+  expect store.add_label(store.handle_at(1), 5)
+  own = follow_on(edit store, "")
+  expect answer(other.add_successor(start, [0, 1])) == (1, true)
+  others = follow_on(edit other, "")
+  expect (shared.size, own.size, others.size) == (68, 71, 68)
+  expect store.find([0, 1]) is none and other.find([1, 0]) is none
+  expect labels_of(other) == [none, none]
+
+  (store, other) = (restore(2, shared + own).store, restore(2, shared + others).store)
+  expect states_of(store) == [[0, 0], [1, 0]] and labels_of(store) == [none, 5]
+  expect states_of(other) == [[0, 0], [0, 1]] and labels_of(other) == [none, none]
+  expect_out_of_order(shared + own, others, width: 2)
+}
+
+// A full checkpoint, and a follow-on whose note is that checkpoint.
+fn nested_run() -> (List<u8>, List<u8>) {
+  var store = Store.new(1)
+  _ = store.add([7])
+  first = full(edit store, "")
+  _ = store.add([8])
+  (first, follow_on(edit store, first))
+}
+
+test "a note can be a checkpoint, and isn't taken for one when the bytes end with it" {
+  (first, second) = nested_run()
+  whole = restore(1, first + second)
+  expect whole.store.size() == 2 and whole.note == first and whole.good_bytes == 204
+  cut = restore(1, (first + second)[..200])
+  expect cut.store.size() == 1 and cut.note.is_empty() and cut.good_bytes == 68
+}
+
+fn error_text(width: Int, bytes: [u8]) -> Text? {
+  _ = restore(width, bytes) catch error { return "{error}" }
+  none
+}
+
+test "an error says what's wrong, and where" {
+  (first, second) = nested_run()
+  var damaged = first + second
+  damaged[damaged.size - 1] ^= 1
+  expect error_text(1, []) == "the first checkpoint is cut short"
+  expect error_text(1, first + first) == "the checkpoint at byte 68 is out of order"
+  expect error_text(1, damaged) == "the checkpoint at byte 68 is unreadable"
+  expect error_text(2, first + second) == "the checkpoint at byte 0 has the wrong width"
+}
