@@ -1,9 +1,13 @@
 // A set of visited states, for a search through a controller's states. Nearly identical states
 // share their parts, and so cost only a few words each.
+//
+// This file has the calls that a search makes, and then the terms that their claims use. The calls
+// that save and restore a store are in checkpoints.stet and restoring.stet. The private work of
+// adding a state is in successors.stet, which finds its root, and adding.stet, which stores that.
 
 pub module
 
-part checkpoints, restoring, proofs/treestore
+part successors, adding, checkpoints, restoring, proofs/treestore
 
 import cursor
 import leb128
@@ -43,15 +47,6 @@ pub type Batch = batches.Batch
 // `is_new` is true only the first time that a state is added.
 pub data Added { handle: Handle, is_new: Bool }
 
-// Shortcuts unpack all of a parent's values, so for a wider state it's cheaper to walk the tree.
-const max_shortcut_width = 2048
-
-fn suits_shortcuts(width: Width) -> Bool { 4 <= width <= max_shortcut_width }
-
-// Shortcuts only pay if states share their halves. They're dropped once the halves outnumber an
-// eighth of the states by this many.
-const spare_halves = 1 << 16
-
 pub type Store {
   pub readonly width: Width,
 
@@ -67,8 +62,7 @@ pub type Store {
   parents: Parents = Parents.new(),
   labels: Labels = Labels.new(),
 
-  // Three ways to find a successor's root, from the quickest to the one that always works: look up
-  // its move, look up its packed halves, or walk the changed branches in `parts`.
+  // The two quick ways to find a successor's root. successors.stet says when each is used.
   moves: Moves,
   shortcuts: Shortcuts = Shortcuts.off(),
 
@@ -136,7 +130,8 @@ pub fn Store.new(width: Width) -> Store {
   Store.with_capacity(width, pairs.max_pairs)
 }
 
-// Tests use this to reach the limit of a table.
+// Tests give this a small capacity, to reach the limit of a table. `Restorer.new` calls it for its
+// claim that the parts are whole, which is about a private field, so `Store.new` doesn't make it.
 fn Store.with_capacity(width: Width, capacity: Capacity) -> Store {
   claim result.width == width and result.states == [] and result.capacity() == capacity
   claim result.parts.is_whole(width)
@@ -228,23 +223,6 @@ pub inline fn Store.add_changes(edit self, parent: Handle, changes: [Change]) ->
   @add_any_changes(parent, changes)
 }
 
-// The rest of `add_changes`, for a successor that isn't both remembered and quickly found.
-fn Store.add_any_changes(edit self, parent: Handle, changes: [Change]) -> Added fails Full {
-  require parent.index < @size()
-  spec state = (old self).successor(parent, changes)
-  claim never panics except [outside_the_state]
-  claim before outside_the_state() { not are_inside(changes, old @width) }
-  claim if succeeds { are_inside(changes, @width) }
-  claim @roots.extends(old @roots) and @parents.extends(old @parents)
-  claim if succeeds {
-    @has_added(old self, state, parent, result)
-  } else {
-    @has_refused(old self, [state])
-  }
-
-  @add_root(@root_after(parent, Move.of(changes), changes), proof_only(state), parent)
-}
-
 // Adds the batch's successors of `parent`, and returns what adding them one by one would have.
 // Their lookups wait for memory at the same time.
 pub simd fn Store.add_batch(edit self, parent: Handle, batch: Batch) -> List<Added> fails Full {
@@ -327,362 +305,6 @@ pub simd fn Store.add_successors(edit self, parent: Handle, states: [List<u32>])
   }
 
   @add_batch_roots(proof_only(states), parent)
-}
-
-fn wrong_width() -> never { panic("a successor doesn't have the store's width") }
-fn outside_the_state() -> never { panic("a change's position is outside the state") }
-
-// Queues the roots of the batch's successors of the open state, up to the first whose move isn't
-// known. With nothing else to do, this loop keeps its values in registers.
-fn queue_remembered(known: Moves, root_table: RootTable, batch: Batch, edit queue: List<Pair>) {
-  proved require known.is_valid() and known.open_id != no_id and queue.is_empty()
-  claim never panics
-  claim queue.size <= batch.size() and every index, root in queue {
-    batch.move_of(index) != large_move
-      and known.knows(known.open_root(), batch.move_of(index), root)
-  }
-
-  for index in 0..batch.size() {
-    root = known.root_after(batch.move_of(index)) else return
-    root_table.prefetch(root)
-    queue.push(root)
-  }
-}
-
-// The root's slot loads while the next successor is being worked out.
-inline fn Store.queue_root(edit self, root: Pair) {
-  @roots.prefetch(root)
-  @batch_roots.push(root)
-}
-
-inline fn Store.add_batch_roots(
-  edit self,
-  states: ProofOnly<List<List<u32>>>,
-  parent: Handle,
-) -> List<Added> fails Full {
-  proved require parent.index < @size()
-    and @batch_roots.size == states.size
-    and @are_roots(@batch_roots, states)
-  claim never panics
-  claim @only_adds_states(old self)
-  claim if succeeds {
-    @has_added_all(old self, states, parent, result)
-  } else {
-    @has_refused(old self, states)
-  }
-
-  prove every at, root in @batch_roots { @roots.has(root) or not @states.has(states[at]) } by {
-    root_decides_state(self, root, states[at])
-  }
-
-  // Failing partway would mark states as visited that the caller was never told were new.
-  if not @roots.has_room_for(@batch_roots) { fail Full {} }
-
-  var answers = List.filled(@batch_roots.size, Added { handle: parent, is_new: false })
-  for index in 0..answers.size {
-    invariant answers.size == states.size and @only_adds_states(old self)
-    invariant @has_added_all(old self, states[..index], parent, answers[..index])
-    invariant @size() <= (old self).size() + (old @roots).count_new(@batch_roots[..index])
-    invariant every done in 0..index {
-      answers[done].handle.index < @size()
-        and @roots.pair(answers[done].handle.index) == @batch_roots[done]
-    }
-
-    spec before = self
-    spec earlier = answers[..index]
-    proof roots.count_of_start(old @roots, @batch_roots, index + 1)
-    prove @roots.has(@batch_roots[index])
-      or (old @roots).count_new(@batch_roots[..index + 1])
-        == (old @roots).count_new(@batch_roots[..index]) + 1
-    answers[index] = @add_root(@batch_roots[index], proof_only(states[index]), parent) catch _ {
-      panic("the roots have room")
-    }
-
-    proof one_more_is_added(
-      old self,
-      before,
-      self,
-      states[..index],
-      states[index],
-      parent,
-      earlier,
-      answers[index],
-    )
-    prove states[..index + 1] == states[..index] + [states[index]]
-      and answers[..index + 1] == earlier + [answers[index]]
-  }
-
-  answers
-}
-
-// Returns the root of a successor, and stores its parts that are new.
-inline fn Store.root_after(edit self, parent: Handle, move: Move, changes: [Change]) -> Pair
-    fails Full {
-  proved require parent.index < @size() and move.spells(changes)
-  claim @only_stores_parts(old self)
-  claim if succeeds {
-    are_inside(changes, @width) and @is_root(result, (old self).successor(parent, changes))
-  } else {
-    @parts.refuses((old self).successor(parent, changes), 0)
-  }
-
-  proof move_has_same_positions(move, changes, @width)
-  @remembered_root(parent, move) else @work_out_changes(parent, move, changes)
-}
-
-// The same, for a successor that's given in full. It's only fast inside a `simd fn`.
-inline fn Store.root_of_successor(edit self, parent: Handle, state: [u32]) -> Pair fails Full {
-  proved require parent.index < @size() and state.size == @width
-  claim @only_stores_parts(old self)
-  claim if succeeds { @is_root(result, state) } else { @parts.refuses(state, 0) }
-
-  move = if @has_shortcuts_from(parent) {
-    Move.between(@shortcuts.values, state)
-  } else {
-    large_move
-  }
-
-  @remembered_root(parent, move) else @work_out_state(parent, move, state)
-}
-
-inline fn Store.remembered_root(self, parent: Handle, move: Move) -> Pair? {
-  proved require parent.index < @size()
-  claim if result is some(root) {
-    move != large_move
-      and move.is_inside(@width)
-      and @is_root(root, move.made_to(@states[parent.index], 0))
-  }
-
-  if not @moves.is_open(parent.index) { return none }
-  root = try @moves.root_after(move)
-  proof moves.remembered_root_is_right(
-    @moves,
-    @parts,
-    @width,
-    @states[parent.index],
-    @moves.open_root(),
-    move,
-    root,
-  )
-  root
-}
-
-fn Store.work_out_changes(edit self, parent: Handle, move: Move, changes: [Change]) -> Pair
-    fails Full {
-  proved require parent.index < @size() and move.spells(changes)
-  claim never panics except [outside_the_state]
-  claim before outside_the_state() { not are_inside(changes, old @width) }
-  claim @only_stores_parts(old self)
-  claim if succeeds {
-    are_inside(changes, @width) and @is_root(result, (old self).successor(parent, changes))
-  } else {
-    @parts.refuses((old self).successor(parent, changes), 0)
-  }
-
-  proof move_makes_changes(move, changes, @states[parent.index])
-  proof move_has_same_positions(move, changes, @width)
-  @moves.open(parent.index, @roots.pair(parent.index))
-  if @remembered_root(parent, move) is some(root) { return root }
-
-  shortcut = if @has_shortcuts_from(parent) { @shortcuts.root_after(changes) } else { none }
-  root = shortcut else @walk_changes(parent, changes)
-  @learn_move(parent, move, root)
-  root
-}
-
-fn Store.work_out_state(edit self, parent: Handle, move: Move, state: [u32]) -> Pair fails Full {
-  proved require parent.index < @size()
-    and state.size == @width
-    and move.turns(@states[parent.index], state)
-    and move.is_inside(@width)
-  claim never panics
-  claim @only_stores_parts(old self)
-  claim if succeeds { @is_root(result, state) } else { @parts.refuses(state, 0) }
-
-  @moves.open(parent.index, @roots.pair(parent.index))
-  if @remembered_root(parent, move) is some(root) { return root }
-
-  shortcut = if @has_shortcuts_from(parent) { @shortcuts.root_of_successor(state) } else { none }
-  root = shortcut else @walk_differences(parent, state)
-  @learn_move(parent, move, root)
-  root
-}
-
-inline fn Store.learn_move(edit self, parent: Handle, move: Move, root: Pair) {
-  proved require parent.index < @size()
-  proved require move.is_inside(@width)
-  proved require move == large_move or @is_root(root, move.made_to(@states[parent.index], 0))
-  claim @only_stores_parts(old self) and identical(@parts, old @parts)
-
-  from = @roots.pair(parent.index)
-  @moves.learn(from, move, root, @size())
-  proof moves.lesson_is_right(
-    old @moves,
-    @moves,
-    @parts,
-    @width,
-    @states[parent.index],
-    from,
-    move,
-    root,
-  )
-}
-
-// Opens `parent` in the shortcuts, unless they're off.
-inline fn Store.has_shortcuts_from(edit self, parent: Handle) -> Bool {
-  proved require parent.index < @size()
-  claim @only_stores_parts(old self)
-  claim if result { @shortcuts.is_open(parent.index) }
-
-  @shortcuts.is_open(parent.index) or (@shortcuts.is_on and @open_shortcuts(parent))
-}
-
-fn Store.open_shortcuts(edit self, parent: Handle) -> Bool {
-  proved require parent.index < @size()
-  claim never panics
-  claim @only_stores_parts(old self)
-  claim if result { @shortcuts.is_open(parent.index) }
-
-  root = @roots.pair(parent.index)
-  if @open_known_halves(parent) { return true }
-
-  @open_state(parent)
-  @drop_unhelpful_shortcuts()
-  proof handle_has_root(self, parent.index)
-  proof wide_root_has_ids(@parts, root, @open.values)
-  if @shortcuts.is_on { @shortcuts.learn_state(root, @open.values) }
-  @open_known_halves(parent)
-}
-
-inline fn Store.open_known_halves(edit self, parent: Handle) -> Bool {
-  proved require parent.index < @size()
-  claim @only_stores_parts(old self)
-  claim if result { @shortcuts.is_open(parent.index) }
-
-  root = @roots.pair(parent.index)
-  proof handle_has_root(self, parent.index)
-  is_open = @shortcuts.open(parent.index, root)
-  proof if is_open { parts.root_has_its_values(@parts, root, @shortcuts.values) }
-  is_open
-}
-
-fn Store.drop_unhelpful_shortcuts(edit self) {
-  claim identical(self, Store { ..old self, shortcuts: @shortcuts })
-
-  if @parts.half_count() > @size() / 8 + spare_halves { @shortcuts = Shortcuts.off() }
-}
-
-fn Store.open_state(edit self, handle: Handle) {
-  proved require handle.index < @size()
-  claim never panics
-  claim identical(self, Store { ..old self, open: @open })
-  claim @open.is_open(@parts) and @open.values == @states[handle.index]
-
-  proof handle_has_root(self, handle.index)
-  @open.move_to(@parts, @roots.pair(handle.index))
-}
-
-fn Store.walk_changes(edit self, parent: Handle, changes: [Change]) -> Pair fails Full {
-  proved require parent.index < @size()
-  claim never panics except [outside_the_state]
-  claim before outside_the_state() { not are_inside(changes, old @width) }
-  claim @only_stores_parts(old self)
-  claim if succeeds {
-    are_inside(changes, @width) and @is_root(result, (old self).successor(parent, changes))
-  } else {
-    @parts.refuses((old self).successor(parent, changes), 0)
-  }
-
-  @sorted_changes.clear()
-  append_sorted(edit @sorted_changes, changes)
-  proof same_effect_gives_same_state(@sorted_changes, changes, @states[parent.index])
-  if @sorted_changes.last() is some(last) and last.position >= @width { outside_the_state() }
-  @walk_sorted_changes(parent)
-}
-
-fn Store.walk_differences(edit self, parent: Handle, state: [u32]) -> Pair fails Full {
-  proved require parent.index < @size() and state.size == @width
-  claim never panics
-  claim @only_stores_parts(old self)
-  claim if succeeds { @is_root(result, state) } else { @parts.refuses(state, 0) }
-
-  @open_state(parent)
-  @sorted_changes.clear()
-  append_differences(edit @sorted_changes, @open.values, state)
-  @walk_sorted_changes(parent)
-}
-
-fn Store.walk_sorted_changes(edit self, parent: Handle) -> Pair fails Full {
-  proved require parent.index < @size()
-  proved require is_in_order(@sorted_changes) and are_inside(@sorted_changes, @width)
-  claim never panics
-  claim @only_stores_parts(old self)
-  claim if succeeds {
-    @is_root(result, (old self).successor(parent, old @sorted_changes))
-  } else {
-    @parts.refuses((old self).successor(parent, old @sorted_changes), 0)
-  }
-
-  proof handle_has_root(self, parent.index)
-  root =
-    walk.changed_root(edit @parts, @roots.pair(parent.index), @width, @sorted_changes, edit @trail)
-  if @shortcuts.is_open(parent.index) {
-    @shortcuts.learn(root, @sorted_changes)
-    @drop_unhelpful_shortcuts()
-  }
-
-  root
-}
-
-inline fn Store.add_root(
-  edit self,
-  root: Pair,
-  state: ProofOnly<List<u32>>,
-  parent: Handle?,
-) -> Added fails Full {
-  proved require if parent is some(known) { known.index < @size() }
-  proved require @is_root(root, state)
-  claim @only_adds_states(old self)
-  claim if succeeds {
-    @has_added(old self, state, parent, result)
-      and @roots.pair(result.handle.index) == root
-      and result.is_new == not (old @roots).has(root)
-  } else {
-    @has_refused(old self, [state]) and @size() == @capacity() and not (old @roots).has(root)
-  }
-
-  proof root_decides_state(self, root, state)
-  if @roots.find_in_first_slot(root) is some(index) {
-    return Added { handle: Handle { index }, is_new: false }
-  }
-
-  @intern_root(root, state, parent)
-}
-
-fn Store.intern_root(edit self, root: Pair, state: ProofOnly<List<u32>>, parent: Handle?) -> Added
-    fails Full {
-  proved require if parent is some(known) { known.index < @size() }
-  proved require @is_root(root, state)
-  claim never panics
-  claim @only_adds_states(old self)
-  claim if succeeds {
-    @has_added(old self, state, parent, result)
-      and @roots.pair(result.handle.index) == root
-      and result.is_new == not (old @roots).has(root)
-  } else {
-    @has_refused(old self, [state]) and @size() == @capacity() and not (old @roots).has(root)
-  }
-
-  proof root_decides_state(self, root, state)
-  next_index = @size()
-  handle = Handle { index: @roots.intern(root) }
-  is_new = handle.index == next_index
-  if is_new {
-    @parents.push((parent else handle).index)
-    @states = proof_only(@states + [state])
-  }
-
-  Added { handle, is_new }
 }
 
 // Returns a state's handle if it has been added.
