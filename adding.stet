@@ -28,6 +28,7 @@ inline fn Store.add_root(
   @intern_root(root, state, parent)
 }
 
+// Every new state comes in here, whether a search adds it or a checkpoint restores it.
 fn Store.intern_root(edit self, root: Pair, state: ProofOnly<List<u32>>, parent: Handle?) -> Added
     fails Full {
   proved require if parent is some(known) { known.index < @size() }
@@ -49,6 +50,7 @@ fn Store.intern_root(edit self, root: Pair, state: ProofOnly<List<u32>>, parent:
   if is_new {
     @parents.push((parent else handle).index)
     @states = proof_only(@states + [state])
+    if handle.index == 0 { @start_shortcuts(handle) }
   }
 
   Added { handle, is_new }

@@ -75,7 +75,6 @@ pub fn Restorer.finish(take self) -> Restored fails RestoreError {
   Restorer { store, note, link, .. } = take self
   var restored = Restored { store, note, good_bytes: link.end }
   restored.store.last_checkpoint = Mark { link, sizes: restored.store.table_sizes() }
-  restored.store.restart_shortcuts()
   restored
 }
 
@@ -162,14 +161,4 @@ fn Store.restore_state(edit self, root: Pair, parent: u32) {
 
 fn Store.restore_label(edit self, index: u32, label: u32) {
   if index >= @size() or not @add_label(Handle { index }, label) { fail BadBody {} }
-}
-
-// `add` starts the shortcuts with a store's first state, which a restored store already has.
-fn Store.restart_shortcuts(edit self) {
-  claim never panics
-  claim @has_same_states(old self)
-
-  if @size() == 0 or not suits_shortcuts(@width) { return }
-  @open_state(@handle_at(0))
-  @shortcuts = Shortcuts.new(@open.values)
 }

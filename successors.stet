@@ -131,11 +131,21 @@ inline fn Store.learn_move(edit self, parent: Handle, move: Move, root: Pair) {
 // Shortcuts unpack all of a parent's values, so for a wider state it's cheaper to walk the tree.
 const max_shortcut_width = 2048
 
-fn suits_shortcuts(width: Width) -> Bool { 4 <= width <= max_shortcut_width }
-
 // Shortcuts only pay if states share their halves. They're dropped once the halves outnumber an
 // eighth of the states by this many.
 const spare_halves = 1 << 16
+
+// Shortcuts pack each value by how it differs from the store's first state, so they start with
+// that.
+fn Store.start_shortcuts(edit self, first: Handle) {
+  proved require first.index < @size()
+  claim never panics
+  claim identical(self, Store { ..old self, open: @open, shortcuts: @shortcuts })
+
+  if not (4 <= @width <= max_shortcut_width) { return }
+  @open_state(first)
+  @shortcuts = Shortcuts.new(@open.values)
+}
 
 // Opens `parent` in the shortcuts, unless they're off.
 inline fn Store.has_shortcuts_from(edit self, parent: Handle) -> Bool {

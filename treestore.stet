@@ -174,9 +174,7 @@ pub fn Store.add(edit self, state: [u32]) -> Added fails Full {
     @has_refused(old self, [state])
   }
 
-  root = @parts.intern(state)
-  if @size() == 0 and suits_shortcuts(@width) { @shortcuts = Shortcuts.new(state) }
-  @add_root(root, proof_only(state), none)
+  @add_root(@parts.intern(state), proof_only(state), none)
 }
 
 // Adds a state that was reached from `parent`. It compares the two, and then only revisits the
