@@ -217,8 +217,7 @@ internal inline fn Shortcuts.root_after(self, changes: [Change]) -> Pair? {
     are_inside(changes, @values.size) and @knows(root, changed(@values, changes))
   }
 
-  var packed = @open_keys()
-  if @packing.apply(edit packed, changes) { @root_of(packed) } else { none }
+  @root_of(try @pack(changes))
 }
 
 // Returns the root of a state that differs little from the open one.
@@ -233,6 +232,18 @@ internal simd fn Shortcuts.root_of_successor(self, state: [u32]) -> Pair? {
 
 inline fn Shortcuts.open_keys(self) -> Packed { Packed(@left_key, @right_key) }
 
+// Returns the open state's keys with these changes made, or none if a value doesn't fit its field.
+inline fn Shortcuts.pack(self, changes: [Change]) -> Packed? {
+  claim if result is some(packed) {
+    are_inside(changes, @values.size)
+      and packed.is_valid()
+      and @packing.values(packed) == changed(@packing.values(@open_keys()), changes)
+  }
+
+  var packed = @open_keys()
+  if @packing.apply(edit packed, changes) { packed } else { none }
+}
+
 inline fn Shortcuts.root_of(self, packed: Packed) -> Pair? {
   proved require packed.is_valid()
   claim if result is some(root) { @knows(root, @packing.values(packed)) }
@@ -240,13 +251,13 @@ inline fn Shortcuts.root_of(self, packed: Packed) -> Pair? {
   Pair(try @left.find(packed.left()), try @right.find(packed.right()))
 }
 
-// Remembers the halves of a state.
+// Remembers the halves of a state, unless it's too large to pack, which turns the shortcuts off.
 internal fn Shortcuts.learn_state(edit self, root: Pair, values: [u32]) {
-  require @is_on
   proved require @is_on and values.size == @values.size and root.has_ids()
   claim never panics
   claim @has_learned(old self, root, values)
 
+  // These set every position, so it doesn't matter which state is open, if any.
   changes = List.filled_by(values.size, position => Change { position, value: values[position] })
   prove every position in 0..values.size {
     differences.last_value(changes, position) == values[position]
@@ -256,26 +267,39 @@ internal fn Shortcuts.learn_state(edit self, root: Pair, values: [u32]) {
     if state.size == values.size { changed(state, changes) == values }
   }
 
-  if not @learn(root, changes) and @is_on { _ = @learn(root, changes) }
+  if @pack(changes) is some(packed) { return @remember(root, packed) }
+
+  // The store is about to open this state, so it's packed again once the fields fit it.
+  @widen_or_turn_off(changes)
+  if @is_on and @pack(changes) is some(packed) { @remember(root, packed) }
 }
 
-// Remembers the halves of the open state with these changes. If a value is too large for its
-// field, this instead widens the field, forgets every half, closes the state and returns false. It
-// turns the shortcuts off for good if there's no room to widen.
-internal fn Shortcuts.learn(edit self, root: Pair, changes: [Change]) -> ignorable Bool {
-  spec state = changed((old @packing).values(Packed(old @left_key, old @right_key)), changes)
-  proved require @is_on and are_inside(changes, @values.size) and root.has_ids()
+// Remembers the halves of the open state with these changes. If a value is too large for its field,
+// this only widens the field, and the halves are learned when they're next met.
+internal fn Shortcuts.learn_successor(edit self, root: Pair, changes: [Change]) {
+  proved require @open_id != no_id and are_inside(changes, @values.size) and root.has_ids()
   claim never panics
-  claim @has_learned(old self, root, state)
-  claim if old @open_id != no_id { @has_learned(old self, root, changed(old @values, changes)) }
+  claim @has_learned(old self, root, changed(old @values, changes))
 
-  var packed = @open_keys()
-  if @packing.apply(edit packed, changes) {
-    proof packing.keys_spell_halves(@packing, packed)
-    @left.add(root.left(), packed.left())
-    @right.add(root.right(), packed.right())
-    return true
-  }
+  if @pack(changes) is some(packed) { @remember(root, packed) } else { @widen_or_turn_off(changes) }
+}
+
+inline fn Shortcuts.remember(edit self, root: Pair, packed: Packed) {
+  proved require @is_on and packed.is_valid() and root.has_ids()
+  claim @has_learned(old self, root, (old @packing).values(packed))
+
+  proof packing.keys_spell_halves(@packing, packed)
+  @left.add(root.left(), packed.left())
+  @right.add(root.right(), packed.right())
+}
+
+// Widens the fields to fit these changes. That spoils every key, so it forgets all the halves and
+// closes the open state. If there's no room to widen, it turns the shortcuts off for good.
+fn Shortcuts.widen_or_turn_off(edit self, changes: [Change]) {
+  proved require @is_on and are_inside(changes, @values.size)
+  claim never panics
+  claim @open_id == no_id and (not @is_on or @values == old @values)
+  claim every stored: Parts { @agrees_with(stored) }
 
   if @packing.widen(changes) {
     (@left, @right, @open_id) = (Halves {}, Halves {}, no_id)
@@ -283,8 +307,6 @@ internal fn Shortcuts.learn(edit self, root: Pair, changes: [Change]) -> ignorab
   } else {
     self = Shortcuts.off()
   }
-
-  false
 }
 
 pub fn Shortcuts.bytes_used(self) -> Int { @left.bytes_used() + @right.bytes_used() }

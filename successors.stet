@@ -162,15 +162,25 @@ fn Store.open_shortcuts(edit self, parent: Handle) -> Bool {
   claim @only_stores_parts(old self)
   claim if result { @shortcuts.is_open(parent.index) }
 
-  root = @roots.pair(parent.index)
   if @open_known_halves(parent) { return true }
 
-  @open_state(parent)
+  // The shortcuts haven't met one of its halves, or have forgotten it. Once they've been taught the
+  // state they can open it, unless that turned them off.
+  @teach_shortcuts(parent)
+  @open_known_halves(parent)
+}
+
+// Reads a state from the tree, and has the shortcuts learn it, if they still pay.
+inline fn Store.teach_shortcuts(edit self, handle: Handle) {
+  proved require handle.index < @size()
+  claim @only_stores_parts(old self)
+
+  root = @roots.pair(handle.index)
+  @open_state(handle)
   @drop_unhelpful_shortcuts()
-  proof handle_has_root(self, parent.index)
+  proof handle_has_root(self, handle.index)
   proof wide_root_has_ids(@parts, root, @open.values)
   if @shortcuts.is_on { @shortcuts.learn_state(root, @open.values) }
-  @open_known_halves(parent)
 }
 
 inline fn Store.open_known_halves(edit self, parent: Handle) -> Bool {
@@ -238,7 +248,7 @@ fn Store.walk_sorted_changes(edit self, parent: Handle) -> Pair fails Full {
   root =
     walk.changed_root(edit @parts, @roots.pair(parent.index), @width, @sorted_changes, edit @trail)
   if @shortcuts.is_open(parent.index) {
-    @shortcuts.learn(root, @sorted_changes)
+    @shortcuts.learn_successor(root, @sorted_changes)
     @drop_unhelpful_shortcuts()
   }
 
