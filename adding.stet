@@ -50,7 +50,6 @@ fn Store.intern_root(edit self, root: Pair, state: ProofOnly<List<u32>>, parent:
   if is_new {
     @parents.push((parent else handle).index)
     @states = proof_only(@states + [state])
-    if handle.index == 0 { @start_shortcuts(handle) }
   }
 
   Added { handle, is_new }

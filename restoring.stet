@@ -154,6 +154,11 @@ fn Store.restore_state(edit self, root: Pair, parent: u32) {
   claim @only_adds_states(old self)
 
   if parent > @size() or not @parts.has_root(root, @width) { fail BadBody {} }
+  if @should_start_shortcuts() {
+    @open.move_to(@parts, root)
+    @shortcuts = Shortcuts.new(@open.values)
+  }
+
   from: Handle? = if parent < @size() { Handle { index: parent } } else { none }
   added = @intern_root(root, proof_only(@parts.joined_values(root, @width, 0)), from)
   if not added.is_new { fail BadBody {} }

@@ -135,16 +135,10 @@ const max_shortcut_width = 2048
 // eighth of the states by this many.
 const spare_halves = 1 << 16
 
-// Shortcuts pack each value by how it differs from the store's first state, so they start with
-// that.
-fn Store.start_shortcuts(edit self, first: Handle) {
-  proved require first.index < @size()
-  claim never panics
-  claim identical(self, Store { ..old self, open: @open, shortcuts: @shortcuts })
-
-  if not (4 <= @width <= max_shortcut_width) { return }
-  @open_state(first)
-  @shortcuts = Shortcuts.new(@open.values)
+// Whether to start the shortcuts with the state that's about to be added or restored. They start
+// with a store's first, since they pack each value by how it differs from that state's.
+inline fn Store.should_start_shortcuts(self) -> Bool {
+  @size() == 0 and 4 <= @width <= max_shortcut_width
 }
 
 // Opens `parent` in the shortcuts, unless they're off.

@@ -174,7 +174,9 @@ pub fn Store.add(edit self, state: [u32]) -> Added fails Full {
     @has_refused(old self, [state])
   }
 
-  @add_root(@parts.intern(state), proof_only(state), none)
+  root = @parts.intern(state)
+  if @should_start_shortcuts() { @shortcuts = Shortcuts.new(state) }
+  @add_root(root, proof_only(state), none)
 }
 
 // Adds a state that was reached from `parent`. It compares the two, and then only revisits the
