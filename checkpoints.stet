@@ -8,9 +8,12 @@ const max_piece_size = 1 << 20
 // This many pairs, states or labels take less than half of a piece.
 const run_size = 1 << 14
 
-// How much of a store some checkpoints hold, as its `table_sizes` were. The tables only grow at the
-// end, so whatever is past those sizes has been added since.
-data Mark { link: Link, sizes: List<Size> }
+// The number of pairs at each level, of states and of labels.
+data Sizes { levels: List<Size>, states: Size = 0, labels: Size = 0 }
+
+// How much of a store some checkpoints hold. The tables only grow at the end, so whatever is past
+// these sizes has been added since.
+data Mark { link: Link, sizes: Sizes }
 
 // Returns a checkpoint of the whole store. The note is any bytes of your own, and restoring gives
 // it back.
@@ -31,8 +34,9 @@ pub fn Store.follow_on(edit self, note: [u8]) -> Checkpoint {
   claim identical(self, Store { ..old self, last_checkpoint: @last_checkpoint })
 
   sizes = @table_sizes()
-  since = @last_checkpoint.take() else Mark { link: Link.new(), sizes: sizes.map(_ => 0) }
-  body = Body { starts: since.sizes, ends: sizes }
+  since = @last_checkpoint.take()
+    else Mark { link: Link.new(), sizes: Sizes { levels: sizes.levels.map(_ => 0) } }
+  body = Body.between(since.sizes, sizes)
 
   // The header has the body's size and checksum, so the body is made once just for those.
   var draft = Draft.new(@width, since.link, note), trial = copy body
@@ -42,12 +46,12 @@ pub fn Store.follow_on(edit self, note: [u8]) -> Checkpoint {
   Checkpoint { header: draft.header, note, body }
 }
 
-// The number of pairs at each level, then of states, and then of labels. The lowest level comes
-// first, here and in a body, so that an entry only refers to those before it.
-fn Store.table_sizes(self) -> List<Size> {
-  var sizes = List<Size>()
-  for table in reverse @parts.levels { sizes.push(table.pairs.size) }
-  sizes + [@size(), @labels.order.size]
+fn Store.table_sizes(self) -> Sizes {
+  Sizes {
+    levels: @parts.levels.map(level => level.pairs.size),
+    states: @size(),
+    labels: @labels.order.size,
+  }
 }
 
 // What's still to be written of a checkpoint. Call `next_piece` until it returns none. Closures
@@ -66,57 +70,104 @@ pub fn Checkpoint.next_piece(edit self, store: Store) -> List<u8>? {
   piece
 }
 
-// A body has each table's entries from its start to its end. It has got to `table`, and written
-// `done` of that one's.
-type Body {
-  starts: List<Size>,
-  ends: List<Size>,
-  table: Size = 0,
-  done: Size = 0,
+// What's still to be written of a body's three sections, which `read_body` reads back.
+type Body { levels: List<Entries>, states: Entries, labels: Entries }
 
-  // The last handle that was written in this table.
-  last_index: Size = 0,
+fn Body.between(before: Sizes, after: Sizes) -> Body {
+  Body {
+    levels: List.filled_by(after.levels.size, at => Entries(before.levels[at], after.levels[at])),
+    states: Entries(before.states, after.states),
+    labels: Entries(before.labels, after.labels),
+  }
 }
 
+// A section only stops early if the piece has no more room, and then the later ones add nothing.
 fn Body.next(edit self, store: Store) -> List<u8>? {
   claim if result is some(piece) { piece.size <= max_piece_size }
 
   var piece = List<u8>()
-  while @table < @ends.size and piece.size < max_piece_size / 2 { @put_run(store, edit piece) }
+
+  // The lowest level comes first, so that a pair only refers to those before it.
+  for level in reverse 0..@levels.size { @levels[level].put_pairs(store.parts, level, edit piece) }
+  @states.put_states(store, edit piece)
+
+  // A body with no labels leaves out their count, so it's the same as before there were labels.
+  if not @labels.is_empty() { @labels.put_labels(store.labels, edit piece) }
   if piece.is_empty() { none } else { piece }
 }
 
-// Appends a table's next few entries, after their count if they're its first.
-fn Body.put_run(edit self, store: Store, edit piece: List<u8>) {
-  claim piece.size <= old piece.size + max_piece_size / 2
+fn Entries.put_pairs(edit self, stored: Parts, level: Size, edit piece: List<u8>) {
+  claim piece.size <= max(old piece.size, max_piece_size)
 
-  level = store.parts.levels.get(store.parts.levels.size - 1 - @table)
-  is_labels = @table == @ends.size - 1
-  start = @starts[@table] + @done
-  end = min(start + run_size, @ends[@table])
+  while @start_run(edit piece) is some((start, end)) {
+    for index in start..end {
+      invariant fits_run(piece, index - start)
 
-  // A body with no labels leaves out their count, so it's the same as before there were labels.
-  if @done == 0 and (start < end or not is_labels) {
-    leb128.put(edit piece, u64(@ends[@table] - start))
+      put_pair(edit piece, stored.levels[level].pairs[index])
+    }
   }
+}
 
-  for index in start..end {
-    invariant piece.size <= old piece.size + leb128.max_size * (1 + 3 * (index - start))
+fn Entries.put_states(edit self, store: Store, edit piece: List<u8>) {
+  claim piece.size <= max(old piece.size, max_piece_size)
 
-    if level is some(table) {
-      put_pair(edit piece, table.pairs[index])
-    } else if is_labels {
-      labelled = store.labels.order[index]
-      @put_index(edit piece, labelled)
-      leb128.put(edit piece, store.labels.get(labelled) else panic("a state keeps its label"))
-    } else {
+  while @start_run(edit piece) is some((start, end)) {
+    for index in start..end {
+      invariant fits_run(piece, index - start)
+
       put_pair(edit piece, store.roots.pair(index))
       @put_index(edit piece, store.parents.at(index))
     }
   }
+}
 
-  @done += run_size
-  if end == @ends[@table] { (@table, @done, @last_index) = (@table + 1, 0, 0) }
+fn Entries.put_labels(edit self, given: Labels, edit piece: List<u8>) {
+  claim piece.size <= max(old piece.size, max_piece_size)
+
+  while @start_run(edit piece) is some((start, end)) {
+    for index in start..end {
+      invariant fits_run(piece, index - start)
+
+      labelled = given.order[index]
+      @put_index(edit piece, labelled)
+      leb128.put(edit piece, given.get(labelled) else panic("a state keeps its label"))
+    }
+  }
+}
+
+// The entries `next..end` of one table, which are still to be written.
+type Entries {
+  next: Size,
+  end: Size,
+  is_count_written: Bool = false,
+
+  // The last handle that was written for this table.
+  last_index: Size = 0,
+}
+
+fn Entries.new(start: Size, end: Size) -> Entries { Entries { next: start, end } }
+
+fn Entries.is_empty(self) -> Bool { @next == @end }
+
+// Returns the start and end of the next few entries, for the caller to append, or none if there are
+// no more or they might not fit. It appends the table's count first, even if that's 0.
+inline fn Entries.start_run(edit self, edit piece: List<u8>) -> (Size, Size)? {
+  if piece.size >= max_piece_size / 2 { return none }
+  if not @is_count_written {
+    leb128.put(edit piece, u64(@end - @next))
+    @is_count_written = true
+  }
+
+  if @is_empty() { return none }
+  start = @next
+  @next = min(start + run_size, @end)
+  (start, @next)
+}
+
+// A run starts in the first half of a piece, and has a count and up to three numbers for each
+// entry.
+spec fn fits_run(piece: [u8], entry_count: Int) -> Bool {
+  piece.size < max_piece_size / 2 + leb128.max_size * (1 + 3 * entry_count)
 }
 
 inline fn put_pair(edit piece: List<u8>, pair: Pair) {
@@ -125,7 +176,7 @@ inline fn put_pair(edit piece: List<u8>, pair: Pair) {
 }
 
 // A handle is usually near the one before, so only their difference is written.
-inline fn Body.put_index(edit self, edit piece: List<u8>, index: Size) {
+inline fn Entries.put_index(edit self, edit piece: List<u8>, index: Size) {
   leb128.put_zigzag(edit piece, index - @last_index)
   @last_index = index
 }
