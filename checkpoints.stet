@@ -81,10 +81,16 @@ fn Body.between(before: Sizes, after: Sizes) -> Body {
   }
 }
 
+// The states' count comes after all of the levels.
+fn Body.is_written(self) -> Bool {
+  @states.is_count_written and @states.is_empty() and @labels.is_empty()
+}
+
 // A section only stops early if the piece has no more room, and then the later ones add nothing.
 fn Body.next(edit self, store: Store) -> List<u8>? {
   claim if result is some(piece) { piece.size <= max_piece_size }
 
+  if @is_written() { return none }
   var piece = List<u8>()
 
   // The lowest level comes first, so that a pair only refers to those before it.
@@ -93,7 +99,7 @@ fn Body.next(edit self, store: Store) -> List<u8>? {
 
   // A body with no labels leaves out their count, so it's the same as before there were labels.
   if not @labels.is_empty() { @labels.put_labels(store.labels, edit piece) }
-  if piece.is_empty() { none } else { piece }
+  piece
 }
 
 fn Entries.put_pairs(edit self, stored: Parts, level: Size, edit piece: List<u8>) {
