@@ -284,8 +284,9 @@ internal fn Shortcuts.learn_successor(edit self, root: Pair, changes: [Change]) 
   if @pack(changes) is some(packed) { @remember(root, packed) } else { @widen_or_turn_off(changes) }
 }
 
-inline fn Shortcuts.remember(edit self, root: Pair, packed: Packed) {
+fn Shortcuts.remember(edit self, root: Pair, packed: Packed) {
   proved require @is_on and packed.is_valid() and root.has_ids()
+  claim never panics
   claim @has_learned(old self, root, (old @packing).values(packed))
 
   proof packing.keys_spell_halves(@packing, packed)
