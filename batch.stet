@@ -56,7 +56,8 @@ pub fn Batch.changes_of(self, index: Int) -> [Change] {
   @changes[start..@successors[index].end]
 }
 
-// The same changes, in the order that they were given.
+// One successor's changes as a move, in the order that they were given. It's `large_move` if there
+// are too many of them to spell, or a position or a value is too high.
 internal inline fn Batch.move_of(self, index: Int) -> Move {
   proved require 0 <= index < @size()
   claim result.spells(@changes_of(index))

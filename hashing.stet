@@ -1,4 +1,5 @@
-// Scrambles a word for the hash tables.
+// Scrambles a word for the tables of pairs, roots and shortcuts, whose keys can hold any value. The
+// table of moves gets by with a cheaper hash, as `Moves.first_slot` explains.
 
 // Any of the result's bits can choose a slot, even for words that rise by a fixed step. One round
 // isn't enough for that: its results rise by a nearly fixed step too, and if that's near a simple

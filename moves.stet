@@ -253,6 +253,11 @@ internal inline fn Moves.root_after(self, move: Move) -> Pair? {
   if left == unknown or right == unknown { none } else { Pair(left, right) }
 }
 
+// Nearly every successor is looked up here, so this has one round where `hashing.mix` has two. One
+// round can pile up a long series of keys that rise by a fixed step. But a move's values are below
+// 128, so one value's series is short, and the slots are at most a sixteenth full. moves.tests
+// counts the slots that a search passes for such a series.
+//
 // A product's best bits are its highest, so the bytes are swapped to bring those down.
 inline fn Moves.first_slot(self, move: Move) -> Int {
   Int((move.bits *% 0x9e37_79b9_7f4a_7c15).swap_bytes() & u64(@slots.size - 1))

@@ -1,5 +1,8 @@
-// What the two hash tables' proofs share. It says which entries a search gets to, and shows that
-// filling or displacing a slot loses nothing that could be found before. None of it is compiled.
+// What the proofs of the four hash tables share. None of it is compiled.
+//
+// Most of it is for pairs.stet and roots.stet, whose tables must find all that they hold. It says
+// which entries a search gets to, and shows that filling or displacing a slot loses none of them.
+// The tables of moves.stet and shortcuts.stet are free to miss, so they only need a search to end.
 
 // A search steps through the slots by `stride`, and stops at one that's 0, which is empty.
 pub spec data Slots { entries: List<u32>, mask: u32, stride: u32 }
