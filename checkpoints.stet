@@ -106,6 +106,8 @@ fn Entries.put_pairs(edit self, stored: Parts, level: Size, edit piece: List<u8>
   claim piece.size <= max(old piece.size, max_piece_size)
 
   while @start_run(edit piece) is some((start, end)) {
+    decreases @end - @next
+
     for index in start..end {
       invariant fits_run(piece, index - start)
 
@@ -118,6 +120,8 @@ fn Entries.put_states(edit self, store: Store, edit piece: List<u8>) {
   claim piece.size <= max(old piece.size, max_piece_size)
 
   while @start_run(edit piece) is some((start, end)) {
+    decreases @end - @next
+
     for index in start..end {
       invariant fits_run(piece, index - start)
 
@@ -131,6 +135,8 @@ fn Entries.put_labels(edit self, given: Labels, edit piece: List<u8>) {
   claim piece.size <= max(old piece.size, max_piece_size)
 
   while @start_run(edit piece) is some((start, end)) {
+    decreases @end - @next
+
     for index in start..end {
       invariant fits_run(piece, index - start)
 
@@ -153,7 +159,7 @@ type Entries {
 
 fn Entries.new(start: Size, end: Size) -> Entries { Entries { next: start, end } }
 
-fn Entries.is_empty(self) -> Bool { @next == @end }
+fn Entries.is_empty(self) -> Bool { @next >= @end }
 
 // Returns the start and end of the next few entries, for the caller to append, or none if there are
 // no more or they might not fit. It appends the table's count first, even if that's 0.
