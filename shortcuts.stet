@@ -263,10 +263,6 @@ internal fn Shortcuts.learn_state(edit self, root: Pair, values: [u32]) {
     differences.last_value(changes, position) == values[position]
   }
 
-  prove every state: List<u32> {
-    if state.size == values.size { changed(state, changes) == values }
-  }
-
   if @pack(changes) is some(packed) { return @remember(root, packed) }
 
   // The store is about to open this state, so it's packed again once the fields fit it.
